@@ -1,0 +1,20 @@
+// Tests that find every route by themselves.
+import server/access_test { Customer }
+import server/request_search
+import server/scenarios
+import ./scenes { log_in, put_dish, sign_up, with_server }
+
+fn set_up_mission(name: Str) -> Customer {
+  scheduler = log_in("scheduler")
+  expect put_dish(scheduler, "madrid", "dss-63", 600).status() == 200
+  Customer { people: [sign_up(name)], staff: [scheduler], staff_only: ["PUT /stations/*"] }
+}
+
+test "each route keeps missions apart" with scenarios {
+  set_time_limit(5m)
+  access_test.run(with_server, set_up_mission)
+}
+
+test "no sequence of requests breaks a rule" (seed: request_search.Seed) with scenarios {
+  request_search.run(with_server, seed, set_up_mission)
+}
