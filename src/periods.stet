@@ -1,0 +1,51 @@
+// Periods of time, counted in whole seconds since the start of 1970 (UTC).
+
+// A period includes its start but not its end, so two that touch share no second.
+pub data Period { start: Int, end: Int } where start < end
+
+pub fn Period.has(self, second: Int) -> Bool { @start <= second < @end }
+
+pub fn Period.contains(self, other: Period) -> Bool { @start <= other.start and other.end <= @end }
+
+pub spec fn includes(periods: [Period], second: Int) -> Bool {
+  any period in periods { period.start <= second < period.end }
+}
+
+// Returns the parts of `range` that are in none of `taken`, which may be unsorted and may overlap.
+pub fn gaps(range: Period, taken: [Period]) -> List<Period> {
+  claim every second: Int {
+    includes(result, second) == (range.has(second) and not includes(taken, second))
+  }
+
+  // They're in order, and each is as long as it can be.
+  claim every i in 1..result.size { result[i - 1].end < result[i].start }
+
+  sorted = taken.sorted_by(period => period.start)
+  var found = List<Period>(), from = range.start
+  for done, period in sorted {
+    invariant range.start <= from
+    invariant every i in 0..done { sorted[i].end <= from }
+    invariant every gap in found { gap.end < from }
+    invariant every i in 1..found.size { found[i - 1].end < found[i].start }
+    invariant every second: Int {
+      includes(found, second)
+        == (second < from and range.has(second) and not includes(taken, second))
+    }
+
+    until = min(period.start, range.end)
+    if from < until { found.push(Period { start: from, end: until }) }
+    from = max(from, period.end)
+  }
+
+  if from < range.end { found.push(Period { start: from, end: range.end }) }
+  found
+}
+
+const all_time = Period { start: Int.min_value(), end: Int.max_value() }
+
+// Returns the same seconds in order, with the periods that touch or overlap joined into one.
+pub fn merged(periods: [Period]) -> List<Period> {
+  claim every second: Int { includes(result, second) == includes(periods, second) }
+
+  gaps(all_time, gaps(all_time, periods))
+}
