@@ -10,11 +10,13 @@ import server/http
 import server/members
 import server/saved_state
 import ./accounts
+import ./spacecraft
 import ./state { database, scheduler_role }
 import ./stations
 
 fn add_routes(edit router: http.Router<Text>) {
   accounts.add_routes(edit router)
+  spacecraft.add_routes(edit router)
   stations.add_routes(edit router)
   router.health("/healthz", () => true)
 }

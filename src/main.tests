@@ -2,12 +2,21 @@
 import server/access_test { Customer }
 import server/request_search
 import server/scenarios
-import ./scenes { log_in, put_dish, sign_up, with_server }
+import ./scenes { add_mission, log_in, put_dish, sign_up, with_server }
 
 fn set_up_mission(name: Str) -> Customer {
   scheduler = log_in("scheduler")
   expect put_dish(scheduler, "madrid", "dss-63", 600).status() == 200
-  Customer { people: [sign_up(name)], staff: [scheduler], staff_only: ["PUT /stations/*"] }
+  (planner, spare) = (sign_up(name), sign_up("{name}-spare"))
+  add_mission(scheduler, name, [name, "{name}-spare"])
+
+  dismissal = scheduler.new_request("DELETE", "/spacecraft/{name}/planners/{name}-spare", "")
+  Customer {
+    people: [planner],
+    staff: [scheduler],
+    staff_only: ["PUT DELETE /*"],
+    leavers: [(spare, dismissal)],
+  }
 }
 
 test "each route keeps missions apart" with scenarios {

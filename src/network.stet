@@ -13,3 +13,7 @@ pub data DishId { station: Text, name: Text }
 pub DishId is Ordered
 
 pub data Dish { turning_seconds: TurningSeconds }
+
+pub data Spacecraft {}
+
+pub data Planner { name: Text }

@@ -21,3 +21,10 @@ pub fn put_dish(client: TestClient, station: Str, dish: Str, turning_seconds: In
   body = json.object().put("turning_seconds", turning_seconds).finish()
   client.put("/stations/{station}/dishes/{dish}", body)
 }
+
+pub fn add_mission(scheduler: TestClient, spacecraft: Str, planners: [Str]) {
+  expect scheduler.put("/spacecraft/{spacecraft}", "").status() == 204
+  for name in planners {
+    expect scheduler.put("/spacecraft/{spacecraft}/planners/{name}", "").status() == 204
+  }
+}

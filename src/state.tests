@@ -17,4 +17,11 @@ test "only the scheduler changes the network" {
   expect broken_rule(State {}, "scheduler", state => state.dishes.put(madrid, dish)) == ""
   expect broken_rule(State {}, "ann", state => state.dishes.put(madrid, dish))
     == "only the scheduler changes the network"
+
+  expect broken_rule(State {}, "ann", state => state.spacecraft.put("juno", Spacecraft {}))
+    == "only the scheduler changes the network"
+
+  planner = Planner { name: "ann" }
+  expect broken_rule(State {}, "ann", state => state.planners.put(("juno", "ann"), planner))
+    == "only the scheduler changes the network"
 }

@@ -1,16 +1,33 @@
 // The routes for stations and their dishes. A station exists once it has a dish.
 import json { Json }
-import server/http { Request, Response, Staff }
+import server/http { Request, Response, SignedIn, Staff }
 import server/verbs { Verbs }
+import ./access
 import ./network { Dish, DishId, Name, TurningSeconds }
+import ./paging { PageQuery }
 import ./state { database }
 
 pub fn add_routes(edit router: http.Router<Text>) {
+  router.read("GET /dishes", list_dishes)
   router.write("PUT /stations/:station/dishes/:dish", save_dish)
 }
 
 data DishBody is Json { turning_seconds: TurningSeconds }
 data DishView is Json { station: Text, dish: Text, turning_seconds: Int }
+
+data DishPage { dishes: List<DishView>, next: Text? }
+DishPage is Json { writes_null = true }
+
+fn list_dishes(caller: SignedIn<Text>, request: Request, query: PageQuery) -> DishPage {
+  database.read(request, state => {
+    access.check_sees_network(state, caller.id, caller.role)
+    page = state.dishes.all().page(query.cursor, query.limit, (id, dish) => {
+      DishView { station: id.station, dish: id.name, turning_seconds: dish.turning_seconds }
+    })
+
+    DishPage { dishes: page.items, next: page.next }
+  })
+}
 
 fn save_dish(
   caller: Staff<Text>,

@@ -1,5 +1,5 @@
 import server/scenarios { anonymous }
-import ./scenes { log_in, put_dish, sign_up, with_server }
+import ./scenes { add_mission, log_in, put_dish, sign_up, with_server }
 
 test "only the scheduler can add a dish" with scenarios {
   with_server(() => {
@@ -21,5 +21,19 @@ test "a dish needs a plain name, and a turning time of up to a day" with scenari
     for seconds in [0, 86_400] {
       expect put_dish(scheduler, "madrid", "dss-63", seconds).status() == 200
     }
+  })
+}
+
+test "planners can list the dishes, a page at a time, and a newcomer can't" with scenarios {
+  with_server(() => {
+    (scheduler, ann) = (log_in("scheduler"), sign_up("ann"))
+    for dish in ["dss-65", "dss-63"] { _ = put_dish(scheduler, "madrid", dish, 600) }
+    expect ann.get("/dishes").status() == 403
+
+    add_mission(scheduler, "juno", ["ann"])
+    first = ann.get("/dishes?limit=1")
+    second = ann.get("/dishes?limit=1&cursor={first.text_at("next")}")
+    expect first.text_at("dishes.0.dish") == "dss-63"
+    expect second.text_at("dishes.0.dish") == "dss-65" and second.json_at("next") == "null"
   })
 }
