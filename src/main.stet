@@ -10,12 +10,14 @@ import server/http
 import server/members
 import server/saved_state
 import ./accounts
+import ./forecasts
 import ./spacecraft
 import ./state { database, scheduler_role }
 import ./stations
 
 fn add_routes(edit router: http.Router<Text>) {
   accounts.add_routes(edit router)
+  forecasts.add_routes(edit router)
   spacecraft.add_routes(edit router)
   stations.add_routes(edit router)
   router.health("/healthz", () => true)
@@ -29,7 +31,7 @@ pub fn main() {
   system.private_file_modes()
   host = settings.host("HOST") else "127.0.0.1"
   port = settings.port("PORT") else 8080
-  http_config = http.Config { max_body: 65_536, staff_role: scheduler_role }
+  http_config = http.Config { max_body: 256 << 10, staff_role: scheduler_role }
 
   // Check the settings first, since opening the data may upgrade it, and that can't be undone.
   http_config.validate(host)

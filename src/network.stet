@@ -1,4 +1,5 @@
 // What the network scheduler supplies.
+import ./periods { Period }
 
 // Names have no capitals, so that one dish can't be booked twice under two spellings.
 pub type Name = Text
@@ -14,6 +15,34 @@ pub DishId is Ordered
 
 pub data Dish { turning_seconds: TurningSeconds }
 
-pub data Spacecraft {}
+// When one dish can see one spacecraft. The periods are merged, so an unbroken pass is one period.
+pub data Visibility { periods: List<Period> }
+
+pub type RoundTripSeconds = Int where 1 <= it <= 30 * day
+
+// A signal that's sent during `period` is back on Earth `seconds` later.
+pub data RoundTrip { period: Period, seconds: RoundTripSeconds }
+
+// The round trips are as `tidy_round_trips` returns them.
+pub data Spacecraft { round_trips: List<RoundTrip> = [] }
 
 pub data Planner { name: Text }
+
+// Sorts the round trips, and joins neighbors that agree, so that sending can run across them.
+// Returns none if two of them overlap.
+pub fn tidy_round_trips(supplied: [RoundTrip]) -> List<RoundTrip>? {
+  var tidy = List<RoundTrip>()
+  for next in supplied.sorted_by(round_trip => round_trip.period.start) {
+    if edit tidy.last() is some(last) {
+      if next.period.start < last.period.end { return none }
+      if next.period.start == last.period.end and next.seconds == last.seconds {
+        last.period = Period { start: last.period.start, end: next.period.end }
+        continue
+      }
+    }
+
+    tidy.push(next)
+  }
+
+  tidy
+}

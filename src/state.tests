@@ -21,6 +21,10 @@ test "only the scheduler changes the network" {
   expect broken_rule(State {}, "ann", state => state.spacecraft.put("juno", Spacecraft {}))
     == "only the scheduler changes the network"
 
+  seen = Visibility { periods: [] }
+  expect broken_rule(State {}, "ann", state => state.visibility.put(("juno", madrid), seen))
+    == "only the scheduler changes the network"
+
   planner = Planner { name: "ann" }
   expect broken_rule(State {}, "ann", state => state.planners.put(("juno", "ann"), planner))
     == "only the scheduler changes the network"
