@@ -1,0 +1,48 @@
+// What a dish is booked for, and when that leaves it free.
+import ./network { DishId, TurningSeconds }
+import ./periods { gaps, includes, Period }
+
+pub type Activity = sending | listening
+
+// A period on one dish.
+pub data Slot { dish: DishId, period: Period }
+
+pub data Booking { period: Period, activity: Activity, spacecraft: Text, contact_id: Text }
+
+// All that decides when one dish can serve one spacecraft. `now` is the second that's under way.
+pub data Agenda {
+  dish: DishId,
+  spacecraft: Text,
+  now: Int,
+  turning_seconds: TurningSeconds,
+  visible: List<Period>,
+  booked: List<Booking>,
+}
+
+pub spec fn Agenda.is_free(self, second: Int) -> Bool {
+  includes(@visible, second) and second > @now + @turning_seconds and every booking in @booked {
+    turn = if booking.spacecraft == @spacecraft { 0 } else { @turning_seconds }
+    second < booking.period.start - turn or second >= booking.period.end + turn
+  }
+}
+
+// Returns the longest periods within `range` that a new contact could have.
+pub fn Agenda.free_periods(self, range: Period) -> List<Period> {
+  claim every second: Int {
+    includes(result, second) == (range.has(second) and @is_free(second))
+  }
+
+  claim every i in 1..result.size { result[i - 1].end < result[i].start }
+
+  // An idle dish may be pointing anywhere, as when its contact has just been released.
+  too_soon = Period { start: Int.min_value(), end: @now + @turning_seconds + 1 }
+  out_of_sight = gaps(range, @visible)
+  busy = @booked.map(booking => @with_turns(booking))
+  gaps(range, busy + out_of_sight + [too_soon])
+}
+
+// The dish needn't turn between two contacts with the same spacecraft.
+fn Agenda.with_turns(self, booking: Booking) -> Period {
+  turn = if booking.spacecraft == @spacecraft { 0 } else { @turning_seconds }
+  Period { start: booking.period.start - turn, end: booking.period.end + turn }
+}
