@@ -1,0 +1,108 @@
+// Shares one reply between dishes, each of which starts listening before the one before it stops.
+import ./agendas { Slot }
+import ./network { day }
+import ./periods { Period }
+
+pub type OverlapSeconds = Int where 1 <= it <= day
+
+// The legs run from the reply's first second to its last, and neighbors overlap by exactly
+// `overlap`.
+pub spec fn is_relay(legs: [Slot], reply: Period, overlap: OverlapSeconds) -> Bool {
+  legs.size > 0
+    and legs[0].period.start == reply.start
+    and legs[legs.size - 1].period.end == reply.end
+    and legs.all(leg => reply.contains(leg.period))
+    and every i in 1..legs.size {
+      legs[i - 1].period.end < legs[i].period.end
+        and legs[i].period.start == legs[i - 1].period.end - overlap
+    }
+}
+
+pub spec fn is_heard(legs: [Slot], second: Int) -> Bool {
+  any leg in legs { leg.period.start <= second < leg.period.end }
+}
+
+pub spec fn is_within_any(slot: Slot, openings: [Slot]) -> Bool {
+  any opening in openings {
+    opening.dish == slot.dish and opening.period.contains(slot.period)
+  }
+}
+
+// Drops each opening that lies inside another, since the longer one can do all that it can. The
+// rest are in order of both their starts and their ends, which the other functions here rely on.
+pub fn outermost(openings: [Slot]) -> List<Slot> {
+  claim every kept in result { openings.has(kept) }
+
+  var kept = List<Slot>()
+  for opening in openings.sorted_by(slot => (slot.period.start, -slot.period.end)) {
+    if kept.last() is some(last) and opening.period.end <= last.period.end { continue }
+    kept.push(opening)
+  }
+
+  kept
+}
+
+// Of the `outermost` openings that have begun by `second`, returns the one that lasts longest.
+pub fn longest_from(openings: [Slot], second: Int) -> Slot? {
+  claim if result is some(found) { openings.has(found) and found.period.start <= second }
+
+  begun = openings.partition_point(opening => opening.period.start <= second)
+  if begun > 0 { openings[begun - 1] } else { none }
+}
+
+// Returns the legs in which the `outermost` openings can hear the reply, or none if they can't.
+// Each dish listens for as long as it can, which makes the fewest handovers.
+pub fn relay(openings: [Slot], reply: Period, overlap: OverlapSeconds) -> List<Slot>? {
+  claim if result is some(legs) { is_relay(legs, reply, overlap) }
+  claim if result is some(legs) {
+    every leg in legs { is_within_any(leg, openings) }
+  }
+
+  claim if result is some(legs) {
+    every second in reply.start..reply.end { is_heard(legs, second) }
+  }
+
+  var legs = List<Slot>(), start = reply.start, heard_until = reply.start
+  while heard_until < reply.end {
+    invariant heard_until <= reply.end and start <= heard_until
+    invariant if legs.is_empty() {
+      start == reply.start and heard_until == reply.start
+    } else {
+      legs[0].period.start == reply.start
+        and legs[legs.size - 1].period.end == heard_until
+        and start == heard_until - overlap
+    }
+
+    invariant every leg in legs { reply.contains(leg.period) and is_within_any(leg, openings) }
+    invariant every i in 1..legs.size {
+      legs[i - 1].period.end < legs[i].period.end
+        and legs[i].period.start == legs[i - 1].period.end - overlap
+    }
+
+    invariant every second in reply.start..heard_until { is_heard(legs, second) }
+
+    opening = try longest_from(openings, start)
+    end = min(opening.period.end, reply.end)
+    if start < reply.start or end <= heard_until { return none }
+    legs.push(Slot { dish: opening.dish, period: Period { start, end } })
+    heard_until = end
+    start = end - overlap
+  }
+
+  legs
+}
+
+// Joins the `outermost` openings that overlap enough for a handover. A reply can be relayed if and
+// only if it lies inside one of these periods, which are also in order of both start and end.
+pub fn unbroken_stretches(openings: [Slot], overlap: OverlapSeconds) -> List<Period> {
+  var stretches = List<Period>()
+  for opening in openings {
+    if edit stretches.last() is some(last) and opening.period.start + overlap <= last.end {
+      last = Period { start: last.start, end: opening.period.end }
+    } else {
+      stretches.push(opening.period)
+    }
+  }
+
+  stretches
+}
