@@ -7,11 +7,11 @@ pub type OverlapSeconds = Int where 1 <= it <= day
 
 // The legs run from the reply's first second to its last, and neighbors overlap by exactly
 // `overlap`.
-pub spec fn is_relay(legs: [Slot], reply: Period, overlap: OverlapSeconds) -> Bool {
+pub spec fn is_relay(legs: [Slot], start: Int, end: Int, overlap: Int) -> Bool {
   legs.size > 0
-    and legs[0].period.start == reply.start
-    and legs[legs.size - 1].period.end == reply.end
-    and legs.all(leg => reply.contains(leg.period))
+    and legs[0].period.start == start
+    and legs[legs.size - 1].period.end == end
+    and legs.all(leg => start <= leg.period.start and leg.period.end <= end)
     and every i in 1..legs.size {
       legs[i - 1].period.end < legs[i].period.end
         and legs[i].period.start == legs[i - 1].period.end - overlap
@@ -53,7 +53,7 @@ pub fn longest_from(openings: [Slot], second: Int) -> Slot? {
 // Returns the legs in which the `outermost` openings can hear the reply, or none if they can't.
 // Each dish listens for as long as it can, which makes the fewest handovers.
 pub fn relay(openings: [Slot], reply: Period, overlap: OverlapSeconds) -> List<Slot>? {
-  claim if result is some(legs) { is_relay(legs, reply, overlap) }
+  claim if result is some(legs) { is_relay(legs, reply.start, reply.end, overlap) }
   claim if result is some(legs) {
     every leg in legs { is_within_any(leg, openings) }
   }

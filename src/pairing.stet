@@ -1,0 +1,147 @@
+// Pairs a sending period with the listening that its reply needs.
+import server/store
+import ./agendas { Agenda, Slot }
+import ./handover { is_heard, is_relay, is_within_any, OverlapSeconds }
+import ./network { day, RoundTrip, RoundTripSeconds }
+import ./periods { Period }
+
+// No booking is longer than this, which bounds how far back a search for clashes has to look.
+pub const max_sending_seconds = day
+
+pub type SendingSeconds = Int where 1 <= it <= max_sending_seconds
+
+// A request to send for `sending_seconds`, beginning at any second in `starts`.
+pub data Wanted { starts: Period, sending_seconds: SendingSeconds, overlap_seconds: OverlapSeconds }
+
+pub type Pair {
+  pub readonly sending: Slot,
+  pub readonly listening: List<Slot>,
+  pub readonly round_trip_seconds: RoundTripSeconds,
+  pub readonly overlap_seconds: OverlapSeconds,
+}
+  claim is_relay(
+    @listening,
+    @sending.period.start + @round_trip_seconds,
+    @sending.period.end + @round_trip_seconds,
+    @overlap_seconds,
+  )
+
+pub Pair is store.Row
+
+// Returns a period that includes every second which a pair for this request could use.
+pub fn Wanted.horizon(self, round_trips: [RoundTrip]) -> Period {
+  longest = round_trips.map(round_trip => round_trip.seconds).max() else 0
+  Period { start: @starts.start, end: @starts.end + @sending_seconds + longest }
+}
+
+pub spec fn is_available(slot: Slot, agendas: [Agenda]) -> Bool {
+  any agenda in agendas {
+    agenda.dish == slot.dish
+      and every second in slot.period.start..slot.period.end { agenda.is_free(second) }
+  }
+}
+
+// Returns the pair that starts first, or none if none fits. The round trips have to be in order.
+pub fn earliest_pair(wanted: Wanted, round_trips: [RoundTrip], agendas: [Agenda]) -> Pair? {
+  claim if result is some(pair) {
+    wanted.starts.has(pair.sending.period.start)
+      and pair.sending.period.end == pair.sending.period.start + wanted.sending_seconds
+      and pair.overlap_seconds == wanted.overlap_seconds
+  }
+
+  claim if result is some(pair) {
+    any supplied in round_trips {
+      supplied.period.contains(pair.sending.period) and supplied.seconds == pair.round_trip_seconds
+    }
+  }
+
+  // Whichever second of the command is answered, somebody is listening when the answer arrives.
+  claim if result is some(pair) {
+    every sent in pair.sending.period.start..pair.sending.period.end {
+      is_heard(pair.listening, sent + pair.round_trip_seconds)
+    }
+  }
+
+  claim if result is some(pair) {
+    is_available(pair.sending, agendas)
+      and every leg in pair.listening { is_available(leg, agendas) }
+  }
+
+  openings = handover.outermost(openings_in(agendas, wanted.horizon(round_trips)))
+  sendable = long_enough(openings.map(opening => opening.period), wanted)
+  hearable = long_enough(handover.unbroken_stretches(openings, wanted.overlap_seconds), wanted)
+  for round_trip in round_trips {
+    start = earliest_start(wanted, round_trip, sendable, hearable) else continue
+    sending = Period { start, end: start + wanted.sending_seconds }
+    return pair_for(sending, round_trip.seconds, wanted.overlap_seconds, openings)
+      else panic("the search only finds starts that have dishes")
+  }
+
+  none
+}
+
+fn openings_in(agendas: [Agenda], range: Period) -> List<Slot> {
+  claim every opening in result { is_available(opening, agendas) }
+
+  var openings = List<Slot>()
+  for agenda in agendas {
+    for period in agenda.free_periods(range) { openings.push(Slot { dish: agenda.dish, period }) }
+  }
+
+  openings
+}
+
+fn long_enough(periods: [Period], wanted: Wanted) -> List<Period> {
+  periods.filter(period => period.end - period.start >= wanted.sending_seconds)
+}
+
+// Puts the start off until the command can be sent, then until its reply can be heard, and so on
+// until both are true at once.
+fn earliest_start(
+  wanted: Wanted,
+  round_trip: RoundTrip,
+  sendable: [Period],
+  hearable: [Period],
+) -> Int? {
+  claim if result is some(start) {
+    wanted.starts.has(start)
+      and round_trip.period.start <= start <= round_trip.period.end - wanted.sending_seconds
+  }
+
+  seconds = wanted.sending_seconds
+  var start = max(wanted.starts.start, round_trip.period.start)
+  while start < wanted.starts.end and start + seconds <= round_trip.period.end {
+    sent = try first_fit(sendable, start, seconds)
+    heard = try first_fit(hearable, sent + round_trip.seconds, seconds)
+    if heard == start + round_trip.seconds { return start }
+    start = heard - round_trip.seconds
+  }
+
+  none
+}
+
+// Returns the first second, from `from` on, at which `seconds` fit in one of the periods. They all
+// have to be long enough, and in order of both start and end.
+fn first_fit(periods: [Period], from: Int, seconds: Int) -> Int? {
+  period = try periods.get(periods.partition_point(period => period.end < from + seconds))
+  max(period.start, from)
+}
+
+fn pair_for(
+  period: Period,
+  round_trip_seconds: RoundTripSeconds,
+  overlap_seconds: OverlapSeconds,
+  openings: [Slot],
+) -> Pair? {
+  sender = try handover.longest_from(openings, period.start)
+  if not sender.period.contains(period) { return none }
+
+  reply = Period { start: period.start + round_trip_seconds, end: period.end + round_trip_seconds }
+  listening = try handover.relay(openings, reply, overlap_seconds)
+  Pair {
+    sending: Slot { dish: sender.dish, period },
+    listening,
+    round_trip_seconds,
+    overlap_seconds,
+  }
+}
