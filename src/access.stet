@@ -15,3 +15,10 @@ pub fn check_sees_spacecraft(state: State, member_id: Str, role: Int, spacecraft
   is_allowed = role >= scheduler_role or state.planners.has((spacecraft, member_id))
   if not (is_allowed and state.spacecraft.has(spacecraft)) { fail error.not_found() }
 }
+
+pub fn check_is_planner(state: State, member_id: Str, role: Int, spacecraft: Str) {
+  check_sees_spacecraft(state, member_id, role, spacecraft)
+  if not state.planners.has((spacecraft, member_id)) {
+    fail error.forbidden("Only the spacecraft's planners can book for it.", code: "not_a_planner")
+  }
+}

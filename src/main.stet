@@ -10,6 +10,7 @@ import server/http
 import server/members
 import server/saved_state
 import ./accounts
+import ./contacts
 import ./forecasts
 import ./spacecraft
 import ./state { database, scheduler_role }
@@ -17,6 +18,7 @@ import ./stations
 
 fn add_routes(edit router: http.Router<Text>) {
   accounts.add_routes(edit router)
+  contacts.add_routes(edit router)
   forecasts.add_routes(edit router)
   spacecraft.add_routes(edit router)
   stations.add_routes(edit router)

@@ -2,15 +2,18 @@
 import server/access_test { Customer }
 import server/request_search
 import server/scenarios
-import ./scenes { add_mission, log_in, put_dish, put_passes, put_round_trips, sign_up, with_server }
+import ./scenes {
+  add_mission, book, log_in, put_dish, put_passes, put_round_trips, sign_up, with_server,
+}
 
 fn set_up_mission(name: Str) -> Customer {
   scheduler = log_in("scheduler")
   expect put_dish(scheduler, "madrid", "dss-63", 600).status() == 200
   (planner, spare) = (sign_up(name), sign_up("{name}-spare"))
   add_mission(scheduler, name, [name, "{name}-spare"])
-  expect put_passes(scheduler, name, "madrid/dss-63", [(0, 8)]).status() == 200
-  expect put_round_trips(scheduler, name, [(0, 24, 7_200)]).status() == 200
+  expect put_passes(scheduler, name, "madrid/dss-63", [(0, 9_000)]).status() == 200
+  expect put_round_trips(scheduler, name, [(0, 9_000, 7_200)]).status() == 200
+  expect book(planner, name, 0, 700, 1).status() == 201
 
   dismissal = scheduler.new_request("DELETE", "/spacecraft/{name}/planners/{name}-spare", "")
   Customer {

@@ -34,6 +34,12 @@ pub fn Wanted.horizon(self, round_trips: [RoundTrip]) -> Period {
   Period { start: @starts.start, end: @starts.end + @sending_seconds + longest }
 }
 
+// Returns whether the sending could lie inside `period`.
+pub fn Wanted.fits_in(self, period: Period) -> Bool {
+  start = max(@starts.start, period.start)
+  @starts.has(start) and start + @sending_seconds <= period.end
+}
+
 pub spec fn is_available(slot: Slot, agendas: [Agenda]) -> Bool {
   any agenda in agendas {
     agenda.dish == slot.dish

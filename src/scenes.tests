@@ -62,3 +62,42 @@ pub fn put_round_trips(client: TestClient, spacecraft: Str, rows: [(Int, Int, In
 }
 
 pub fn list_body(name: Str, items: [Text]) -> Text { "\{\"{name}\":[{items.join(",")}]}" }
+
+pub data Network { scheduler: TestClient, ann: TestClient, bo: TestClient }
+
+// Ann plans for Juno, whose round trip is 6 hours, and Bo plans for Lucy, whose is 1 hour. Both
+// spacecraft are seen from Madrid, then Goldstone, then Canberra. Each dish turns in 10 minutes.
+pub fn with_network(scene: fn(Network)) {
+  with_server(() => {
+    (scheduler, ann, bo) = (log_in("scheduler"), sign_up("ann"), sign_up("bo"))
+    for (spacecraft, planner, hours) in [("juno", "ann", 6), ("lucy", "bo", 1)] {
+      add_mission(scheduler, spacecraft, [planner])
+      expect put_round_trips(scheduler, spacecraft, [(0, 48, hours * 3_600)]).status() == 200
+    }
+
+    for (station, start) in [("madrid", 0), ("goldstone", 8), ("canberra", 16)] {
+      expect put_dish(scheduler, station, "main", 600).status() == 200
+      for spacecraft in ["juno", "lucy"] {
+        expect put_passes(scheduler, spacecraft, "{station}/main", [(start, start + 9)]).status()
+          == 200
+      }
+    }
+
+    scene(Network { scheduler, ann, bo })
+  })
+}
+
+// Asks to send for `hours`, starting at any time from the hour `first` to the hour `last`.
+pub fn book(client: TestClient, spacecraft: Str, first: Int, last: Int, hours: Int) -> Reply {
+  body = json.object()
+    .put("earliest_start", at_hour(first))
+    .put("latest_start", at_hour(last))
+    .put("sending_seconds", hours * 3_600)
+  client.post("/spacecraft/{spacecraft}/contacts", body.finish())
+}
+
+// Describes the slot at `path` in a reply, as in "madrid 02:00:00-04:00:00".
+pub fn slot_at(reply: Reply, path: Str) -> Text {
+  (start, end) = (reply.text_at("{path}.start"), reply.text_at("{path}.end"))
+  "{reply.text_at("{path}.station")} {start[11..19]}-{end[11..19]}"
+}

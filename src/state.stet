@@ -1,7 +1,10 @@
 // The stored data, and the rules that every change to it has to pass.
 import server/saved_state { Tx }
 import server/store
+import ./agendas { Agenda, Booking }
+import ./contact { BookingKey, Contact, Status }
 import ./network { Dish, DishId, Planner, Spacecraft, Visibility }
+import ./pairing { max_sending_seconds, Pair }
 import ./periods { Period }
 
 pub const scheduler_role = 1
@@ -10,6 +13,20 @@ pub data PlannerIndexes { member: store.Index<Text> }
 
 pub PlannerIndexes is store.Indexes<(Text, Text), Planner> {
   fn add_keys(edit self, key: (Text, Text), _planner: Planner) { @member.add(key.1) }
+}
+
+pub data ContactIndexes { confirmed_by_end: store.Index<(Text, Int)> }
+
+pub ContactIndexes is store.Indexes<(Text, Text), Contact> {
+  fn add_keys(edit self, key: (Text, Text), contact: Contact) {
+    if contact.status is :confirmed { @confirmed_by_end.add((key.0, contact.end())) }
+  }
+}
+
+pub data BookingIndexes { contact: store.Index<Text> }
+
+pub BookingIndexes is store.Indexes<BookingKey, Booking> {
+  fn add_keys(edit self, _key: BookingKey, booking: Booking) { @contact.add(booking.contact_id) }
 }
 
 pub type State {
@@ -21,6 +38,14 @@ pub type State {
 
   // By spacecraft and member id.
   pub planners: store.Table<(Text, Text), Planner, store.InMemory, PlannerIndexes> = store.Table(),
+
+  // By spacecraft and id.
+  pub readonly contacts: store.Table<(Text, Text), Contact, store.InMemory, ContactIndexes> =
+    store.Table(),
+
+  // The sending and listening of each confirmed contact.
+  pub readonly bookings: store.Table<BookingKey, Booking, store.InMemory, BookingIndexes> =
+    store.Table(),
 }
 
 pub State is store.Tables
@@ -33,7 +58,7 @@ pub State is saved_state.Stored {
   // The routes refuse a bad request themselves. These rules are for the day that one has a bug.
   fn rules(before: State, after: State, edit tx: Tx) {
     // A new table won't compile until it's listed here.
-    State { dishes, spacecraft, visibility, planners } = after
+    State { dishes, spacecraft, visibility, planners, contacts, bookings } = after
 
     same_network = dishes.all_changes(before.dishes, (_, _, _) => false)
       and spacecraft.all_changes(before.spacecraft, (_, _, _) => false)
@@ -43,9 +68,71 @@ pub State is saved_state.Stored {
       "only the scheduler changes the network",
       tx.role >= scheduler_role or same_network,
     )
+
+    by_planner = contacts.all_changes(before.contacts, ((name, _), _, _) => {
+      before.planners.has((name, tx.user_id))
+    })
+
+    tx.guard_rule("only a spacecraft's planners book for it", by_planner)
+
+    // A booking only changes along with its contact's status, and then all of them are checked.
+    together = contacts.all_changes(before.contacts, (key, _, contact) => {
+      contact is some(saved) and after.has_just_its_bookings(key, saved)
+    })
+      and bookings.all_changes(before.bookings, (_, removed, added) => {
+        [removed, added].all(
+          row => row is not some(booking) or after.status_of(booking) != before.status_of(booking)
+        )
+      })
+
+    tx.guard_rule("sending and listening are confirmed or released together", together)
   }
 }
 
+fn State.status_of(self, booking: Booking) -> Status? {
+  @contacts.read((booking.spacecraft, booking.contact_id), contact => contact.status)
+}
+
+fn State.has_just_its_bookings(self, key: (Text, Text), contact: Contact) -> Bool {
+  (spacecraft, id) = key
+  expected = if contact.status is :confirmed { contact.bookings(spacecraft, id) } else { [] }
+  @bookings.count_by(it => it.contact, id) == expected.size
+    and expected.all(((place, booking)) => @bookings.get(place) == some(booking))
+}
+
+// ## Reading
+
 pub fn State.visible_periods(self, spacecraft: Str, dish: DishId) -> List<Period> {
   if @visibility.get((spacecraft, dish)) is some(found) { found.periods } else { [] }
+}
+
+// Returns the dish's bookings that share a second with `range`, in order of their starts.
+pub fn State.bookings_during(self, dish: DishId, range: Period) -> List<Booking> {
+  nearby = @bookings.all().from((dish, range.start - max_sending_seconds)).before((dish, range.end))
+  nearby.values().filter(booking => booking.period.end > range.start)
+}
+
+// Returns an agenda for each dish that ever sees the spacecraft. It's complete within `range`.
+pub fn State.agendas(self, spacecraft: Str, range: Period, now: Int) -> List<Agenda> {
+  @visibility.all().under(spacecraft).map(row => {
+    (_, dish) = row.key()
+    turning_seconds = @dishes.get(dish)?.turning_seconds else panic("dishes are never removed")
+    with_turns = Period { start: range.start - turning_seconds, end: range.end + turning_seconds }
+    booked = @bookings_during(dish, with_turns)
+    Agenda { dish, spacecraft, now, turning_seconds, visible: row.value().periods, booked }
+  })
+}
+
+// Counts the spacecraft's confirmed contacts whose reply hasn't been heard to its end.
+pub fn State.count_unfinished(self, spacecraft: Str, now: Int) -> Int {
+  @contacts.all_by(it => it.confirmed_by_end).under(spacecraft).after((spacecraft, now)).count()
+}
+
+// ## Changing contacts
+
+pub fn State.confirm(edit self, spacecraft: Str, id: Str, pair: Pair) -> Contact {
+  contact = Contact { pair, status: :confirmed }
+  for (place, booking) in contact.bookings(spacecraft, id) { @bookings.insert(place, booking) }
+  @contacts.insert((spacecraft, id), contact)
+  contact
 }

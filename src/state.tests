@@ -1,5 +1,7 @@
 // These tests break each rule in `State.rules` on purpose. The routes never do, so nothing else
 // would notice if a rule were weakened or removed.
+import ./network { RoundTrip }
+import ./pairing { Wanted }
 
 const madrid = DishId { station: "madrid", name: "dss-63" }
 
@@ -28,4 +30,54 @@ test "only the scheduler changes the network" {
   planner = Planner { name: "ann" }
   expect broken_rule(State {}, "ann", state => state.planners.put(("juno", "ann"), planner))
     == "only the scheduler changes the network"
+}
+
+const first_day = Period { start: 0, end: 86_400 }
+
+// Ann plans for Juno, and Madrid sees it all day.
+fn juno_network() -> State {
+  var state = State {}
+  state.dishes.put(madrid, Dish { turning_seconds: 60 })
+  round_trips: List<RoundTrip> = [RoundTrip { period: first_day, seconds: 5_000 }]
+  state.spacecraft.put("juno", Spacecraft { round_trips })
+  state.visibility.put(("juno", madrid), Visibility { periods: [first_day] })
+  state.planners.put(("juno", "ann"), Planner { name: "ann" })
+  state
+}
+
+// Returns a pair that sends for 100 seconds, and would fit if nothing else were booked.
+fn pair_at(start: Int) -> Pair {
+  starts = Period { start, end: start + 1 }
+  wanted = Wanted { starts, sending_seconds: 100, overlap_seconds: 1 }
+  state = juno_network()
+  round_trips = state.spacecraft.get("juno")?.round_trips else panic("Juno is there")
+  pairing.earliest_pair(wanted, round_trips, state.agendas("juno", first_day, 0))
+    else panic("it fits")
+}
+
+fn confirm_at(edit state: State, id: Str, start: Int) {
+  _ = state.confirm("juno", id, pair_at(start))
+}
+
+test "only a spacecraft's planners book for it" {
+  expect broken_rule(juno_network(), "ann", state => confirm_at(edit state, "a", 1_000)) == ""
+  expect broken_rule(
+    juno_network(),
+    each("bo", "scheduler"),
+    state => confirm_at(edit state, "a", 1_000),
+  ) == "only a spacecraft's planners book for it"
+}
+
+const together = "sending and listening are confirmed or released together"
+
+test "a contact can't be confirmed with half of its bookings, or lose half later" {
+  half = (madrid, each(1_000, 6_000))
+  expect together == broken_rule(juno_network(), "ann", state => {
+    confirm_at(edit state, "a", 1_000)
+    state.bookings.remove(half)
+  })
+
+  var booked = juno_network()
+  confirm_at(edit booked, "a", 1_000)
+  expect broken_rule(booked, "ann", state => state.bookings.remove(half)) == together
 }

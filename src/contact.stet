@@ -1,0 +1,26 @@
+// A contact as it's stored. It has one status, which its sending and listening share.
+import ./agendas { Activity, Booking, Slot }
+import ./network { DishId }
+import ./pairing { Pair }
+
+pub type Status = confirmed | released
+
+pub data Contact { pair: Pair, status: Status }
+
+// A dish, and the second at which the booking starts.
+pub type BookingKey = (DishId, Int)
+
+// Returns the second at which the reply ends.
+pub fn Contact.end(self) -> Int { @pair.sending.period.end + @pair.round_trip_seconds }
+
+// Returns the bookings that the contact has while it's confirmed. The wait for the reply has none.
+pub fn Contact.bookings(self, spacecraft: Str, id: Str) -> List<(BookingKey, Booking)> {
+  var rows: List<(BookingKey, Booking)> = [booking_for(@pair.sending, :sending, spacecraft, id)]
+  for leg in @pair.listening { rows.push(booking_for(leg, :listening, spacecraft, id)) }
+  rows
+}
+
+fn booking_for(slot: Slot, activity: Activity, spacecraft: Str, id: Str) -> (BookingKey, Booking) {
+  booking = Booking { period: slot.period, activity, spacecraft, contact_id: id }
+  ((slot.dish, slot.period.start), booking)
+}

@@ -1,0 +1,67 @@
+import tasks
+import server/scenarios { hour, wait }
+import ./scenes { book, Network, slot_at, with_network }
+
+test "a command from Madrid is answered at Goldstone" with scenarios {
+  with_network((Network { ann, .. }) => {
+    body = `{"earliest_start":"2027-03-02T06:00:00+01:00","sending_seconds":3601}`
+    booked = ann.post("/spacecraft/juno/contacts", body)
+    expect booked.status() == 201 and booked.text_at("status") == "confirmed"
+    expect slot_at(booked, "sending") == "madrid 05:00:00-06:00:01"
+    expect booked.json_at("listening")
+      == `[{"station":"goldstone","dish":"main","start":"2027-03-02T11:00:00Z","end":"2027-03-02T12:00:01Z"}]`
+    expect ann.get("/spacecraft/juno/contacts/{booked.text_at("id")}").body == booked.body
+  })
+}
+
+test "reception is handed over with the overlap that was asked for" with scenarios {
+  with_network((Network { ann, .. }) => {
+    body =
+      `{"earliest_start":"2027-03-02T01:00:00Z","sending_seconds":10800,"overlap_seconds":3601}`
+    expect ann.post("/spacecraft/juno/contacts", body).text_at("error") == "no_antenna_time"
+
+    booked = ann.post("/spacecraft/juno/contacts", body.replace("3601", "300"))
+    expect slot_at(booked, "listening.0") == "madrid 07:00:00-09:00:00"
+    expect slot_at(booked, "listening.1") == "goldstone 08:55:00-10:00:00"
+  })
+}
+
+test "another mission can use the time between, once the dish has turned" with scenarios {
+  with_network((Network { ann, bo, .. }) => {
+    expect slot_at(book(ann, "juno", 0, 0, 1), "listening.0") == "madrid 06:00:00-07:00:00"
+    expect book(bo, "lucy", 1, 1, 1).text_at("error") == "no_antenna_time"
+
+    between = book(bo, "lucy", 0, 5, 1)
+    expect slot_at(between, "sending") == "madrid 01:10:00-02:10:00"
+    expect slot_at(between, "listening.0") == "madrid 02:10:00-03:10:00"
+  })
+}
+
+test "a request that can't be met says why" with scenarios {
+  with_network((Network { scheduler, ann, .. }) => {
+    expect book(ann, "lucy", 0, 0, 1).status() == 404
+    expect book(scheduler, "juno", 0, 0, 1).status() == 403
+    expect book(ann, "juno", 1, 0, 1).status() == 400
+    expect book(ann, "juno", 0, 31 * 24 + 1, 1).status() == 400
+    expect book(ann, "juno", 0, 0, each(0, 25)).status() == 400
+    expect book(ann, "juno", 48, 50, 1).text_at("error") == "no_round_trip"
+    expect book(ann, "juno", 19, 30, 1).text_at("error") == "no_antenna_time"
+
+    wait(16 * hour)
+    expect book(ann, "juno", 0, 1, 1).text_at("error") == "too_late"
+    expect slot_at(book(ann, "juno", 0, 31 * 24, 1), "sending").starts_with("madrid 01:10:0")
+  })
+}
+
+test "when two missions ask for the same dish at once, only one gets it" with scenarios {
+  with_network((Network { ann, bo, .. }) => {
+    statuses = simulate(only: [], () => {
+      tasks.map(
+        [(ann, "juno"), (bo, "lucy")],
+        ((planner, name)) => book(planner, name, 2, 2, 1).status(),
+      )
+    })
+
+    expect statuses.sorted() == [201, 409]
+  })
+}
