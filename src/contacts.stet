@@ -9,6 +9,7 @@ import ./agendas { Slot }
 import ./contact { Contact, Status }
 import ./handover { OverlapSeconds }
 import ./network { day, Name }
+import ./paging { PageQuery }
 import ./pairing { Pair, SendingSeconds, Wanted }
 import ./periods { Period }
 import ./state { database, State }
@@ -17,6 +18,8 @@ import ./times { second_of, Time, timestamp_of }
 pub fn add_routes(edit router: http.Router<Text>) {
   router.write("POST /spacecraft/:spacecraft/contacts", book_contact)
   router.read("GET /spacecraft/:spacecraft/contacts/:id", show_contact)
+  router.read("GET /spacecraft/:spacecraft/contacts", list_contacts)
+  router.write("POST /spacecraft/:spacecraft/contacts/:id/release", release_contact)
 }
 
 // These bound the work of one change, which other writers wait for.
@@ -122,5 +125,43 @@ fn show_contact(
   database.read(request, state => {
     access.check_sees_spacecraft(state, caller.id, caller.role, spacecraft)
     contact_view(spacecraft, id, error.found(state.contacts.get((spacecraft, id))))
+  })
+}
+
+data ContactPage { contacts: List<ContactView>, next: Text? }
+ContactPage is Json { writes_null = true }
+
+// The most recently booked comes first.
+fn list_contacts(
+  caller: SignedIn<Text>,
+  request: Request,
+  spacecraft: Name,
+  query: PageQuery,
+) -> ContactPage {
+  database.read(request, state => {
+    access.check_sees_spacecraft(state, caller.id, caller.role, spacecraft)
+    rows = state.contacts.all().under(spacecraft).reversed()
+    page = rows.page(query.cursor, query.limit, ((_, id), contact) => {
+      contact_view(spacecraft, id, contact)
+    })
+
+    ContactPage { contacts: page.items, next: page.next }
+  })
+}
+
+fn release_contact(
+  caller: SignedIn<Text>,
+  request: Request,
+  spacecraft: Name,
+  id: Str,
+) -> Response {
+  database.write(request, caller, (state, tx) => {
+    access.check_sees_spacecraft(state, tx.user_id, tx.role, spacecraft)
+    contact = error.found(state.contacts.get((spacecraft, id)))
+    if contact.status is :confirmed and contact.end() <= tx.now.seconds() {
+      fail error.conflict("That contact is over.", code: "finished")
+    }
+
+    http.json_of(200, contact_view(spacecraft, id, state.release(spacecraft, id)))
   })
 }

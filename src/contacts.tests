@@ -1,6 +1,6 @@
 import tasks
 import server/scenarios { hour, wait }
-import ./scenes { book, Network, slot_at, with_network }
+import ./scenes { book, Network, release, slot_at, with_network }
 
 test "a command from Madrid is answered at Goldstone" with scenarios {
   with_network((Network { ann, .. }) => {
@@ -63,5 +63,39 @@ test "when two missions ask for the same dish at once, only one gets it" with sc
     })
 
     expect statuses.sorted() == [201, 409]
+  })
+}
+
+test "a release frees both the sending and the listening" with scenarios {
+  with_network((Network { scheduler, ann, bo }) => {
+    booked = book(ann, "juno", 5, 5, 1)
+    expect release(bo, booked).status() == 404
+    for start in [5, 11] { expect book(bo, "lucy", start, start, 1).status() == 409 }
+
+    expect release(each(ann, scheduler), booked).text_at("status") == "released"
+    for start in [5, 11] { expect book(bo, "lucy", start, start, 1).status() == 201 }
+  })
+}
+
+test "releasing a contact again doesn't free the time of the one that replaced it" with scenarios {
+  with_network((Network { ann, bo, .. }) => {
+    first = book(ann, "juno", 5, 5, 1)
+    _ = release(ann, first)
+    second = book(ann, "juno", 5, 5, 1)
+    expect release(ann, first).status() == 200
+    expect book(bo, "lucy", 5, 5, 1).status() == 409
+
+    listed = ann.get("/spacecraft/juno/contacts")
+    expect listed.json_at("contacts.0") == second.body
+    expect listed.text_at("contacts.1.status") == "released" and listed.int_at("contacts.size") == 2
+  })
+}
+
+test "a contact can be released while its reply is on the way, but not afterward" with scenarios {
+  with_network((Network { ann, .. }) => {
+    (early, late) = (book(ann, "juno", 0, 0, 1), book(ann, "juno", 4, 4, 1))
+    wait(22 * hour)  // It's just after 07:00.
+    expect release(ann, early).text_at("error") == "finished"
+    expect release(ann, late).status() == 200
   })
 }

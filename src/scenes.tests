@@ -101,3 +101,11 @@ pub fn slot_at(reply: Reply, path: Str) -> Text {
   (start, end) = (reply.text_at("{path}.start"), reply.text_at("{path}.end"))
   "{reply.text_at("{path}.station")} {start[11..19]}-{end[11..19]}"
 }
+
+// Releases the contact that's shown in `booked`.
+pub fn release(client: TestClient, booked: Reply) -> Reply {
+  client.post(
+    "/spacecraft/{booked.text_at("spacecraft")}/contacts/{booked.text_at("id")}/release",
+    "",
+  )
+}

@@ -69,11 +69,20 @@ pub State is saved_state.Stored {
       tx.role >= scheduler_role or same_network,
     )
 
-    by_planner = contacts.all_changes(before.contacts, ((name, _), _, _) => {
-      before.planners.has((name, tx.user_id))
+    by_planner = contacts.all_changes(before.contacts, ((name, _), earlier, _) => {
+      before.planners.has((name, tx.user_id)) or (tx.role >= scheduler_role and earlier is not none)
     })
 
     tx.guard_rule("only a spacecraft's planners book for it", by_planner)
+
+    only_released = contacts.all_changes(before.contacts, (_, earlier, later) => {
+      match earlier {
+        none => later?.status == :confirmed
+        some(contact) => later == some(Contact { ..contact, status: :released })
+      }
+    })
+
+    tx.guard_rule("a contact is never moved or removed, only released", only_released)
 
     // A booking only changes along with its contact's status, and then all of them are checked.
     together = contacts.all_changes(before.contacts, (key, _, contact) => {
@@ -134,5 +143,15 @@ pub fn State.confirm(edit self, spacecraft: Str, id: Str, pair: Pair) -> Contact
   contact = Contact { pair, status: :confirmed }
   for (place, booking) in contact.bookings(spacecraft, id) { @bookings.insert(place, booking) }
   @contacts.insert((spacecraft, id), contact)
+  contact
+}
+
+// Releasing a contact again does nothing, since its time may be someone else's by then.
+pub fn State.release(edit self, spacecraft: Str, id: Str) -> Contact {
+  var contact = @contacts.get((spacecraft, id)) else panic("the caller has found the contact")
+  if contact.status is :released { return contact }
+  for (place, _) in contact.bookings(spacecraft, id) { @bookings.remove(place) }
+  contact.status = :released
+  @contacts.put((spacecraft, id), contact)
   contact
 }

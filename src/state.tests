@@ -77,7 +77,36 @@ test "a contact can't be confirmed with half of its bookings, or lose half later
     state.bookings.remove(half)
   })
 
-  var booked = juno_network()
-  confirm_at(edit booked, "a", 1_000)
-  expect broken_rule(booked, "ann", state => state.bookings.remove(half)) == together
+  expect broken_rule(with_one_contact(), "ann", state => state.bookings.remove(half)) == together
+}
+
+fn with_one_contact() -> State {
+  var state = juno_network()
+  confirm_at(edit state, "a", 1_000)
+  state
+}
+
+test "only the spacecraft's planners or the scheduler release a contact" {
+  before = with_one_contact()
+  expect broken_rule(before, each("ann", "scheduler"), state => { _ = state.release("juno", "a") })
+    == ""
+  expect broken_rule(before, "bo", state => { _ = state.release("juno", "a") })
+    == "only a spacecraft's planners book for it"
+}
+
+test "a contact can't be released with half of its bookings" {
+  before = with_one_contact()
+  half = (madrid, each(1_000, 6_000))
+  expect together == broken_rule(before, "ann", state => {
+    _ = state.release("juno", "a")
+    state.bookings.put(half, before.bookings.get(half) else panic("it was booked"))
+  })
+}
+
+test "a contact is never moved or removed" {
+  rule = "a contact is never moved or removed, only released"
+  moved = Contact { pair: pair_at(2_000), status: :confirmed }
+  before = with_one_contact()
+  expect broken_rule(before, "ann", state => state.contacts.put(("juno", "a"), moved)) == rule
+  expect broken_rule(before, "ann", state => state.contacts.remove(("juno", "a"))) == rule
 }
