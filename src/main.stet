@@ -12,6 +12,7 @@ import server/saved_state
 import ./accounts
 import ./contacts
 import ./forecasts
+import ./schedules
 import ./spacecraft
 import ./state { database, scheduler_role }
 import ./stations
@@ -20,6 +21,7 @@ fn add_routes(edit router: http.Router<Text>) {
   accounts.add_routes(edit router)
   contacts.add_routes(edit router)
   forecasts.add_routes(edit router)
+  schedules.add_routes(edit router)
   spacecraft.add_routes(edit router)
   stations.add_routes(edit router)
   router.health("/healthz", () => true)

@@ -14,6 +14,8 @@ fn set_up_mission(name: Str) -> Customer {
   expect put_passes(scheduler, name, "madrid/dss-63", [(0, 9_000)]).status() == 200
   expect put_round_trips(scheduler, name, [(0, 9_000, 7_200)]).status() == 200
   expect book(planner, name, 0, 700, 1).status() == 201
+  range = "from={scenes.at_hour(0)}&until={scenes.at_hour(700)}"
+  expect planner.get("/stations/madrid/schedule?{range}").status() == 200
 
   dismissal = scheduler.new_request("DELETE", "/spacecraft/{name}/planners/{name}-spare", "")
   Customer {
@@ -26,7 +28,7 @@ fn set_up_mission(name: Str) -> Customer {
 
 test "each route keeps missions apart" with scenarios {
   set_time_limit(5m)
-  access_test.run(with_server, set_up_mission)
+  access_test.run(with_server, set_up_mission, [:shared_reply("GET /stations/:station/schedule")])
 }
 
 test "no sequence of requests breaks a rule" (seed: request_search.Seed) with scenarios {

@@ -23,10 +23,14 @@ pub ContactIndexes is store.Indexes<(Text, Text), Contact> {
   }
 }
 
-pub data BookingIndexes { contact: store.Index<Text> }
+pub data BookingIndexes { contact: store.Index<Text>, station_by_start: store.Index<(Text, Int)> }
 
 pub BookingIndexes is store.Indexes<BookingKey, Booking> {
-  fn add_keys(edit self, _key: BookingKey, booking: Booking) { @contact.add(booking.contact_id) }
+  fn add_keys(edit self, key: BookingKey, booking: Booking) {
+    (dish, start) = key
+    @contact.add(booking.contact_id)
+    @station_by_start.add((dish.station, start))
+  }
 }
 
 pub type State {
@@ -110,6 +114,11 @@ fn State.has_just_its_bookings(self, key: (Text, Text), contact: Contact) -> Boo
 }
 
 // ## Reading
+
+pub fn State.has_station(self, station: Str) -> Bool {
+  first = @dishes.all().from(DishId { station, name: "" }).limit(1).keys().first()
+  first?.station == station
+}
 
 pub fn State.visible_periods(self, spacecraft: Str, dish: DishId) -> List<Period> {
   if @visibility.get((spacecraft, dish)) is some(found) { found.periods } else { [] }
