@@ -103,7 +103,7 @@ fn find_pair(state: State, spacecraft: Str, wanted: Wanted, now: Int) -> Pair {
     fail error.conflict("That time has passed.", code: "too_late")
   }
 
-  round_trips = error.found(state.spacecraft.get(spacecraft)).round_trips
+  round_trips = state.round_trips(spacecraft)
   if not round_trips.any(round_trip => wanted.fits_in(round_trip.period)) {
     fail error.conflict(
       "No one round trip has been supplied for the whole of the sending.",

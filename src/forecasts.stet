@@ -4,6 +4,7 @@ import json { Json }
 import server/http { Request, Response, SignedIn, Staff }
 import server/verbs { Verbs }
 import ./access
+import ./conflicts
 import ./network { DishId, Name, RoundTrip, RoundTripSeconds, Spacecraft, Visibility }
 import ./periods { Period }
 import ./state { database }
@@ -76,6 +77,8 @@ fn save_visibility(
       )
     }
 
+    affected = conflicts.out_of_sight(state, spacecraft, id, conflicts.from_now(tx.now.seconds()))
+    if not affected.is_empty() { return conflicts.refusal(affected) }
     http.json_of(200, visibility_json(visible))
   })
 }
@@ -97,7 +100,7 @@ fn round_trips_json(round_trips: [RoundTrip]) -> RoundTripsJson {
 fn show_round_trips(caller: SignedIn<Text>, request: Request, spacecraft: Name) -> RoundTripsJson {
   database.read(request, state => {
     access.check_sees_spacecraft(state, caller.id, caller.role, spacecraft)
-    round_trips_json(error.found(state.spacecraft.get(spacecraft)).round_trips)
+    round_trips_json(state.round_trips(spacecraft))
   })
 }
 
@@ -116,6 +119,8 @@ fn save_round_trips(
   database.write(request, caller, (state, tx) => {
     access.check_sees_spacecraft(state, tx.user_id, tx.role, spacecraft)
     state.spacecraft.put(spacecraft, Spacecraft { round_trips })
+    affected = conflicts.mistimed(state, spacecraft, tx.now.seconds())
+    if not affected.is_empty() { return conflicts.refusal(affected) }
     http.json_of(200, round_trips_json(round_trips))
   })
 }

@@ -28,6 +28,12 @@ pub type Pair {
 
 pub Pair is store.Row
 
+pub fn Pair.agrees_with(self, round_trips: [RoundTrip]) -> Bool {
+  round_trips.any(supplied => {
+    supplied.period.contains(@sending.period) and supplied.seconds == @round_trip_seconds
+  })
+}
+
 // Returns a period that includes every second which a pair for this request could use.
 pub fn Wanted.horizon(self, round_trips: [RoundTrip]) -> Period {
   longest = round_trips.map(round_trip => round_trip.seconds).max() else 0

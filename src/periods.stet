@@ -7,6 +7,10 @@ pub fn Period.has(self, second: Int) -> Bool { @start <= second < @end }
 
 pub fn Period.contains(self, other: Period) -> Bool { @start <= other.start and other.end <= @end }
 
+pub fn Period.widened(self, seconds: Size) -> Period {
+  Period { start: @start - seconds, end: @end + seconds }
+}
+
 pub spec fn includes(periods: [Period], second: Int) -> Bool {
   any period in periods { period.start <= second < period.end }
 }

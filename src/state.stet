@@ -3,7 +3,7 @@ import server/saved_state { Tx }
 import server/store
 import ./agendas { Agenda, Booking }
 import ./contact { BookingKey, Contact, Status }
-import ./network { Dish, DishId, Planner, Spacecraft, Visibility }
+import ./network { Dish, DishId, Planner, RoundTrip, Spacecraft, TurningSeconds, Visibility }
 import ./pairing { max_sending_seconds, Pair }
 import ./periods { Period }
 
@@ -120,6 +120,14 @@ pub fn State.has_station(self, station: Str) -> Bool {
   first?.station == station
 }
 
+pub fn State.turning_seconds(self, dish: DishId) -> TurningSeconds {
+  @dishes.get(dish)?.turning_seconds else panic("dishes are never removed")
+}
+
+pub fn State.round_trips(self, spacecraft: Str) -> List<RoundTrip> {
+  @spacecraft.get(spacecraft)?.round_trips else panic("spacecraft are never removed")
+}
+
 pub fn State.visible_periods(self, spacecraft: Str, dish: DishId) -> List<Period> {
   if @visibility.get((spacecraft, dish)) is some(found) { found.periods } else { [] }
 }
@@ -134,9 +142,8 @@ pub fn State.bookings_during(self, dish: DishId, range: Period) -> List<Booking>
 pub fn State.agendas(self, spacecraft: Str, range: Period, now: Int) -> List<Agenda> {
   @visibility.all().under(spacecraft).map(row => {
     (_, dish) = row.key()
-    turning_seconds = @dishes.get(dish)?.turning_seconds else panic("dishes are never removed")
-    with_turns = Period { start: range.start - turning_seconds, end: range.end + turning_seconds }
-    booked = @bookings_during(dish, with_turns)
+    turning_seconds = @turning_seconds(dish)
+    booked = @bookings_during(dish, range.widened(turning_seconds))
     Agenda { dish, spacecraft, now, turning_seconds, visible: row.value().periods, booked }
   })
 }

@@ -1,6 +1,5 @@
 // These tests break each rule in `State.rules` on purpose. The routes never do, so nothing else
 // would notice if a rule were weakened or removed.
-import ./network { RoundTrip }
 import ./pairing { Wanted }
 
 const madrid = DishId { station: "madrid", name: "dss-63" }
@@ -50,7 +49,7 @@ fn pair_at(start: Int) -> Pair {
   starts = Period { start, end: start + 1 }
   wanted = Wanted { starts, sending_seconds: 100, overlap_seconds: 1 }
   state = juno_network()
-  round_trips = state.spacecraft.get("juno")?.round_trips else panic("Juno is there")
+  round_trips = state.round_trips("juno")
   pairing.earliest_pair(wanted, round_trips, state.agendas("juno", first_day, 0))
     else panic("it fits")
 }

@@ -3,6 +3,7 @@ import json { Json }
 import server/http { Request, Response, SignedIn, Staff }
 import server/verbs { Verbs }
 import ./access
+import ./conflicts
 import ./network { Dish, DishId, Name, TurningSeconds }
 import ./paging { PageQuery }
 import ./state { database }
@@ -36,9 +37,13 @@ fn save_dish(
   dish: Name,
   body: DishBody,
 ) -> Response {
-  database.write(request, caller, (state, _) => {
+  database.write(request, caller, (state, tx) => {
     id = DishId { station, name: dish }
     state.dishes.put(id, Dish { turning_seconds: body.turning_seconds })
+
+    now = tx.now.seconds()
+    affected = conflicts.crowded(state, id, conflicts.from_now(now), now)
+    if not affected.is_empty() { return conflicts.refusal(affected) }
     http.json_of(200, DishView { station, dish, turning_seconds: body.turning_seconds })
   })
 }

@@ -1,0 +1,70 @@
+import tasks
+import server/scenarios { hour, Reply, wait }
+import ./scenes { book, Network, put_dish, put_passes, put_round_trips, release, with_network }
+
+fn is_refused_for(reply: Reply, booked: [Reply]) -> Bool {
+  ids = booked.map(contact => {
+    ContactId { spacecraft: contact.text_at("spacecraft"), id: contact.text_at("id") }
+  })
+
+  reply.status() == 409 and reply.json_at("contacts") == json.encode(ids)
+}
+
+test "visibility can't be taken from a contact until it's released" with scenarios {
+  with_network((Network { scheduler, ann, bo }) => {
+    booked = book(ann, "juno", 5, 5, 1)
+    _ = book(bo, "lucy", 1, 1, 1)
+    expect is_refused_for(put_passes(scheduler, "juno", "madrid/main", [(0, 5), (6, 9)]), [booked])
+    expect is_refused_for(put_passes(scheduler, "juno", "goldstone/main", []), [booked])
+    expect ann.get("/spacecraft/juno/visibility/goldstone/main").int_at("periods.size") == 1
+    expect put_passes(scheduler, "juno", "madrid/main", [(5, 6)]).status() == 200
+
+    _ = release(scheduler, booked)
+    expect put_passes(scheduler, "juno", "goldstone/main", []).status() == 200
+  })
+}
+
+test "the round trip of a contact can't be changed or withdrawn" with scenarios {
+  with_network((Network { scheduler, ann, .. }) => {
+    booked = book(ann, "juno", 5, 5, 1)
+    expect is_refused_for(put_round_trips(scheduler, "juno", [(0, 48, 21_601)]), [booked])
+    expect is_refused_for(put_round_trips(scheduler, "juno", [(6, 48, 21_600)]), [booked])
+    expect put_round_trips(scheduler, "juno", [(5, 6, 21_600), (6, 48, 21_601)]).status() == 200
+  })
+}
+
+test "a turning time can only grow into the gaps between spacecraft" with scenarios {
+  with_network((Network { scheduler, ann, bo }) => {
+    for start in [0, 1] { expect book(ann, "juno", start, start, 1).status() == 201 }
+    between = book(bo, "lucy", 3, 3, 1)
+    expect put_dish(scheduler, "madrid", "main", 3_600).status() == 200
+    expect is_refused_for(put_dish(scheduler, "madrid", "main", 3_601), [between])
+    expect ann.get("/dishes").int_at("dishes.2.turning_seconds") == 3_600
+  })
+}
+
+test "what's over doesn't hold the scheduler back, but a reply on its way does" with scenarios {
+  with_network((Network { scheduler, ann, bo }) => {
+    booked = book(ann, "juno", 5, 5, 1)
+    _ = book(bo, "lucy", 2, 2, 1)
+
+    wait(22 * hour)  // It's just after 07:00.
+    expect put_passes(scheduler, "juno", "madrid/main", []).status() == 200
+    expect put_dish(scheduler, "madrid", "main", 86_400).status() == 200
+    expect is_refused_for(put_round_trips(scheduler, "juno", []), [booked])
+
+    wait(5 * hour)
+    expect put_round_trips(scheduler, "juno", []).status() == 200
+  })
+}
+
+test "of a booking and a forecast that rules it out, just one is accepted" with scenarios {
+  with_network((Network { scheduler, ann, .. }) => {
+    statuses = simulate(only: [], () => tasks.map_index(2, i => {
+      if i == 0 { return book(ann, "juno", 5, 5, 1).status() }
+      put_passes(scheduler, "juno", "goldstone/main", []).status()
+    }))
+
+    expect statuses == [201, 409] or statuses == [409, 200]
+  })
+}
