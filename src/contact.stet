@@ -13,6 +13,12 @@ pub type BookingKey = (DishId, Int)
 // Returns the second at which the reply ends.
 pub fn Contact.end(self) -> Int { @pair.sending.period.end + @pair.round_trip_seconds }
 
+pub fn Contact.dishes(self) -> Set<DishId> {
+  var dishes = Set.of(@pair.listening.map(leg => leg.dish))
+  dishes.add(@pair.sending.dish)
+  dishes
+}
+
 // Returns the bookings that the contact has while it's confirmed. The wait for the reply has none.
 pub fn Contact.bookings(self, spacecraft: Str, id: Str) -> List<(BookingKey, Booking)> {
   var rows: List<(BookingKey, Booking)> = [booking_for(@pair.sending, :sending, spacecraft, id)]

@@ -2,6 +2,7 @@
 import server/saved_state { Tx }
 import server/store
 import ./agendas { Agenda, Booking }
+import ./conflicts
 import ./contact { BookingKey, Contact, Status }
 import ./network { Dish, DishId, Planner, RoundTrip, Spacecraft, TurningSeconds, Visibility }
 import ./pairing { max_sending_seconds, Pair }
@@ -99,7 +100,47 @@ pub State is saved_state.Stored {
       })
 
     tx.guard_rule("sending and listening are confirmed or released together", together)
+
+    // A new contact can break each of the rest, and so can a new figure from the scheduler.
+    now = tx.now.seconds()
+    in_sight = all_dishes_used(before, after, (name, dish, span) => {
+      conflicts.out_of_sight(after, name, dish, span).is_empty()
+    })
+      and visibility.all_changes(before.visibility, ((name, dish), _, _) => {
+        conflicts.out_of_sight(after, name, dish, conflicts.from_now(now)).is_empty()
+      })
+
+    tx.guard_rule("a dish is booked only while it can see the spacecraft", in_sight)
+
+    has_room = all_dishes_used(before, after, (_, dish, span) => {
+      conflicts.crowded(after, dish, span, now).is_empty()
+    })
+      and dishes.all_changes(before.dishes, (dish, _, _) => {
+        conflicts.crowded(after, dish, conflicts.from_now(now), now).is_empty()
+      })
+
+    tx.guard_rule("a dish has one contact at a time, and time to turn", has_room)
+
+    on_time = contacts.all_changes(before.contacts, ((name, _), _, later) => {
+      later is not some(Contact { pair, status: :confirmed })
+        or pair.agrees_with(after.round_trips(name))
+    })
+      and spacecraft.all_changes(before.spacecraft, (name, _, _) => {
+        conflicts.mistimed(after, name, now).is_empty()
+      })
+
+    tx.guard_rule("a contact has the round trip that was supplied", on_time)
   }
+}
+
+// Tests each dish of each newly confirmed contact, given its spacecraft and its time from first to
+// last.
+fn all_dishes_used(before: State, after: State, rule: fn(Str, DishId, Period) -> Bool) -> Bool {
+  after.contacts.all_changes(before.contacts, ((name, _), _, later) => {
+    contact = later else return true
+    span = Period { start: contact.pair.sending.period.start, end: contact.end() }
+    contact.status is :released or contact.dishes().all(dish => rule(name, dish, span))
+  })
 }
 
 fn State.status_of(self, booking: Booking) -> Status? {

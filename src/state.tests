@@ -109,3 +109,57 @@ test "a contact is never moved or removed" {
   expect broken_rule(before, "ann", state => state.contacts.put(("juno", "a"), moved)) == rule
   expect broken_rule(before, "ann", state => state.contacts.remove(("juno", "a"))) == rule
 }
+
+test "a dish is booked only while it can see the spacecraft" {
+  rule = "a dish is booked only while it can see the spacecraft"
+  seen = Visibility {
+    periods: [each(Period { start: 1_001, end: 9_000 }, Period { start: 0, end: 6_099 })],
+  }
+
+  expect broken_rule(
+    with_one_contact(),
+    "scheduler",
+    state => state.visibility.put(("juno", madrid), seen),
+  ) == rule
+
+  var before = juno_network()
+  before.visibility.put(("juno", madrid), seen)
+  expect broken_rule(before, "ann", state => confirm_at(edit state, "a", 1_000)) == rule
+}
+
+const one_at_a_time = "a dish has one contact at a time, and time to turn"
+
+test "a dish has one contact at a time" {
+  before = with_one_contact()
+  expect broken_rule(before, "ann", state => confirm_at(edit state, "b", each(900, 1_100))) == ""
+  expect broken_rule(before, "ann", state => confirm_at(edit state, "b", each(901, 1_099, 6_050)))
+    == one_at_a_time
+}
+
+test "a dish has time to turn" {
+  var before = juno_network()
+  _ = before.confirm("lucy", "a", pair_at(1_000))
+  for start in [841, 1_159] {
+    expect broken_rule(before, "ann", state => confirm_at(edit state, "b", start)) == one_at_a_time
+  }
+
+  expect broken_rule(before, "ann", state => confirm_at(edit state, "b", 1_160)) == ""
+  confirm_at(edit before, "b", 1_160)
+  slower = Dish { turning_seconds: 61 }
+  expect broken_rule(before, "scheduler", state => state.dishes.put(madrid, slower))
+    == one_at_a_time
+}
+
+test "a contact has the round trip that was supplied" {
+  rule = "a contact has the round trip that was supplied"
+  farther = Spacecraft { round_trips: [RoundTrip { period: first_day, seconds: 5_001 }] }
+  expect broken_rule(
+    with_one_contact(),
+    "scheduler",
+    state => state.spacecraft.put("juno", farther),
+  ) == rule
+
+  var before = juno_network()
+  before.spacecraft.put("juno", farther)
+  expect broken_rule(before, "ann", state => confirm_at(edit state, "a", 1_000)) == rule
+}
