@@ -1,0 +1,195 @@
+// Runs generated actions on the whole server, and compares it with a plain model that counts in
+// whole hours. The model is written from the spec, and calls none of the server's code.
+import json
+import time
+import server/scenarios { hour, kill, Reply, start, TestClient, wait }
+import ./scenes { at_hour, midnight, put_dish, put_passes, put_round_trips, release, with_network }
+
+type Craft = juno | lucy
+type Station = madrid | goldstone | canberra
+type Hour = Int where 0 <= it <= 16
+type FewHours = Int where 1 <= it <= 4
+
+type Action =
+  | book(Craft, Hour, FewHours)
+  | release(FewHours)
+  | set_pass(Craft, Station, Hour, Hour)
+  | set_turning(Station, Bool)
+  | set_round_trip(Craft, FewHours)
+  | let_time_pass(FewHours)
+  | crash
+
+// Each round books first, so that the other actions have contacts to meet.
+type Rounds = List<(Craft, Hour, FewHours, Action)> where it.size <= 10
+
+data Held { station: Station, start: Int, end: Int, craft: Craft, contact: Text }
+
+// `now` is the hour that's under way. `passes` is by spacecraft, and then by station.
+data Model {
+  now: Int = -15,
+  turning: [Int; 3] = [0; 3],
+  round_trip: [Int; 2] = [6, 1],
+  passes: [[(Int, Int); 3]; 2] = [[(0, 9), (8, 17), (16, 25)]; 2],
+  held: List<Held> = [],
+  replies: List<Reply> = [],
+}
+
+fn Model.sees(self, craft: Craft, station: Station, start: Int, end: Int) -> Bool {
+  (rise, set) = @passes[Int(craft)][Int(station)]
+  rise <= start and end <= set
+}
+
+fn Model.clashes(self, held: Held, craft: Craft, start: Int, end: Int) -> Bool {
+  turn = if held.craft == craft { 0 } else { @turning[Int(held.station)] }
+  start < held.end + turn and held.start < end + turn
+}
+
+fn Model.is_free(self, craft: Craft, station: Station, start: Int, end: Int) -> Bool {
+  start > @now + @turning[Int(station)]
+    and @sees(craft, station, start, end)
+    and not @held.any(held => held.station == station and @clashes(held, craft, start, end))
+}
+
+// Dishes overlap by an hour here.
+fn Model.can_hear(self, craft: Craft, start: Int, end: Int) -> Bool {
+  any until in start + 1..end + 1 {
+    Station.all.any(station => @is_free(craft, station, start, until))
+      and (until == end or (until - 1 > start and @can_hear(craft, until - 1, end)))
+  }
+}
+
+fn Model.has_room(self, craft: Craft, start: Int, hours: Int) -> Bool {
+  arrival = start + @round_trip[Int(craft)]
+  Station.all.any(station => @is_free(craft, station, start, start + hours))
+    and @can_hear(craft, arrival, arrival + hours)
+}
+
+// Whether the station's dish has time to turn before each booking that's yet to begin.
+fn Model.can_turn(self, station: Station) -> Bool {
+  here = @held.filter(held => held.station == station)
+  here.all(
+    later => later.start <= @now or not here.any(earlier => {
+      earlier.contact != later.contact
+        and earlier.start < later.start
+        and @clashes(earlier, later.craft, later.start, later.end)
+    })
+  )
+}
+
+fn hour_at(reply: Reply, path: Str) -> Int {
+  second = time.parse(reply.text_at(path))?.seconds() else panic("it's a time")
+  expect (second - midnight) % 3_600 == 0
+  (second - midnight) / 3_600
+}
+
+fn held_at(reply: Reply, path: Str, craft: Craft) -> Held {
+  station = Station.from_name(reply.text_at("{path}.station")) else panic("it's a station")
+  (start, end) = (hour_at(reply, "{path}.start"), hour_at(reply, "{path}.end"))
+  Held { station, start, end, craft, contact: reply.text_at("id") }
+}
+
+fn Model.book(edit self, planner: TestClient, craft: Craft, first: Int, hours: Int) {
+  body = json.object()
+    .put("earliest_start", at_hour(first))
+    .put("sending_seconds", hours * 3_600)
+    .put("overlap_seconds", 3_600)
+  reply = planner.post("/spacecraft/{craft.name}/contacts", body.finish())
+  expect reply.status() == if @has_room(craft, first, hours) { 201 } else { 409 }
+  if reply.status() != 201 { return }
+
+  sending = held_at(reply, "sending", craft)
+  legs = List.filled_by(reply.int_at("listening.size"), i => held_at(reply, "listening.{i}", craft))
+  arrival = first + @round_trip[Int(craft)]
+  expect sending.start == first and sending.end == first + hours
+  expect legs[0].start == arrival and legs[legs.size - 1].end == arrival + hours
+  for i in 1..legs.size {
+    expect legs[i].start == legs[i - 1].end - 1 and legs[i].station != legs[i - 1].station
+  }
+
+  added = legs + [sending]
+  expect added.all(held => @is_free(craft, held.station, held.start, held.end))
+  @held.append(added)
+  @replies.push(reply)
+}
+
+fn Model.release(edit self, scheduler: TestClient, position: Int) {
+  booked = @replies.get(position) else return
+  own = @held.filter(held => held.contact == booked.text_at("id"))
+  is_over = not own.is_empty() and own.all(held => held.end <= @now)
+  expect release(scheduler, booked).status() == if is_over { 409 } else { 200 }
+  if not is_over { @held.retain(held => not own.has(held)) }
+}
+
+// The scheduler's new figures, which are in `changed`, have to be accepted if and only if they
+// work.
+fn Model.adopt(edit self, take changed: Model, works: Bool, reply: Reply) {
+  expect reply.status() == if works { 200 } else { 409 }
+  if works { self = changed }
+}
+
+fn Model.act(edit self, action: Action, scheduler: TestClient, planners: [TestClient]) {
+  var changed = copy self
+  match action {
+    :book(craft, first, hours) => @book(planners[Int(craft)], craft, first, hours)
+    :release(number) => @release(scheduler, number - 1)
+    :set_pass(craft, station, rise, hours) => {
+      changed.passes[Int(craft)][Int(station)] = (rise, rise + hours + 1)
+      reply = put_passes(scheduler, craft.name, "{station.name}/main", [(rise, rise + hours + 1)])
+      works = @held.all(held => {
+        held.end <= @now or changed.sees(held.craft, held.station, held.start, held.end)
+      })
+
+      @adopt(changed, works, reply)
+    }
+    :set_turning(station, is_slow) => {
+      changed.turning[Int(station)] = if is_slow { 1 } else { 0 }
+      reply = put_dish(scheduler, station.name, "main", changed.turning[Int(station)] * 3_600)
+      @adopt(changed, changed.can_turn(station), reply)
+    }
+    :set_round_trip(craft, hours) => {
+      changed.round_trip[Int(craft)] = hours
+      reply = put_round_trips(scheduler, craft.name, [(0, 48, hours * 3_600)])
+      is_awaited = @held.any(held => held.craft == craft and held.end > @now)
+      @adopt(changed, hours == @round_trip[Int(craft)] or not is_awaited, reply)
+    }
+    :let_time_pass(hours) => {
+      until = max(@now, -1) + hours
+      wait((until - @now) * hour)
+      @now = until
+    }
+    :crash => {
+      kill()
+      start([])
+    }
+  }
+}
+
+fn Model.expect_schedules(self, client: TestClient) {
+  for station in Station.all {
+    shown = client.get("/stations/{station.name}/schedule?from={at_hour(0)}")
+    listed = List.filled_by(shown.int_at("bookings.size"), i => {
+      row = "bookings.{i}"
+      (hour_at(shown, "{row}.start"), hour_at(shown, "{row}.end"), shown.text_at("{row}.contact"))
+    })
+
+    here = @held.filter(held => held.station == station)
+    expect listed == here.map(held => (held.start, held.end, held.contact)).sorted()
+  }
+}
+
+test "the server agrees with a plain model" (rounds: Rounds) with scenarios {
+  set_time_limit(120s)
+  with_network((scenes.Network { scheduler, ann, bo }) => {
+    var model = Model {}
+    for station in Station.all {
+      model.act(:set_turning(station, station == :madrid), scheduler, [])
+    }
+
+    for (craft, first, hours, other) in rounds {
+      for action in [Action.book(craft, first, hours), other] {
+        model.act(action, scheduler, [ann, bo])
+        model.expect_schedules(scheduler)
+      }
+    }
+  })
+}
