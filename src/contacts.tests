@@ -1,5 +1,5 @@
 import tasks
-import server/scenarios { hour, wait }
+import server/scenarios { hour, TestClient, wait }
 import ./scenes { book, Network, release, slot_at, with_network }
 
 test "a command from Madrid is answered at Goldstone" with scenarios {
@@ -97,5 +97,34 @@ test "a contact can be released while its reply is on the way, but not afterward
     wait(22 * hour)  // It's just after 07:00.
     expect release(ann, early).text_at("error") == "finished"
     expect release(ann, late).status() == 200
+  })
+}
+
+// Returns how many bookings of this contact are in the stations' schedules.
+fn count_bookings(client: TestClient, id: Str) -> Int {
+  ["madrid", "goldstone", "canberra"].sum(station => {
+    client.get("/stations/{station}/schedule").body.count(id)
+  })
+}
+
+test "whatever fails, a contact is whole or absent, and a retry doesn't book twice" with scenarios {
+  set_time_limit(120s)
+  with_network((Network { ann, .. }) => {
+    earlier = book(ann, "juno", 12, 12, 1)
+    retrying = ann.with_header("idempotency-key", "handover")
+    (booked, released) = simulate(() => (book(retrying, "juno", 1, 4, 3), release(ann, earlier)))
+
+    listed = ann.get("/spacecraft/juno/contacts")
+    for i in 0..listed.int_at("contacts.size") {
+      is_confirmed = listed.text_at("contacts.{i}.status") == "confirmed"
+      expected = if is_confirmed { 1 + listed.int_at("contacts.{i}.listening.size") } else { 0 }
+      expect count_bookings(ann, listed.text_at("contacts.{i}.id")) == expected
+    }
+
+    if booked.end is :status(201) { expect count_bookings(ann, booked.text_at("id")) == 3 }
+    if released.end is :status(200) { expect count_bookings(ann, earlier.text_at("id")) == 0 }
+
+    expect slot_at(book(retrying, "juno", 1, 4, 3), "sending") == "madrid 01:00:00-04:00:00"
+    expect ann.get("/spacecraft/juno/contacts").int_at("contacts.size") == 2
   })
 }
