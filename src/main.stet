@@ -19,11 +19,16 @@ import ./stations
 
 fn add_routes(edit router: http.Router<Text>) {
   accounts.add_routes(edit router)
-  contacts.add_routes(edit router)
-  forecasts.add_routes(edit router)
   schedules.add_routes(edit router)
   spacecraft.add_routes(edit router)
-  stations.add_routes(edit router)
+
+  // The largest contact has a handover every second for a day, and takes about a second to save.
+  router.with(http.Options { cpu: 10s }, group => {
+    contacts.add_routes(edit group)
+    forecasts.add_routes(edit group)
+    stations.add_routes(edit group)
+  })
+
   router.health("/healthz", () => true)
 }
 

@@ -1,0 +1,140 @@
+#!/usr/bin/env python3
+"""Runs the built server at its limits, and checks that what it confirmed outlasts a kill."""
+import http.client
+import json
+import os
+import subprocess
+import time
+from concurrent.futures import ThreadPoolExecutor
+from datetime import datetime, timezone
+
+DISHES, PERIODS, CONTACTS = 100, 1000, 10_000
+HOUR, DAY = 3600, 86_400
+ORIGIN = int(time.time()) + 2 * DAY
+LOGIN = {"name": "scheduler", "password": "a long password"}
+token = ""
+slowest = {}
+
+
+def start_server():
+    settings = {"SCHEDULER_NAME": LOGIN["name"], "SCHEDULER_PASSWORD": LOGIN["password"]}
+    with open("server.log", "a") as log:
+        server = subprocess.Popen(
+            [os.environ["PROGRAM"]], env=os.environ | settings, stdout=subprocess.PIPE, stderr=log
+        )
+    assert server.stdout.readline(), "the server didn't start"
+    return server
+
+
+def call(label, method, path, body=None, status=200):
+    connection = http.client.HTTPConnection("127.0.0.1", int(os.environ["PORT"]), timeout=60)
+    headers = {"content-type": "application/json"}
+    if token:
+        headers["authorization"] = f"Bearer {token}"
+    began = time.monotonic()
+    connection.request(method, path, body and json.dumps(body), headers)
+    response = connection.getresponse()
+    text = response.read()
+    connection.close()
+    slowest[label] = max(slowest.get(label, 0), time.monotonic() - began)
+    assert response.status == status, (label, response.status, text[:300])
+    return json.loads(text) if text else None
+
+
+def at(second):
+    return datetime.fromtimestamp(ORIGIN + second, timezone.utc).strftime("%Y-%m-%dT%H:%M:%SZ")
+
+
+def period(start, end):
+    return {"start": at(start), "end": at(end)}
+
+
+def add_spacecraft(name, round_trips):
+    call("set up", "PUT", f"/spacecraft/{name}", status=204)
+    call("set up", "PUT", f"/spacecraft/{name}/planners/scheduler", status=204)
+    call("round trips", "PUT", f"/spacecraft/{name}/round-trips", {"round_trips": round_trips})
+
+
+def put_visibility(name, dish, periods, status=200):
+    path = f"/spacecraft/{name}/visibility/array/{dish}"
+    return call("visibility", "PUT", path, {"periods": periods}, status)
+
+
+def book(label, name, first, last, seconds, status=201):
+    body = {"earliest_start": at(first), "latest_start": at(last), "sending_seconds": seconds}
+    return call(label, "POST", f"/spacecraft/{name}/contacts", body | {"overlap_seconds": 1}, status)
+
+
+def count_bookings():
+    count, cursor = 0, ""
+    while cursor is not None:
+        page = call("schedule", "GET", f"/stations/array/schedule?limit=1000&cursor={cursor}")
+        count, cursor = count + len(page["bookings"]), page["next"]
+    return count
+
+
+def search_every_period():
+    """Every pass is inside the search, and each round trip misses the passes by a little."""
+    trips = [period(i * 2600, (i + 1) * 2600) | {"seconds": 1300 + i % 2} for i in range(PERIODS)]
+    add_spacecraft("flicker", trips)
+    for dish in range(DISHES):
+        starts = [i * 2600 + dish * 10 for i in range(PERIODS)]
+        put_visibility("flicker", dish, [period(start, start + 9) for start in starts])
+    assert book("search", "flicker", 0, 31 * DAY, 5, 409)["error"] == "no_antenna_time"
+
+
+def hand_over_all_day():
+    """A day's reply goes from dish to dish every second."""
+    first = 40 * DAY
+    add_spacecraft("relay", [period(first, first + DAY) | {"seconds": 30 * DAY}])
+    for dish in range(DISHES):
+        starts = [first + 30 * DAY + i * DISHES + dish for i in range(PERIODS - 1)]
+        passes = [period(start, start + 2) for start in starts]
+        put_visibility("relay", dish, passes + [period(first, first + DAY)])
+    contact = book("handovers", "relay", first, first, DAY)
+    assert len(contact["listening"]) == DAY - 1
+    assert count_bookings() == DAY
+    call("release", "POST", f"/spacecraft/relay/contacts/{contact['id']}/release")
+
+
+def fill_one_dish():
+    """Eight clients at once ask for the first free time, and each gets a different one."""
+    first, span = 80 * DAY, 31 * DAY
+    add_spacecraft("busy", [period(first, first + span) | {"seconds": 100}])
+    put_visibility("busy", 0, [period(first, first + span)])
+
+    def book_one(number):
+        return book("booking", "busy", first + number // 50 * 3 * HOUR, first + span, 100)
+
+    with ThreadPoolExecutor(8) as clients:
+        contacts = list(clients.map(book_one, range(CONTACTS)))
+    assert len({contact["sending"]["start"] for contact in contacts}) == CONTACTS
+    assert book("booking", "busy", first, first + span, 100, 409)["error"] == "too_many_contacts"
+
+    assert len(put_visibility("busy", 0, [], 409)["contacts"]) == CONTACTS
+    trips = [period(i, i + 1) | {"seconds": 1 + i} for i in range(PERIODS - 1)]
+    trips.append(period(first, first + span) | {"seconds": 100})
+    call("round trips", "PUT", "/spacecraft/busy/round-trips", {"round_trips": trips})
+    call("dish", "PUT", "/stations/array/dishes/0", {"turning_seconds": DAY})
+    page = call("contacts", "GET", "/spacecraft/busy/contacts?limit=1000")
+    assert len(page["contacts"]) == 1000
+
+
+server = start_server()
+try:
+    token = call("set up", "POST", "/login", LOGIN)["token"]
+    for number in range(DISHES):
+        call("dish", "PUT", f"/stations/array/dishes/{number}", {"turning_seconds": 60})
+    search_every_period()
+    hand_over_all_day()
+    fill_one_dish()
+
+    server.kill()
+    server.wait()
+    server = start_server()
+    assert count_bookings() == 2 * CONTACTS
+    server.terminate()
+    assert server.wait(20) == 0, "the server didn't stop cleanly"
+finally:
+    server.kill()
+    print({label: f"{seconds * 1000:.0f} ms" for label, seconds in slowest.items()})
