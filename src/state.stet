@@ -1,12 +1,12 @@
-// The stored data, and the rules that every change to it has to pass.
+// The stored data. Every change to it has to pass the rules in rules.stet.
 import server/saved_state { Tx }
 import server/store
 import ./agendas { Agenda, Booking }
-import ./conflicts
-import ./contact { BookingKey, Contact, Status }
+import ./contact { BookingKey, Contact }
 import ./network { Dish, DishId, Planner, RoundTrip, Spacecraft, TurningSeconds, Visibility }
 import ./pairing { max_sending_seconds, Pair }
 import ./periods { Period }
+import ./rules
 
 pub const scheduler_role = 1
 
@@ -60,98 +60,7 @@ pub const database = saved_state.Database<State>.new()
 pub State is saved_state.Stored {
   keeps_members = true
 
-  // The routes refuse a bad request themselves. These rules are for the day that one has a bug.
-  fn rules(before: State, after: State, edit tx: Tx) {
-    // A new table won't compile until it's listed here.
-    State { dishes, spacecraft, visibility, planners, contacts, bookings } = after
-
-    same_network = dishes.all_changes(before.dishes, (_, _, _) => false)
-      and spacecraft.all_changes(before.spacecraft, (_, _, _) => false)
-      and visibility.all_changes(before.visibility, (_, _, _) => false)
-      and planners.all_changes(before.planners, (_, _, _) => false)
-    tx.guard_rule(
-      "only the scheduler changes the network",
-      tx.role >= scheduler_role or same_network,
-    )
-
-    by_planner = contacts.all_changes(before.contacts, ((name, _), earlier, _) => {
-      before.planners.has((name, tx.user_id)) or (tx.role >= scheduler_role and earlier is not none)
-    })
-
-    tx.guard_rule("only a spacecraft's planners book for it", by_planner)
-
-    only_released = contacts.all_changes(before.contacts, (_, earlier, later) => {
-      match earlier {
-        none => later?.status == :confirmed
-        some(contact) => later == some(Contact { ..contact, status: :released })
-      }
-    })
-
-    tx.guard_rule("a contact is never moved or removed, only released", only_released)
-
-    // A booking only changes along with its contact's status, and then all of them are checked.
-    together = contacts.all_changes(before.contacts, (key, _, contact) => {
-      contact is some(saved) and after.has_just_its_bookings(key, saved)
-    })
-      and bookings.all_changes(before.bookings, (_, removed, added) => {
-        [removed, added].all(
-          row => row is not some(booking) or after.status_of(booking) != before.status_of(booking)
-        )
-      })
-
-    tx.guard_rule("sending and listening are confirmed or released together", together)
-
-    // A new contact can break each of the rest, and so can a new figure from the scheduler.
-    now = tx.now.seconds()
-    in_sight = all_dishes_used(before, after, (name, dish, span) => {
-      conflicts.out_of_sight(after, name, dish, span).is_empty()
-    })
-      and visibility.all_changes(before.visibility, ((name, dish), _, _) => {
-        conflicts.out_of_sight(after, name, dish, conflicts.from_now(now)).is_empty()
-      })
-
-    tx.guard_rule("a dish is booked only while it can see the spacecraft", in_sight)
-
-    has_room = all_dishes_used(before, after, (_, dish, span) => {
-      conflicts.crowded(after, dish, span, now).is_empty()
-    })
-      and dishes.all_changes(before.dishes, (dish, _, _) => {
-        conflicts.crowded(after, dish, conflicts.from_now(now), now).is_empty()
-      })
-
-    tx.guard_rule("a dish has one contact at a time, and time to turn", has_room)
-
-    on_time = contacts.all_changes(before.contacts, ((name, _), _, later) => {
-      later is not some(Contact { pair, status: :confirmed })
-        or pair.agrees_with(after.round_trips(name))
-    })
-      and spacecraft.all_changes(before.spacecraft, (name, _, _) => {
-        conflicts.mistimed(after, name, now).is_empty()
-      })
-
-    tx.guard_rule("a contact has the round trip that was supplied", on_time)
-  }
-}
-
-// Tests each dish of each newly confirmed contact, given its spacecraft and its time from first to
-// last.
-fn all_dishes_used(before: State, after: State, rule: fn(Str, DishId, Period) -> Bool) -> Bool {
-  after.contacts.all_changes(before.contacts, ((name, _), _, later) => {
-    contact = later else return true
-    span = Period { start: contact.pair.sending.period.start, end: contact.end() }
-    contact.status is :released or contact.dishes().all(dish => rule(name, dish, span))
-  })
-}
-
-fn State.status_of(self, booking: Booking) -> Status? {
-  @contacts.read((booking.spacecraft, booking.contact_id), contact => contact.status)
-}
-
-fn State.has_just_its_bookings(self, key: (Text, Text), contact: Contact) -> Bool {
-  (spacecraft, id) = key
-  expected = if contact.status is :confirmed { contact.bookings(spacecraft, id) } else { [] }
-  @bookings.count_by(it => it.contact, id) == expected.size
-    and expected.all(((place, booking)) => @bookings.get(place) == some(booking))
+  fn rules(before: State, after: State, edit tx: Tx) { rules.enforce(before, after, edit tx) }
 }
 
 // ## Reading
