@@ -21,6 +21,12 @@ pub fn Contact.dishes(self) -> Set<DishId> {
 
 // Returns the bookings that the contact has while it's confirmed. The wait for the reply has none.
 pub fn Contact.bookings(self, spacecraft: Str, id: Str) -> List<(BookingKey, Booking)> {
+  claim result.size == @pair.listening.size + 1
+  claim result[0] == booking_for(@pair.sending, :sending, spacecraft, id)
+  claim every i, leg in @pair.listening {
+    result[i + 1] == booking_for(leg, :listening, spacecraft, id)
+  }
+
   var rows: List<(BookingKey, Booking)> = [booking_for(@pair.sending, :sending, spacecraft, id)]
   for leg in @pair.listening { rows.push(booking_for(leg, :listening, spacecraft, id)) }
   rows

@@ -28,11 +28,32 @@ pub data Spacecraft { round_trips: List<RoundTrip> = [] }
 
 pub data Planner { name: Text }
 
+pub spec fn takes(round_trips: [RoundTrip], sent: Int, seconds: Int) -> Bool {
+  any supplied in round_trips {
+    supplied.period.start <= sent < supplied.period.end and supplied.seconds == seconds
+  }
+}
+
 // Sorts the round trips, and joins neighbors that agree, so that sending can run across them.
 // Returns none if two of them overlap.
 pub fn tidy_round_trips(supplied: [RoundTrip]) -> List<RoundTrip>? {
+  claim if result is some(kept) {
+    every sent: Int, seconds: Int { takes(kept, sent, seconds) == takes(supplied, sent, seconds) }
+  }
+
+  claim if result is some(kept) {
+    every i in 1..kept.size { kept[i - 1].period.end <= kept[i].period.start }
+  }
+
+  sorted = supplied.sorted_by(round_trip => round_trip.period.start)
   var tidy = List<RoundTrip>()
-  for next in supplied.sorted_by(round_trip => round_trip.period.start) {
+  for done, next in sorted {
+    invariant every sent: Int, seconds: Int {
+      takes(tidy, sent, seconds) == takes(sorted[..done], sent, seconds)
+    }
+
+    invariant every i in 1..tidy.size { tidy[i - 1].period.end <= tidy[i].period.start }
+
     if edit tidy.last() is some(last) {
       if next.period.start < last.period.end { return none }
       if next.period.start == last.period.end and next.seconds == last.seconds {

@@ -1,52 +1,14 @@
-// The rules that every change to the stored data has to pass, whichever route makes it. The routes
-// refuse a bad request themselves, so these are for the day that one has a bug.
-import server/saved_state { Tx }
+// The rules that `State.rules` checks across tables. Each looks only at what a change has touched.
 import ./agendas { Booking }
 import ./conflicts { from_now }
 import ./contact { Contact, Status }
 import ./network { DishId }
 import ./periods { Period }
-import ./state { scheduler_role, State }
-
-pub inline fn enforce(before: State, after: State, edit tx: Tx) {
-  // A new table won't compile until it's listed here.
-  State { dishes, spacecraft, visibility, planners, contacts, bookings: _ } = after
-  (is_scheduler, now) = (tx.role >= scheduler_role, tx.now.seconds())
-
-  same_network = dishes.all_changes(before.dishes, (_, _, _) => false)
-    and spacecraft.all_changes(before.spacecraft, (_, _, _) => false)
-    and visibility.all_changes(before.visibility, (_, _, _) => false)
-    and planners.all_changes(before.planners, (_, _, _) => false)
-  tx.guard_rule("only the scheduler changes the network", is_scheduler or same_network)
-
-  by_planner = contacts.all_changes(before.contacts, ((name, _), earlier, _) => {
-    before.planners.has((name, tx.user_id)) or (is_scheduler and earlier is not none)
-  })
-
-  tx.guard_rule("only a spacecraft's planners book for it", by_planner)
-
-  only_released = contacts.all_changes(before.contacts, (_, earlier, later) => {
-    match earlier {
-      none => later?.status == :confirmed
-      some(contact) => later == some(Contact { ..contact, status: :released })
-    }
-  })
-
-  tx.guard_rule("a contact is never moved or removed, only released", only_released)
-  tx.guard_rule("sending and listening are confirmed or released together", is_whole(before, after))
-
-  // A new contact can break each of these, and so can a new figure from the scheduler.
-  tx.guard_rule(
-    "a dish is booked only while it can see the spacecraft",
-    is_in_sight(before, after, now),
-  )
-  tx.guard_rule("a dish has one contact at a time, and time to turn", has_room(before, after, now))
-  tx.guard_rule("a contact has the round trip that was supplied", is_on_time(before, after, now))
-}
+import ./state { State }
 
 // A booking only changes along with its contact's status, and then all of that contact's are
 // checked.
-fn is_whole(before: State, after: State) -> Bool {
+pub fn is_whole(before: State, after: State) -> Bool {
   are_contacts_whole = after.contacts.all_changes(before.contacts, ((spacecraft, id), _, later) => {
     contact = later else return false
     expected = if contact.status is :confirmed { contact.bookings(spacecraft, id) } else { [] }
@@ -65,7 +27,7 @@ fn status_of(booking: Booking, state: State) -> Status? {
   state.contacts.read((booking.spacecraft, booking.contact_id), contact => contact.status)
 }
 
-fn is_in_sight(before: State, after: State, now: Int) -> Bool {
+pub fn is_in_sight(before: State, after: State, now: Int) -> Bool {
   are_new_contacts_seen = all_dishes_used(before, after, (spacecraft, dish, span) => {
     conflicts.out_of_sight(after, spacecraft, dish, span).is_empty()
   })
@@ -76,7 +38,7 @@ fn is_in_sight(before: State, after: State, now: Int) -> Bool {
     })
 }
 
-fn has_room(before: State, after: State, now: Int) -> Bool {
+pub fn has_room(before: State, after: State, now: Int) -> Bool {
   do_new_contacts_fit = all_dishes_used(before, after, (_, dish, span) => {
     conflicts.crowded(after, dish, span, now).is_empty()
   })
@@ -86,7 +48,7 @@ fn has_room(before: State, after: State, now: Int) -> Bool {
   })
 }
 
-fn is_on_time(before: State, after: State, now: Int) -> Bool {
+pub fn is_on_time(before: State, after: State, now: Int) -> Bool {
   do_new_contacts_agree = after.contacts.all_changes(
     before.contacts,
     ((spacecraft, _), _, later) => {

@@ -1,7 +1,7 @@
-// The stored data. Every change to it has to pass the rules in rules.stet.
+// The stored data, and the rules that every change to it has to pass.
 import server/saved_state { Tx }
 import server/store
-import ./agendas { Agenda, Booking }
+import ./agendas { Agenda, Booking, Slot }
 import ./contact { BookingKey, Contact }
 import ./network { Dish, DishId, Planner, RoundTrip, Spacecraft, TurningSeconds, Visibility }
 import ./pairing { max_sending_seconds, Pair }
@@ -60,7 +60,57 @@ pub const database = saved_state.Database<State>.new()
 pub State is saved_state.Stored {
   keeps_members = true
 
-  fn rules(before: State, after: State, edit tx: Tx) { rules.enforce(before, after, edit tx) }
+  // The routes refuse a bad request themselves. These rules are for the day that one has a bug.
+  fn rules(before: State, after: State, edit tx: Tx) {
+    // A new table won't compile until it's listed here.
+    State { dishes, spacecraft, visibility, planners, contacts, bookings: _ } = after
+    (is_scheduler, now) = (tx.role >= scheduler_role, tx.now.seconds())
+
+    same_network = dishes.all_changes(before.dishes, (_, _, _) => false)
+      and spacecraft.all_changes(before.spacecraft, (_, _, _) => false)
+      and visibility.all_changes(before.visibility, (_, _, _) => false)
+      and planners.all_changes(before.planners, (_, _, _) => false)
+    kept_network =
+      tx.keeps_rule("only the scheduler changes the network", is_scheduler or same_network)
+    proved require kept_network
+
+    by_planner = contacts.all_changes(before.contacts, ((name, _), earlier, _) => {
+      before.planners.has((name, tx.user_id)) or (is_scheduler and earlier is not none)
+    })
+
+    kept_by_planner = tx.keeps_rule("only a spacecraft's planners book for it", by_planner)
+    proved require kept_by_planner
+
+    only_released = contacts.all_changes(before.contacts, (_, earlier, later) => {
+      match earlier {
+        none => later?.status == :confirmed
+        some(contact) => later == some(Contact { ..contact, status: :released })
+      }
+    })
+
+    kept_only_released =
+      tx.keeps_rule("a contact is never moved or removed, only released", only_released)
+    proved require kept_only_released
+
+    tx.guard_rule(
+      "sending and listening are confirmed or released together",
+      rules.is_whole(before, after),
+    )
+
+    // A new contact can break each of these, and so can a new figure from the scheduler.
+    tx.guard_rule(
+      "a dish is booked only while it can see the spacecraft",
+      rules.is_in_sight(before, after, now),
+    )
+    tx.guard_rule(
+      "a dish has one contact at a time, and time to turn",
+      rules.has_room(before, after, now),
+    )
+    tx.guard_rule(
+      "a contact has the round trip that was supplied",
+      rules.is_on_time(before, after, now),
+    )
+  }
 }
 
 // ## Reading
@@ -105,18 +155,44 @@ pub fn State.count_unfinished(self, spacecraft: Str, now: Int) -> Int {
 
 // ## Changing contacts
 
+spec fn State.holds(self, slot: Slot, id: Str) -> Bool {
+  @bookings.row((slot.dish, slot.period.start)) is some(booking)
+    and booking.period == slot.period
+    and booking.contact_id == id
+}
+
 pub fn State.confirm(edit self, spacecraft: Str, id: Str, pair: Pair) -> Contact {
+  claim @holds(pair.sending, id) and every leg in pair.listening { @holds(leg, id) }
+
   contact = Contact { pair, status: :confirmed }
-  for (place, booking) in contact.bookings(spacecraft, id) { @bookings.insert(place, booking) }
+  rows = contact.bookings(spacecraft, id)
+  for done, (place, booking) in rows {
+    invariant every i in 0..done { @bookings.row(rows[i].0) == some(rows[i].1) }
+
+    @bookings.insert(place, booking)
+  }
+
   @contacts.insert((spacecraft, id), contact)
   contact
 }
 
 // Releasing a contact again does nothing, since its time may be someone else's by then.
 pub fn State.release(edit self, spacecraft: Str, id: Str) -> Contact {
+  claim result.status is :released and @contacts.row((spacecraft, id)) == some(result)
+  claim if (old @contacts).row((spacecraft, id)) is some(Contact { pair, status: :confirmed }) {
+    not @holds(pair.sending, id) and every leg in pair.listening { not @holds(leg, id) }
+  }
+
   var contact = @contacts.get((spacecraft, id)) else panic("the caller has found the contact")
   if contact.status is :released { return contact }
-  for (place, _) in contact.bookings(spacecraft, id) { @bookings.remove(place) }
+
+  rows = contact.bookings(spacecraft, id)
+  for done, (place, _) in rows {
+    invariant every i in 0..done { @bookings.row(rows[i].0) is none }
+
+    @bookings.remove(place)
+  }
+
   contact.status = :released
   @contacts.put((spacecraft, id), contact)
   contact
