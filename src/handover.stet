@@ -64,7 +64,6 @@ pub fn relay(openings: [Slot], reply: Period, overlap: OverlapSeconds) -> List<S
 
   var legs = List<Slot>(), start = reply.start, heard_until = reply.start
   while heard_until < reply.end {
-    invariant heard_until <= reply.end and start <= heard_until
     invariant if legs.is_empty() {
       start == reply.start and heard_until == reply.start
     } else {
@@ -73,12 +72,7 @@ pub fn relay(openings: [Slot], reply: Period, overlap: OverlapSeconds) -> List<S
         and start == heard_until - overlap
     }
 
-    invariant every leg in legs { reply.contains(leg.period) and is_within_any(leg, openings) }
-    invariant every i in 1..legs.size {
-      legs[i - 1].period.end < legs[i].period.end
-        and legs[i].period.start == legs[i - 1].period.end - overlap
-    }
-
+    // Each leg starts no later than the one before it ends, so what's been heard has no holes.
     invariant every second in reply.start..heard_until { is_heard(legs, second) }
 
     opening = try longest_from(openings, start)

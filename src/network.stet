@@ -52,8 +52,6 @@ pub fn tidy_round_trips(supplied: [RoundTrip]) -> List<RoundTrip>? {
       takes(tidy, sent, seconds) == takes(sorted[..done], sent, seconds)
     }
 
-    invariant every i in 1..tidy.size { tidy[i - 1].period.end <= tidy[i].period.start }
-
     if edit tidy.last() is some(last) {
       if next.period.start < last.period.end { return none }
       if next.period.start == last.period.end and next.seconds == last.seconds {

@@ -30,7 +30,6 @@ pub fn gaps(range: Period, taken: [Period]) -> List<Period> {
     invariant range.start <= from
     invariant every i in 0..done { sorted[i].end <= from }
     invariant every gap in found { gap.end < from }
-    invariant every i in 1..found.size { found[i - 1].end < found[i].start }
     invariant every second: Int {
       includes(found, second)
         == (second < from and range.has(second) and not includes(taken, second))

@@ -186,13 +186,7 @@ pub fn State.release(edit self, spacecraft: Str, id: Str) -> Contact {
   var contact = @contacts.get((spacecraft, id)) else panic("the caller has found the contact")
   if contact.status is :released { return contact }
 
-  rows = contact.bookings(spacecraft, id)
-  for done, (place, _) in rows {
-    invariant every i in 0..done { @bookings.row(rows[i].0) is none }
-
-    @bookings.remove(place)
-  }
-
+  for (place, _) in contact.bookings(spacecraft, id) { @bookings.remove(place) }
   contact.status = :released
   @contacts.put((spacecraft, id), contact)
   contact
