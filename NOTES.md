@@ -14,3 +14,14 @@
 4. My sending and listening are confirmed together and released together, even through a crash.
 5. The time between sending and listening stays available: a request that fits is never refused for lack of a dish.
 6. Only the scheduler changes the network's figures. Only my spacecraft's planners book for it, and only they or the scheduler release its contacts.
+
+## Other rules
+- A dish needs no turning time between two contacts with the same spacecraft.
+- A new booking starts more than the dish's turning time from now, since an idle dish may be pointing anywhere.
+- Reception is handed over as few times as possible. Where several dishes could serve, the one that stays free longest is chosen.
+- Sending is never handed over, so one dish has to see all of it.
+- A contact can be released until its reply has ended, and that takes all of it off the schedules, even a part that's past. Releasing it again changes nothing.
+- New visibility has to cover each booking that hasn't ended. New round trips have to keep the figure for each contact whose reply hasn't ended. A longer turning time has to fit before each booking that hasn't begun.
+- A dismissed planner's contacts stay, as they belong to the mission.
+- Every day has 86,400 seconds, so a leap second inside a round trip isn't allowed for.
+- Stations, dishes, spacecraft, accounts and past contacts are never deleted. To retire a dish, empty its visibility.

@@ -1,3 +1,74 @@
 # Deep Space Antenna Time
 
-An HTTP service that books antenna time for distant spacecraft, as SPEC.md describes.
+An HTTP service that books antenna time for distant spacecraft. The network's scheduler supplies when each dish can see each spacecraft, the signal's round trips and the dishes' turning times. A mission's planner asks for a contact, and gets the earliest sending period whose reply can be heard, together with the listening for it, which may be on other continents and handed from dish to dish. The wait in between stays free for others.
+
+## Running it
+
+    stet build
+    SCHEDULER_NAME=scheduler SCHEDULER_PASSWORD='a long password' tmp/main
+
+It listens on 127.0.0.1:8080, or on `HOST` and `PORT`, and keeps its data in data/, or in `DATA`. The first start with a `SCHEDULER_NAME` makes that account. In another shell:
+
+```sh
+api=http://127.0.0.1:8080
+token() { curl -s $api/$1 --json "$2" | sed 's/.*"token":"\([^"]*\)".*/\1/'; }
+scheduler=$(token login '{"name":"scheduler","password":"a long password"}')
+ann=$(token join '{"name":"ann","password":"another password"}')
+put() { curl -s -X PUT -H "Authorization: Bearer $scheduler" $api/$1 --json "$2"; }
+
+put spacecraft/new-horizons
+put spacecraft/new-horizons/planners/ann
+put spacecraft/new-horizons/round-trips \
+  '{"round_trips":[{"start":"2035-01-01T00:00:00Z","end":"2035-01-02T00:00:00Z","seconds":54000}]}'
+for pass in madrid,00,09 goldstone,08,17 canberra,16,23; do
+  IFS=, read station rise set <<< $pass
+  put stations/$station/dishes/main '{"turning_seconds":600}'
+  put spacecraft/new-horizons/visibility/$station/main \
+    '{"periods":[{"start":"2035-01-01T'$rise':00:00Z","end":"2035-01-01T'$set':00:00Z"}]}'
+done
+
+curl -s -H "Authorization: Bearer $ann" $api/spacecraft/new-horizons/contacts --json \
+  '{"earliest_start":"2035-01-01T00:00:00Z","latest_start":"2035-01-01T06:00:00Z","sending_seconds":10800,"overlap_seconds":300}'
+curl -s -H "Authorization: Bearer $ann" $api/stations/canberra/schedule
+```
+
+Madrid sends from 00:00 to 03:00. Goldstone listens from 15:00 to 17:00, and Canberra from 16:55 to 18:00.
+
+## Routes
+
+| Route | Who | What |
+|-|-|-|
+| `POST /join`, `POST /login` | anyone | `{name, password}` gives a bearer `token`, which `POST /logout` ends |
+| `PUT /stations/:station/dishes/:dish` | scheduler | `{turning_seconds}` adds or changes a dish |
+| `PUT /spacecraft/:spacecraft` | scheduler | adds a spacecraft |
+| `PUT`, `DELETE /spacecraft/:spacecraft/planners/:name` | scheduler | adds or dismisses a planner |
+| `PUT /spacecraft/:spacecraft/visibility/:station/:dish` | scheduler | `{periods: [{start, end}]}` replaces the list |
+| `PUT /spacecraft/:spacecraft/round-trips` | scheduler | `{round_trips: [{start, end, seconds}]}` replaces the list. A signal sent in that period is back `seconds` later |
+| `POST /spacecraft/:spacecraft/contacts` | its planners | `{earliest_start, latest_start, sending_seconds, overlap_seconds}` books a contact. With no `latest_start` the time is exact, and the overlap is 60 if it's left out |
+| `POST /spacecraft/:spacecraft/contacts/:id/release` | its planners, scheduler | releases the sending and the listening |
+| `GET /spacecraft/:spacecraft`, and its `/visibility/:station/:dish`, `/round-trips`, `/contacts` and `/contacts/:id` | its planners, scheduler | what's stored. The most recently booked contact comes first |
+| `GET /stations/:station/schedule?from=&until=` | any planner, scheduler | every mission's bookings there, in order. `from` is now if it's left out |
+| `GET /dishes` | any planner, scheduler | the network's dishes |
+| `GET /healthz` | anyone | whether it's up |
+
+- Times are RFC 3339, in whole seconds, and a period leaves out its end. The name of a station, dish or spacecraft is up to 64 of `a-z`, `0-9`, `-` and `_`, and any other gets 404.
+- Dishes, contacts and schedules come in pages. Pass `limit` (100, at most 1,000), and the reply's `next` as `cursor`.
+- An error is `{error, message}`. A contact that can't be booked gets 409 with `no_antenna_time`, `no_round_trip`, `too_late` or `too_many_contacts`. Figures that would spoil confirmed contacts get 409 `contacts_affected`, with those `contacts`.
+- To retry a booking safely, send the same `idempotency-key` header.
+- Sending, turning and an overlap each take up to a day, and a round trip up to 30 days. A request's starts span up to 31 days. A spacecraft has up to 1,000 round trips, 100 dishes with 1,000 periods each, and 10,000 unfinished contacts.
+
+NOTES.md has the open questions and the smaller rules.
+
+## What's proved, and what isn't
+
+**Proved, for every input:**
+- A contact's listening runs from the start of its sending to the end, both shifted by exactly its round trip, with exactly its overlap at each handover.
+- A contact that the search finds has the length and overlap that were asked for, starts when it was allowed to, and has a round trip that's supplied for all of its sending. Every second of its reply is heard.
+- The search uses a dish only while it can see the spacecraft, and never during a booking or the turn before or after another spacecraft's. That's of the figures and bookings that it's given. Fetching those from the store is only tested.
+- A dish counts as free at every other second, from its turning time after now. Merging visibility periods or round trips changes no second's figure.
+- Confirming books the sending and all of the listening, and releasing leaves none of them booked to the contact.
+- Only the scheduler changes dishes, spacecraft, forecasts and planners. Only a spacecraft's planners book for it, and only they or the scheduler release. A contact is never moved or removed. These trust the library's sign-in and store.
+
+**Checked on every change,** which is refused if it fails: a contact has all of its bookings or none, and no booking that's yet to begin is out of sight, shares a dish with another contact, lacks time to turn or has the wrong round trip. The checks themselves are only tested.
+
+**Only tested:** that a request which fits is never refused, and gets the earliest start (against a search of every second); that a handover is between two different dishes; the schedules, the JSON and the scheduler's refusals (against a plain model); who may read what; and races, crashes and disk faults. test/largest.py runs the built server at the limits above.
