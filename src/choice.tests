@@ -1,0 +1,104 @@
+// Which dish a contact gets, where several could serve. A time such as "05T09:30" is in January
+// 2035.
+import json
+import server/scenarios { Reply, TestClient }
+import ./scenes { add_mission, list_body, log_in, put_dish, release, with_server }
+
+fn january(time: Str) -> Text { "2035-01-{time}:00Z" }
+
+// Adds a dish that turns in 600 seconds, and sees the spacecraft for one pass.
+fn add_pass(client: TestClient, spacecraft: Str, dish: Str, start: Str, end: Str) {
+  (station, name) = dish.cut('/')
+  expect put_dish(client, station, name else panic("it has a slash"), 600).status() == 200
+  pass = json.object().put("start", january(start)).put("end", january(end)).finish()
+  saved = client.put("/spacecraft/{spacecraft}/visibility/{dish}", list_body("periods", [pass]))
+  expect saved.status() == 200
+}
+
+// The client is the scheduler, and plans for Juno and Lucy, whose round trips are both 2 hours.
+fn with_missions(scene: fn(TestClient)) {
+  with_server(() => {
+    client = log_in("scheduler")
+    month = `{"start":"2035-01-01T00:00:00Z","end":"2035-02-01T00:00:00Z","seconds":7200}`
+    for spacecraft in ["juno", "lucy"] {
+      add_mission(client, spacecraft, ["scheduler"])
+      saved = client.put("/spacecraft/{spacecraft}/round-trips", list_body("round_trips", [month]))
+      expect saved.status() == 200
+    }
+
+    scene(client)
+  })
+}
+
+// Only madrid/a sees Lucy.
+fn book_lucy(client: TestClient, start: Str) {
+  add_pass(client, "lucy", "madrid/a", "01T00:00", "31T23:59")
+  body = json.object().put("earliest_start", january(start)).put("sending_seconds", 1_800)
+  expect client.post("/spacecraft/lucy/contacts", body.finish()).status() == 201
+}
+
+fn describe(booked: Reply, path: Str) -> Text {
+  fields = ["station", "dish", "start", "end"].map(name => booked.text_at("{path}.{name}"))
+  "{fields[0]}/{fields[1]} {fields[2][11..16]}-{fields[3][11..16]}"
+}
+
+// Juno asks to send for an hour at exactly 01:00, and then again with a window. Both requests have
+// to get these slots, of which the first is the sending.
+fn expect_slots(client: TestClient, slots: List<Text>) {
+  exact = `"earliest_start":"2035-01-01T01:00:00Z","sending_seconds":3600,"overlap_seconds":300`
+  for window in ["", `,"latest_start":"2035-01-01T06:00:00Z"`] {
+    booked = client.post("/spacecraft/juno/contacts", "\{{exact}{window}}")
+    legs = List.filled_by(booked.int_at("listening.size"), i => describe(booked, "listening.{i}"))
+    expect [describe(booked, "sending")] + legs == slots
+    expect release(client, booked).status() == 200
+  }
+}
+
+test "the dish that sees the spacecraft longest is booked" with scenarios {
+  with_missions(client => {
+    add_pass(client, "juno", "madrid/a", "01T00:00", "01T05:00")
+    add_pass(client, "juno", "madrid/b", "01T00:00", "01T09:00")
+    expect_slots(client, ["madrid/b 01:00-02:00", "madrid/b 03:00-04:00"])
+  })
+}
+
+test "a dish is free only until it must turn for another spacecraft" with scenarios {
+  (lucy_sends, dish) = each(("01T09:05", "madrid/b"), ("01T09:15", "madrid/a"))
+  with_missions(client => {
+    add_pass(client, "juno", "madrid/a", "01T00:00", "01T12:00")
+    add_pass(client, "juno", "madrid/b", "01T00:00", "01T09:00")
+    book_lucy(client, lucy_sends)
+    expect_slots(client, ["{dish} 01:00-02:00", "{dish} 03:00-04:00"])
+  })
+}
+
+test "a booking that's days ahead still counts against a dish" with scenarios {
+  with_missions(client => {
+    add_pass(client, "juno", "madrid/a", "01T00:00", "20T00:00")
+    add_pass(client, "juno", "madrid/b", "01T00:00", "10T00:00")
+    book_lucy(client, "05T00:00")
+    expect_slots(client, ["madrid/b 01:00-02:00", "madrid/b 03:00-04:00"])
+  })
+}
+
+test "a reply is handed to the dish that stays free longest" with scenarios {
+  with_missions(client => {
+    add_pass(client, "juno", "madrid/a", "01T00:00", "01T03:30")
+    add_pass(client, "juno", "goldstone/a", "01T03:15", "01T08:00")
+    add_pass(client, "juno", "goldstone/b", "01T03:20", "01T11:00")
+    expect_slots(client, [
+      "madrid/a 01:00-02:00",
+      "madrid/a 03:00-03:30",
+      "goldstone/b 03:25-04:00",
+    ])
+  })
+}
+
+test "dishes that stay free equally long go by station, and then by name" with scenarios {
+  with_missions(client => {
+    add_pass(client, "juno", "madrid/a", "01T00:00", "01T09:00")
+    add_pass(client, "juno", "madrid/b", "01T00:00", "01T09:00")
+    add_pass(client, "juno", "goldstone/b", "01T02:30", "01T09:00")
+    expect_slots(client, ["madrid/a 01:00-02:00", "goldstone/b 03:00-04:00"])
+  })
+}
