@@ -26,6 +26,10 @@ pub spec fn Agenda.is_free(self, second: Int) -> Bool {
   }
 }
 
+pub spec fn Agenda.is_free_during(self, start: Int, end: Int) -> Bool {
+  every second in start..end { @is_free(second) }
+}
+
 // Returns the longest periods within `range` that a new contact could have.
 pub fn Agenda.free_periods(self, range: Period) -> List<Period> {
   claim every second: Int {

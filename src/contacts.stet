@@ -98,7 +98,7 @@ fn book_contact(
   })
 }
 
-fn find_pair(state: State, spacecraft: Str, wanted: Wanted, now: Int) -> Pair {
+pub fn find_pair(state: State, spacecraft: Str, wanted: Wanted, now: Int) -> Pair {
   if wanted.starts.end - 1 <= now {
     fail error.conflict("That time has passed.", code: "too_late")
   }

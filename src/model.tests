@@ -64,6 +64,17 @@ fn Model.has_room(self, craft: Craft, start: Int, hours: Int) -> Bool {
     and @can_hear(craft, arrival, arrival + hours)
 }
 
+// Returns the hour at which the station's dish stops being free, if it's wanted from `start` on.
+fn Model.free_until(self, craft: Craft, station: Station, start: Int) -> Int {
+  var end = start
+  while @is_free(craft, station, start, end + 1) { end += 1 }
+  end
+}
+
+fn Model.best_station(self, craft: Craft, start: Int) -> Station? {
+  Station.all.min_by(station => (-@free_until(craft, station, start), station.name))
+}
+
 // Whether the station's dish has time to turn before each booking that's yet to begin.
 fn Model.can_turn(self, station: Station) -> Bool {
   here = @held.filter(held => held.station == station)
@@ -108,6 +119,7 @@ fn Model.book(edit self, planner: TestClient, craft: Craft, first: Int, hours: I
 
   added = legs + [sending]
   expect added.all(held => @is_free(craft, held.station, held.start, held.end))
+  expect added.all(held => @best_station(craft, held.start) == held.station)
   @held.append(added)
   @replies.push(reply)
 }

@@ -48,8 +48,21 @@ pub fn Wanted.fits_in(self, period: Period) -> Bool {
 
 pub spec fn is_available(slot: Slot, agendas: [Agenda]) -> Bool {
   any agenda in agendas {
-    agenda.dish == slot.dish
-      and every second in slot.period.start..slot.period.end { agenda.is_free(second) }
+    agenda.dish == slot.dish and agenda.is_free_during(slot.period.start, slot.period.end)
+  }
+}
+
+// However long any dish stays free from the slot's start, the slot's own dish does too. If that
+// other dish comes first by name, the slot's stays free for at least a second more.
+pub spec fn has_best_dish(slot: Slot, agendas: [Agenda]) -> Bool {
+  start = slot.period.start
+  every rival in agendas {
+    every end: Int {
+      if start < end and rival.is_free_during(start, end) {
+        needed = if rival.dish < slot.dish { end + 1 } else { end }
+        any own in agendas { own.dish == slot.dish and own.is_free_during(start, needed) }
+      }
+    }
   }
 }
 
@@ -77,6 +90,11 @@ pub fn earliest_pair(wanted: Wanted, round_trips: [RoundTrip], agendas: [Agenda]
   claim if result is some(pair) {
     is_available(pair.sending, agendas)
       and every leg in pair.listening { is_available(leg, agendas) }
+  }
+
+  claim if result is some(pair) {
+    has_best_dish(pair.sending, agendas)
+      and every leg in pair.listening { has_best_dish(leg, agendas) }
   }
 
   openings = handover.outermost(openings_in(agendas, wanted.horizon(round_trips)))

@@ -1,6 +1,9 @@
+import ./contacts
+import ./pairing { Wanted }
+
+// ## The rules
 // These tests break each rule in `State.rules` on purpose. The routes never do, so nothing else
 // would notice if a rule were weakened or removed.
-import ./pairing { Wanted }
 
 const madrid = DishId { station: "madrid", name: "dss-63" }
 
@@ -162,4 +165,83 @@ test "a contact has the round trip that was supplied" {
   var before = juno_network()
   before.spacecraft.put("juno", farther)
   expect broken_rule(before, "ann", state => confirm_at(edit state, "a", 1_000)) == rule
+}
+
+// ## The search on drawn bookings, against a count of every second
+
+type Craft = juno | lucy
+type Second = Int where 1 <= it <= 40
+type Brief = Int where 1 <= it <= 4
+
+// With few times at which to set, dishes often stay free equally long.
+data SmallDish { rise: Brief, set: Brief, turn: Brief }
+data SmallRequest { craft: Craft, start: Second, seconds: Brief, overlap: Brief, slack: Second }
+
+// They aren't in order, and "a-b" would come before "a" if the two names were joined by a slash.
+const dish_ids = [
+  DishId { station: "b", name: "a" },
+  DishId { station: "a", name: "b" },
+  DishId { station: "a-b", name: "a" },
+  DishId { station: "a", name: "a" },
+]
+
+fn SmallDish.pass(self) -> Period { Period { start: @rise * 3, end: @set * 15 } }
+
+fn small_network(dishes: [SmallDish]) -> State {
+  var state = State {}
+  for craft in Craft.all {
+    round_trip = RoundTrip { period: Period { start: 0, end: 100 }, seconds: 3 }
+    state.spacecraft.put(craft.name, Spacecraft { round_trips: [round_trip] })
+    for i, dish in dishes {
+      state.dishes.put(dish_ids[i], Dish { turning_seconds: dish.turn - 1 })
+      state.visibility.put((craft.name, dish_ids[i]), Visibility { periods: [dish.pass()] })
+    }
+  }
+
+  state
+}
+
+// Returns the first second, from `start` on, at which the dish isn't free.
+fn SmallDish.free_until(self, craft: Craft, booked: [Booking], start: Int) -> Int {
+  var second = start
+  while @pass().has(second) and booked.all(booking => {
+    turn = if booking.spacecraft == craft.name { 0 } else { @turn - 1 }
+    not booking.period.start - turn <= second < booking.period.end + turn
+  }) {
+    second += 1
+  }
+
+  second
+}
+
+fn best_dish(state: State, dishes: [SmallDish], craft: Craft, start: Int) -> DishId? {
+  ranks = List.filled_by(dishes.size, i => {
+    booked = state.bookings.all().under(dish_ids[i]).values()
+    (-dishes[i].free_until(craft, booked, start), dish_ids[i].station, dish_ids[i].name)
+  })
+
+  ranks.min().map(((_, station, name)) => DishId { station, name })
+}
+
+fn SmallRequest.pair(self, state: State, first: Int, last: Int) -> Pair? {
+  starts = Period { start: first, end: last + 1 }
+  wanted = Wanted { starts, sending_seconds: @seconds, overlap_seconds: @overlap }
+  contacts.find_pair(state, @craft.name, wanted, now: -100) catch _ { return none }
+}
+
+test "each slot gets the dish that stays free longest, however wide the window was" (
+  dishes: [SmallDish; 4],
+  requests: [SmallRequest; 8],
+) {
+  var state = small_network(dishes)
+  for number, request in requests {
+    pair = request.pair(state, request.start, request.start + request.slack) else continue
+    for slot in pair.listening + [pair.sending] {
+      expect best_dish(state, dishes, request.craft, slot.period.start) == slot.dish
+    }
+
+    start = pair.sending.period.start
+    expect request.pair(state, start, start) == pair
+    _ = state.confirm(request.craft.name, "{number}", pair)
+  }
 }
