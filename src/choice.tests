@@ -6,13 +6,16 @@ import ./scenes { add_mission, list_body, log_in, put_dish, release, with_server
 
 fn january(time: Str) -> Text { "2035-01-{time}:00Z" }
 
+fn pass(start: Str, end: Str) -> Text {
+  json.object().put("start", january(start)).put("end", january(end)).finish()
+}
+
 // Adds a dish that turns in 600 seconds, and sees the spacecraft for one pass.
 fn add_pass(client: TestClient, spacecraft: Str, dish: Str, start: Str, end: Str) {
   (station, name) = dish.cut('/')
   expect put_dish(client, station, name else panic("it has a slash"), 600).status() == 200
-  pass = json.object().put("start", january(start)).put("end", january(end)).finish()
-  saved = client.put("/spacecraft/{spacecraft}/visibility/{dish}", list_body("periods", [pass]))
-  expect saved.status() == 200
+  body = list_body("periods", [pass(start, end)])
+  expect client.put("/spacecraft/{spacecraft}/visibility/{dish}", body).status() == 200
 }
 
 // The client is the scheduler, and plans for Juno and Lucy, whose round trips are both 2 hours.
@@ -30,11 +33,15 @@ fn with_missions(scene: fn(TestClient)) {
   })
 }
 
+fn book_half_hour(client: TestClient, spacecraft: Str, start: Str) {
+  body = json.object().put("earliest_start", january(start)).put("sending_seconds", 1_800)
+  expect client.post("/spacecraft/{spacecraft}/contacts", body.finish()).status() == 201
+}
+
 // Only madrid/a sees Lucy.
 fn book_lucy(client: TestClient, start: Str) {
   add_pass(client, "lucy", "madrid/a", "01T00:00", "31T23:59")
-  body = json.object().put("earliest_start", january(start)).put("sending_seconds", 1_800)
-  expect client.post("/spacecraft/lucy/contacts", body.finish()).status() == 201
+  book_half_hour(client, "lucy", start)
 }
 
 fn describe(booked: Reply, path: Str) -> Text {
@@ -77,6 +84,26 @@ test "a booking that's days ahead still counts against a dish" with scenarios {
     add_pass(client, "juno", "madrid/a", "01T00:00", "20T00:00")
     add_pass(client, "juno", "madrid/b", "01T00:00", "10T00:00")
     book_lucy(client, "05T00:00")
+    expect_slots(client, ["madrid/b 01:00-02:00", "madrid/b 03:00-04:00"])
+  })
+}
+
+test "a dish is free right up to its own spacecraft's next booking" with scenarios {
+  (juno_sends, dish) = each(("01T08:59", "madrid/b"), ("01T09:01", "madrid/a"))
+  with_missions(client => {
+    add_pass(client, "juno", "madrid/a", "01T00:00", "01T12:00")
+    add_pass(client, "juno", "madrid/b", "01T00:00", "01T09:00")
+    book_half_hour(client, "juno", juno_sends)
+    expect_slots(client, ["{dish} 01:00-02:00", "{dish} 03:00-04:00"])
+  })
+}
+
+test "a pass that was supplied in two parts counts as one" with scenarios {
+  with_missions(client => {
+    add_pass(client, "juno", "madrid/a", "01T00:00", "01T09:00")
+    expect put_dish(client, "madrid", "b", 600).status() == 200
+    parts = list_body("periods", [pass("01T00:00", "01T05:00"), pass("01T05:00", "01T10:00")])
+    expect client.put("/spacecraft/juno/visibility/madrid/b", parts).status() == 200
     expect_slots(client, ["madrid/b 01:00-02:00", "madrid/b 03:00-04:00"])
   })
 }

@@ -28,21 +28,27 @@ pub spec fn is_within_any(slot: Slot, openings: [Slot]) -> Bool {
   }
 }
 
-// Drops each opening that lies inside another, since the longer one can do all that it can. The
+// The opening that ends later is preferred, and in a tie, the first by station and then by dish.
+fn is_preferred(opening: Slot, other: Slot) -> Bool {
+  opening.period.end > other.period.end
+    or (opening.period.end == other.period.end and opening.dish < other.dish)
+}
+
+// Drops each opening that would never be chosen, as a preferred one has begun by its start. The
 // rest are in order of both their starts and their ends, which the other functions here rely on.
 pub fn outermost(openings: [Slot]) -> List<Slot> {
   claim every kept in result { openings.has(kept) }
 
   var kept = List<Slot>()
   for opening in openings.sorted_by(slot => (slot.period.start, -slot.period.end)) {
-    if kept.last() is some(last) and opening.period.end <= last.period.end { continue }
+    if kept.last() is some(last) and not is_preferred(opening, last) { continue }
     kept.push(opening)
   }
 
   kept
 }
 
-// Of the `outermost` openings that have begun by `second`, returns the one that lasts longest.
+// Of the `outermost` openings that have begun by `second`, returns the preferred one.
 pub fn longest_from(openings: [Slot], second: Int) -> Slot? {
   claim if result is some(found) { openings.has(found) and found.period.start <= second }
 

@@ -110,12 +110,17 @@ pub fn earliest_pair(wanted: Wanted, round_trips: [RoundTrip], agendas: [Agenda]
   none
 }
 
+// Returns when each dish is free in `range`. An opening that outlasts the range keeps its real
+// end, since that decides which dish is chosen.
 fn openings_in(agendas: [Agenda], range: Period) -> List<Slot> {
   claim every opening in result { is_available(opening, agendas) }
 
+  onward = Period { start: range.start, end: Int.max_value() }
   var openings = List<Slot>()
   for agenda in agendas {
-    for period in agenda.free_periods(range) { openings.push(Slot { dish: agenda.dish, period }) }
+    for period in agenda.free_periods(onward) {
+      if period.start < range.end { openings.push(Slot { dish: agenda.dish, period }) }
+    }
   }
 
   openings

@@ -138,13 +138,19 @@ pub fn State.bookings_during(self, dish: DishId, range: Period) -> List<Booking>
   nearby.values().filter(booking => booking.period.end > range.start)
 }
 
-// Returns an agenda for each dish that ever sees the spacecraft. It's complete within `range`.
+// Returns an agenda for each dish that ever sees the spacecraft. It's complete within `range`, and
+// for as long after that as the dish stays free.
 pub fn State.agendas(self, spacecraft: Str, range: Period, now: Int) -> List<Agenda> {
   @visibility.all().under(spacecraft).map(row => {
     (_, dish) = row.key()
     turning_seconds = @turning_seconds(dish)
-    booked = @bookings_during(dish, range.widened(turning_seconds))
-    Agenda { dish, spacecraft, now, turning_seconds, visible: row.value().periods, booked }
+    nearby = range.widened(turning_seconds)
+
+    // Only the first booking after those matters, as any turn for a later one comes after it.
+    next = @bookings.all().under(dish).from((dish, nearby.end)).limit(1).values()
+    booked = @bookings_during(dish, nearby) + next
+    visible = row.value().periods.filter(pass => pass.start < range.end)
+    Agenda { dish, spacecraft, now, turning_seconds, visible, booked }
   })
 }
 
