@@ -37,6 +37,7 @@ pub fn Agenda.free_periods(self, range: Period) -> List<Period> {
   }
 
   claim every i in 1..result.size { result[i - 1].end < result[i].start }
+  claim every period in result { not includes(result, period.end) }
 
   // An idle dish may be pointing anywhere, as when its contact has just been released.
   too_soon = Period { start: Int.min_value(), end: @now + @turning_seconds + 1 }

@@ -34,13 +34,52 @@ fn is_preferred(opening: Slot, other: Slot) -> Bool {
     or (opening.period.end == other.period.end and opening.dish < other.dish)
 }
 
+// The openings are in order of their starts, and each is preferred to all of those before it.
+pub spec fn is_ranked(openings: [Slot]) -> Bool {
+  every j in 0..openings.size {
+    every i in 0..j {
+      openings[i].period.start <= openings[j].period.start
+        and is_preferred(openings[j], openings[i])
+    }
+  }
+}
+
+// No opening that has begun by `second` is preferred to `chosen`.
+pub spec fn is_best_at(chosen: Slot, second: Int, openings: [Slot]) -> Bool {
+  every other in openings {
+    other.period.start > second or not is_preferred(other, chosen)
+  }
+}
+
+pub spec fn is_within_best(slot: Slot, openings: [Slot]) -> Bool {
+  any opening in openings {
+    opening.dish == slot.dish
+      and opening.period.contains(slot.period)
+      and is_best_at(opening, slot.period.start, openings)
+  }
+}
+
+// One of `kept` begins no later than the opening, and is at least as good.
+pub spec fn is_covered(opening: Slot, kept: [Slot]) -> Bool {
+  any other in kept {
+    other.period.start <= opening.period.start and not is_preferred(opening, other)
+  }
+}
+
 // Drops each opening that would never be chosen, as a preferred one has begun by its start. The
 // rest are in order of both their starts and their ends, which the other functions here rely on.
 pub fn outermost(openings: [Slot]) -> List<Slot> {
   claim every kept in result { openings.has(kept) }
+  claim is_ranked(result)
+  claim every opening in openings { is_covered(opening, result) }
 
+  sorted = openings.sorted_by(slot => (slot.period.start, -slot.period.end))
   var kept = List<Slot>()
-  for opening in openings.sorted_by(slot => (slot.period.start, -slot.period.end)) {
+  for done, opening in sorted {
+    invariant is_ranked(kept)
+    invariant every earlier in kept { sorted[..done].has(earlier) }
+    invariant every i in 0..done { is_covered(sorted[i], kept) }
+
     if kept.last() is some(last) and not is_preferred(opening, last) { continue }
     kept.push(opening)
   }
@@ -51,6 +90,7 @@ pub fn outermost(openings: [Slot]) -> List<Slot> {
 // Of the `outermost` openings that have begun by `second`, returns the preferred one.
 pub fn longest_from(openings: [Slot], second: Int) -> Slot? {
   claim if result is some(found) { openings.has(found) and found.period.start <= second }
+  claim if is_ranked(openings) and result is some(found) { is_best_at(found, second, openings) }
 
   begun = openings.partition_point(opening => opening.period.start <= second)
   if begun > 0 { openings[begun - 1] } else { none }
@@ -62,6 +102,10 @@ pub fn relay(openings: [Slot], reply: Period, overlap: OverlapSeconds) -> List<S
   claim if result is some(legs) { is_relay(legs, reply.start, reply.end, overlap) }
   claim if result is some(legs) {
     every leg in legs { is_within_any(leg, openings) }
+  }
+
+  claim if is_ranked(openings) and result is some(legs) {
+    every leg in legs { is_within_best(leg, openings) }
   }
 
   claim if result is some(legs) {

@@ -110,20 +110,41 @@ pub fn earliest_pair(wanted: Wanted, round_trips: [RoundTrip], agendas: [Agenda]
   none
 }
 
-// Returns when each dish is free in `range`. An opening that outlasts the range keeps its real
-// end, since that decides which dish is chosen.
+// Each run of free seconds that starts in `range` lies inside one of the dish's openings.
+spec fn is_listed(agenda: Agenda, range: Period, openings: [Slot]) -> Bool {
+  every start: Int, end: Int {
+    if range.has(start) and start < end and agenda.is_free_during(start, end) {
+      any opening in openings {
+        opening.dish == agenda.dish and opening.period.start <= start and end <= opening.period.end
+      }
+    }
+  }
+}
+
 fn openings_in(agendas: [Agenda], range: Period) -> List<Slot> {
   claim every opening in result { is_available(opening, agendas) }
+  claim every agenda in agendas { is_listed(agenda, range, result) }
 
-  onward = Period { start: range.start, end: Int.max_value() }
   var openings = List<Slot>()
-  for agenda in agendas {
-    for period in agenda.free_periods(onward) {
-      if period.start < range.end { openings.push(Slot { dish: agenda.dish, period }) }
-    }
+  for done, agenda in agendas {
+    invariant every i in 0..done { is_listed(agendas[i], range, openings) }
+
+    openings.append(openings_of(agenda, range))
   }
 
   openings
+}
+
+// An opening that outlasts the range keeps its real end, since that decides which dish is chosen.
+fn openings_of(agenda: Agenda, range: Period) -> List<Slot> {
+  claim every opening in result {
+    opening.dish == agenda.dish and agenda.is_free_during(opening.period.start, opening.period.end)
+  }
+
+  claim is_listed(agenda, range, result)
+
+  free = agenda.free_periods(Period { start: range.start, end: Int.max_value() })
+  free.filter(period => period.start < range.end).map(period => Slot { dish: agenda.dish, period })
 }
 
 fn long_enough(periods: [Period], wanted: Wanted) -> List<Period> {

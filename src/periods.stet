@@ -23,6 +23,7 @@ pub fn gaps(range: Period, taken: [Period]) -> List<Period> {
 
   // They're in order, and each is as long as it can be.
   claim every i in 1..result.size { result[i - 1].end < result[i].start }
+  claim every gap in result { not includes(result, gap.end) }
 
   sorted = taken.sorted_by(period => period.start)
   var found = List<Period>(), from = range.start
