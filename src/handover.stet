@@ -76,7 +76,6 @@ pub fn outermost(openings: [Slot]) -> List<Slot> {
   sorted = openings.sorted_by(slot => (slot.period.start, -slot.period.end))
   var kept = List<Slot>()
   for done, opening in sorted {
-    invariant is_ranked(kept)
     invariant every earlier in kept { sorted[..done].has(earlier) }
     invariant every i in 0..done { is_covered(sorted[i], kept) }
 

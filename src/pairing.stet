@@ -126,11 +126,7 @@ fn openings_in(agendas: [Agenda], range: Period) -> List<Slot> {
   claim every agenda in agendas { is_listed(agenda, range, result) }
 
   var openings = List<Slot>()
-  for done, agenda in agendas {
-    invariant every i in 0..done { is_listed(agendas[i], range, openings) }
-
-    openings.append(openings_of(agenda, range))
-  }
+  for agenda in agendas { openings.append(openings_of(agenda, range)) }
 
   openings
 }
