@@ -1,11 +1,7 @@
 # Notes
 
 ## Open questions about the spec
-- **What if the round trip changes while a command is being sent?** The scheduler supplies round trips by period of sending. No single shift would be exact across a change, so sending always lies inside one such period.
-- **What if the scheduler's new figures would spoil a confirmed contact?** They're refused, and the reply names the contacts. The scheduler releases those and sends the figures again. Nothing is moved or dropped silently.
-- **Does a request need someone's approval?** No. If it fits, it's confirmed at once: first come, first served.
-- **Can a dish send and listen at once?** Yes, for the same contact, which matters when the round trip is shorter than the sending. Two contacts never share a dish.
-- **May two dishes send to one spacecraft at once?** The spec doesn't forbid it, so two contacts may. A planner who doesn't want that asks for separate times.
+None.
 
 ## Rules that must always hold
 1. Listening covers my whole reply, shifted by exactly the supplied round trip, and dishes overlap at each handover.
@@ -14,13 +10,22 @@
 4. My sending and listening are confirmed together and released together, even through a crash.
 5. The time between sending and listening stays available: a request that fits is never refused for lack of a dish.
 6. Only the scheduler changes the network's figures. Only my spacecraft's planners book for it, and only they or the scheduler release its contacts.
+7. Of the dishes that could serve, I get the one that stays free longest.
+8. On the same schedule, two requests that get the same sending time, with the same overlap, get the same dishes, however wide their windows were.
 
 ## Other rules
+- A request needs no approval. If it fits, it's confirmed at once: first come, first served.
+- Sending always lies inside one of the periods for which a round trip is supplied, since no single shift would be exact across a change.
+- A dish may send and listen at once for the same contact, which matters when the round trip is shorter than the sending.
+- Two contacts may send to one spacecraft at once, from different dishes. A planner who doesn't want that asks for separate times.
 - A dish needs no turning time between two contacts with the same spacecraft.
 - A new booking starts more than the dish's turning time from now, since an idle dish may be pointing anywhere.
-- Reception is handed over as few times as possible. Where several dishes could serve, the one that stays free longest is chosen.
+- Reception is handed over as few times as possible.
+- The dish is chosen for the sending and for each listening period, each judged from its own start. A dish stays free until it loses sight of the spacecraft, reaches its next booking or must begin turning for another spacecraft's, however far ahead that is.
+- Among dishes that stay free until the same second, the first by station name is chosen, and then by dish name. Names are compared byte by byte, so `dss-10` comes before `dss-9`.
 - Sending is never handed over, so one dish has to see all of it.
 - A contact can be released until its reply has ended, and that takes all of it off the schedules, even a part that's past. Releasing it again changes nothing.
+- New figures that would spoil a confirmed contact are refused, and the reply names the contacts. The scheduler releases those and sends the figures again. Nothing is moved or dropped silently.
 - New visibility has to cover each booking that hasn't ended. New round trips have to keep the figure for each contact whose reply hasn't ended. A longer turning time has to fit before each booking that hasn't begun.
 - A dismissed planner's contacts stay, as they belong to the mission.
 - Every day has 86,400 seconds, so a leap second inside a round trip isn't allowed for.

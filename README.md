@@ -57,18 +57,18 @@ Madrid sends from 00:00 to 03:00. Goldstone listens from 15:00 to 17:00, and Can
 - To retry a booking safely, send the same `idempotency-key` header.
 - Sending, turning and an overlap each take up to a day, and a round trip up to 30 days. A request's starts span up to 31 days. A spacecraft has up to 1,000 round trips, 100 dishes with 1,000 periods each, and 10,000 unfinished contacts.
 
-NOTES.md has the open questions and the smaller rules.
+NOTES.md has the smaller rules, such as which dish is chosen.
 
 ## What's proved, and what isn't
 
 **Proved, for every input:**
 - A contact's listening runs from the start of its sending to the end, both shifted by exactly its round trip, with exactly its overlap at each handover.
 - A contact that the search finds has the length and overlap that were asked for, starts when it was allowed to, and has a round trip that's supplied for all of its sending. Every second of its reply is heard.
-- The search uses a dish only while it can see the spacecraft, and never during a booking or the turn before or after another spacecraft's. That's of the figures and bookings that it's given. Fetching those from the store is only tested.
+- The search uses a dish only while it can see the spacecraft, and never during a booking or the turn before or after another spacecraft's. The sending and each listening period get the dish that stays free longest from their own start, and in a tie, the first by station and then by dish. All that is of the figures and bookings that the search is given. Fetching those from the store, including each dish's next booking, is only tested.
 - A dish counts as free at every other second, from its turning time after now. Merging visibility periods or round trips changes no second's figure.
 - Confirming books the sending and all of the listening, and releasing leaves none of them booked to the contact.
 - Only the scheduler changes dishes, spacecraft, forecasts and planners. Only a spacecraft's planners book for it, and only they or the scheduler release. A contact is never moved or removed. These trust the library's sign-in and store.
 
 **Checked on every change,** which is refused if it fails: a contact has all of its bookings or none, and no booking that's yet to begin is out of sight, shares a dish with another contact, lacks time to turn or has the wrong round trip. The checks themselves are only tested.
 
-**Only tested:** that a request which fits is never refused, and gets the earliest start (against a search of every second); that a handover is between two different dishes; the schedules, the JSON and the scheduler's refusals (against a plain model); who may read what; and races, crashes and disk faults. test/largest.py runs the built server at the limits above.
+**Only tested:** that a request which fits is never refused, and gets the earliest start (against a search of every second); that an exact request gets the same dishes as a wider one with the same sending time (on drawn bookings in the store); that a handover is between two different dishes; the schedules, the JSON and the scheduler's refusals (against a plain model); who may read what; and races, crashes and disk faults. test/largest.py runs the built server at the limits above.
