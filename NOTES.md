@@ -27,6 +27,7 @@ None.
 - A contact can be released until its reply has ended, and that takes all of it off the schedules, even a part that's past. Releasing it again changes nothing.
 - New figures that would spoil a confirmed contact are refused, and the reply names the contacts. The scheduler releases those and sends the figures again. Nothing is moved or dropped silently.
 - New visibility has to cover each booking that hasn't ended. New round trips have to keep the figure for each contact whose reply hasn't ended. A longer turning time has to fit before each booking that hasn't begun.
+- If the clock is set back, what was over counts as unfinished again, and holds its dishes even where newer figures wouldn't allow it. A new request is judged by today's figures, and isn't refused because an older booking doesn't fit them.
 - A dismissed planner's contacts stay, as they belong to the mission.
 - Every day has 86,400 seconds, so a leap second inside a round trip isn't allowed for.
 - Stations, dishes, spacecraft, accounts and past contacts are never deleted. To retire a dish, empty its visibility.

@@ -1,6 +1,7 @@
 // The rules that `State.rules` checks across tables. Each looks only at what a change has touched.
+// A new contact isn't blamed for the bookings around it, which may date from other figures.
 import ./agendas { Booking }
-import ./conflicts { from_now }
+import ./conflicts { ContactId, from_now }
 import ./contact { Contact, Status }
 import ./network { DishId }
 import ./periods { Period }
@@ -28,8 +29,8 @@ fn status_of(booking: Booking, state: State) -> Status? {
 }
 
 pub fn is_in_sight(before: State, after: State, now: Int) -> Bool {
-  are_new_contacts_seen = all_dishes_used(before, after, (spacecraft, dish, span) => {
-    conflicts.out_of_sight(after, spacecraft, dish, span).is_empty()
+  are_new_contacts_seen = all_dishes_used(before, after, (contact, dish, span) => {
+    not conflicts.out_of_sight(after, contact.spacecraft, dish, span).has(contact)
   })
 
   are_new_contacts_seen
@@ -39,13 +40,32 @@ pub fn is_in_sight(before: State, after: State, now: Int) -> Bool {
 }
 
 pub fn has_room(before: State, after: State, now: Int) -> Bool {
-  do_new_contacts_fit = all_dishes_used(before, after, (_, dish, span) => {
-    conflicts.crowded(after, dish, span, now).is_empty()
+  do_new_contacts_fit = all_dishes_used(before, after, (contact, dish, span) => {
+    is_clear_of_others(after, contact, dish, span)
   })
 
   do_new_contacts_fit and after.dishes.all_changes(before.dishes, (dish, _, _) => {
     conflicts.crowded(after, dish, from_now(now), now).is_empty()
   })
+}
+
+// Whether each of the contact's bookings on the dish is apart from every other contact's, with time
+// to turn. They all have to be inside `span`.
+fn is_clear_of_others(state: State, contact: ContactId, dish: DishId, span: Period) -> Bool {
+  turning_seconds = state.turning_seconds(dish)
+  var own_end = Int.min_value(), others_end = Int.min_value()
+  for booking in state.bookings_during(dish, span.widened(turning_seconds)) {
+    if booking.contact_id == contact.id {
+      if booking.period.start < others_end { return false }
+      own_end = max(own_end, booking.period.end)
+    } else {
+      turn = if booking.spacecraft == contact.spacecraft { 0 } else { turning_seconds }
+      if booking.period.start - turn < own_end { return false }
+      others_end = max(others_end, booking.period.end + turn)
+    }
+  }
+
+  true
 }
 
 pub fn is_on_time(before: State, after: State, now: Int) -> Bool {
@@ -62,12 +82,16 @@ pub fn is_on_time(before: State, after: State, now: Int) -> Bool {
   })
 }
 
-// Tests each dish of each newly confirmed contact, given its spacecraft and its time from first to
-// last.
-fn all_dishes_used(before: State, after: State, rule: fn(Str, DishId, Period) -> Bool) -> Bool {
-  after.contacts.all_changes(before.contacts, ((spacecraft, _), _, later) => {
+// Tests each dish of each newly confirmed contact, given the contact's time from first to last.
+fn all_dishes_used(
+  before: State,
+  after: State,
+  rule: fn(ContactId, DishId, Period) -> Bool,
+) -> Bool {
+  after.contacts.all_changes(before.contacts, ((spacecraft, id), _, later) => {
     contact = later else return true
     span = Period { start: contact.pair.sending.period.start, end: contact.end() }
-    contact.status is :released or contact.dishes().all(dish => rule(spacecraft, dish, span))
+    contact.status is :released
+      or contact.dishes().all(dish => rule(ContactId { spacecraft, id }, dish, span))
   })
 }

@@ -187,8 +187,7 @@ const dish_ids = [
 
 fn SmallDish.pass(self) -> Period { Period { start: @rise * 3, end: @set * 15 } }
 
-fn small_network(dishes: [SmallDish]) -> State {
-  var state = State {}
+fn put_small_figures(edit state: State, dishes: [SmallDish]) {
   for craft in Craft.all {
     round_trip = RoundTrip { period: Period { start: 0, end: 100 }, seconds: 3 }
     state.spacecraft.put(craft.name, Spacecraft { round_trips: [round_trip] })
@@ -197,8 +196,6 @@ fn small_network(dishes: [SmallDish]) -> State {
       state.visibility.put((craft.name, dish_ids[i]), Visibility { periods: [dish.pass()] })
     }
   }
-
-  state
 }
 
 // Returns the first second, from `start` on, at which the dish isn't free.
@@ -233,7 +230,8 @@ test "each slot gets the dish that stays free longest, however wide the window w
   dishes: [SmallDish; 4],
   requests: [SmallRequest; 8],
 ) {
-  var state = small_network(dishes)
+  var state = State {}
+  put_small_figures(edit state, dishes)
   for number, request in requests {
     pair = request.pair(state, request.start, request.start + request.slack) else continue
     for slot in pair.listening + [pair.sending] {
@@ -243,5 +241,25 @@ test "each slot gets the dish that stays free longest, however wide the window w
     start = pair.sending.period.start
     expect request.pair(state, start, start) == pair
     _ = state.confirm(request.craft.name, "{number}", pair)
+  }
+}
+
+// The figures change with no regard for what's booked, as they may once that's in the past.
+test "the rules accept each pair that the search finds, whatever was booked under other figures" (
+  rounds: [([SmallDish; 4], [SmallRequest; 3]); 4],
+) {
+  var state = State {}
+  for craft in Craft.all {
+    state.planners.put((craft.name, "ann"), Planner { name: "ann" })
+  }
+
+  for (dishes, requests) in rounds {
+    put_small_figures(edit state, dishes)
+    for request in requests {
+      pair = request.pair(state, request.start, request.start + request.slack) else continue
+      (craft, id) = (request.craft.name, "{state.contacts.size()}")
+      expect broken_rule(state, "ann", after => { _ = after.confirm(craft, id, pair) }) == ""
+      _ = state.confirm(craft, id, pair)
+    }
   }
 }
