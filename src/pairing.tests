@@ -65,19 +65,20 @@ fn SmallDish.is_free_during(self, start: Int, end: Int) -> Bool {
   every second in start..end { @is_free(second) }
 }
 
-// Whether the dishes can hear the seconds from `start` to `end`, with a handover at any second.
-fn can_hear(dishes: [SmallDish], start: Int, end: Int, overlap: Int) -> Bool {
-  var leg_starts = Set.of([start])
+// Returns the fewest legs in which the dishes can hear the seconds from `start` to `end`, with a
+// handover at any second, or none if they can't.
+fn fewest_legs(dishes: [SmallDish], start: Int, end: Int, overlap: Int) -> Int? {
+  var legs_before = Map.of_pairs([(start, 0)]), totals = List<Int>()
   for from in start..end {
-    if not leg_starts.has(from) { continue }
+    count = (legs_before.get(from) else continue) + 1
     for until in from + 1..=end {
       if not dishes.any(dish => dish.is_free_during(from, until)) { continue }
-      if until == end { return true }
-      leg_starts.add(until - overlap)
+      if until == end { totals.push(count) }
+      legs_before[until - overlap] = min(count, legs_before.get(until - overlap) else count)
     }
   }
 
-  false
+  totals.min()
 }
 
 fn SmallDish.agenda(self, name: Str) -> Agenda {
@@ -92,7 +93,7 @@ fn SmallDish.agenda(self, name: Str) -> Agenda {
   Agenda { ..agenda(name, visible, booked), turning_seconds: @turn }
 }
 
-test "the pair is the earliest that fits, and there's none only if none fits" (
+test "the pair is the earliest that fits, in the fewest legs, and is none only if none fits" (
   dishes: [SmallDish; 4],
   first: Brief,
   spread: Second,
@@ -105,7 +106,7 @@ test "the pair is the earliest that fits, and there's none only if none fits" (
     arrival = start + if start < change { trips.0 } else { trips.1 }
     not start < change < start + seconds
       and dishes.any(dish => dish.is_free_during(start, start + seconds))
-      and can_hear(dishes, arrival, arrival + seconds, overlap)
+      and fewest_legs(dishes, arrival, arrival + seconds, overlap) is not none
   })
 
   round_trips = [
@@ -120,5 +121,7 @@ test "the pair is the earliest that fits, and there's none only if none fits" (
   expect pair?.sending.period.start == expected
   if pair is some(Pair { listening, .. }) {
     expect every i in 1..listening.size { listening[i].dish != listening[i - 1].dish }
+    arrival = listening[0].period.start
+    expect fewest_legs(dishes, arrival, arrival + seconds, overlap) == listening.size
   }
 }

@@ -167,15 +167,22 @@ test "a contact has the round trip that was supplied" {
   expect broken_rule(before, "ann", state => confirm_at(edit state, "a", 1_000)) == rule
 }
 
-// ## The search on drawn bookings, against a count of every second
+// ## The search on drawn bookings, against a count of every step
+// A step is a second, or else a quarter of a day, so that bookings are as long as they can be.
+
+table Scale | step: Int {
+  short     | 1
+  long      | 21_600
+}
 
 type Craft = juno | lucy
-type Second = Int where 1 <= it <= 40
+type Step = Int where 1 <= it <= 40
 type Brief = Int where 1 <= it <= 4
 
-// With few times at which to set, dishes often stay free equally long.
-data SmallDish { rise: Brief, set: Brief, turn: Brief }
-data SmallRequest { craft: Craft, start: Second, seconds: Brief, overlap: Brief, slack: Second }
+// With few times at which to set, dishes often stay free equally long. A dish is blind for one step
+// in each `blink + 3`, so that long replies have to be handed over.
+data SmallDish { rise: Brief, set: Brief, turn: Brief, blink: Brief? }
+data SmallRequest { craft: Craft, start: Step, steps: Brief, overlap: Brief, slack: Step }
 
 // They aren't in order, and "a-b" would come before "a" if the two names were joined by a slash.
 const dish_ids = [
@@ -185,67 +192,116 @@ const dish_ids = [
   DishId { station: "a", name: "a" },
 ]
 
-fn SmallDish.pass(self) -> Period { Period { start: @rise * 3, end: @set * 15 } }
+const round_trip_steps = 3
 
-fn put_small_figures(edit state: State, dishes: [SmallDish]) {
+fn Scale.period(self, start: Int, end: Int) -> Period {
+  Period { start: start * @step, end: end * @step }
+}
+
+fn SmallDish.sees(self, step: Int) -> Bool {
+  @rise * 3 <= step < @set * 15 and (@blink is not some(blink) or (step + @rise) % (blink + 3) != 0)
+}
+
+fn put_small_figures(edit state: State, scale: Scale, dishes: [SmallDish]) {
   for craft in Craft.all {
-    round_trip = RoundTrip { period: Period { start: 0, end: 100 }, seconds: 3 }
+    round_trip = RoundTrip { period: scale.period(0, 100), seconds: round_trip_steps * scale.step }
     state.spacecraft.put(craft.name, Spacecraft { round_trips: [round_trip] })
     for i, dish in dishes {
-      state.dishes.put(dish_ids[i], Dish { turning_seconds: dish.turn - 1 })
-      state.visibility.put((craft.name, dish_ids[i]), Visibility { periods: [dish.pass()] })
+      state.dishes.put(dish_ids[i], Dish { turning_seconds: (dish.turn - 1) * scale.step })
+      seen = List.filled_by(60, step => step).filter(step => dish.sees(step))
+      visible = periods.merged(seen.map(step => scale.period(step, step + 1)))
+      state.visibility.put((craft.name, dish_ids[i]), Visibility { periods: visible })
     }
   }
 }
 
-// Returns the first second, from `start` on, at which the dish isn't free.
-fn SmallDish.free_until(self, craft: Craft, booked: [Booking], start: Int) -> Int {
-  var second = start
-  while @pass().has(second) and booked.all(booking => {
-    turn = if booking.spacecraft == craft.name { 0 } else { @turn - 1 }
-    not booking.period.start - turn <= second < booking.period.end + turn
-  }) {
-    second += 1
+fn SmallRequest.pair(self, state: State, scale: Scale, first: Int, last: Int) -> Pair? {
+  wanted = Wanted {
+    starts: Period { start: first * scale.step, end: last * scale.step + 1 },
+    sending_seconds: @steps * scale.step,
+    overlap_seconds: @overlap * scale.step,
   }
 
-  second
+  contacts.find_pair(state, @craft.name, wanted, now: -100 * scale.step) catch _ { return none }
 }
 
-fn best_dish(state: State, dishes: [SmallDish], craft: Craft, start: Int) -> DishId? {
-  ranks = List.filled_by(dishes.size, i => {
-    booked = state.bookings.all().under(dish_ids[i]).values()
-    (-dishes[i].free_until(craft, booked, start), dish_ids[i].station, dish_ids[i].name)
+// What has been booked is kept in a list of its own, so nothing here is fetched from the store.
+data PlainNetwork { scale: Scale, dishes: [SmallDish; 4], booked: List<(Craft, Slot)> = [] }
+
+fn PlainNetwork.is_free(self, craft: Craft, dish: Int, step: Int) -> Bool {
+  @dishes[dish].sees(step) and @booked.all(((owner, slot)) => {
+    turn = if owner == craft { 0 } else { @dishes[dish].turn - 1 }
+    (start, end) = (slot.period.start / @scale.step, slot.period.end / @scale.step)
+    slot.dish != dish_ids[dish] or not start - turn <= step < end + turn
+  })
+}
+
+// Returns the dish that stays free longest from `start` on, and the step at which it stops.
+fn PlainNetwork.best_dish(self, craft: Craft, start: Int) -> (DishId, Int) {
+  ranks = List.filled_by(@dishes.size, dish => {
+    var end = start
+    while @is_free(craft, dish, end) { end += 1 }
+    (-end, dish_ids[dish].station, dish_ids[dish].name)
   })
 
-  ranks.min().map(((_, station, name)) => DishId { station, name })
+  (rank, station, name) = ranks.min() else panic("there are dishes")
+  (DishId { station, name }, -rank)
 }
 
-fn SmallRequest.pair(self, state: State, first: Int, last: Int) -> Pair? {
-  starts = Period { start: first, end: last + 1 }
-  wanted = Wanted { starts, sending_seconds: @seconds, overlap_seconds: @overlap }
-  contacts.find_pair(state, @craft.name, wanted, now: -100) catch _ { return none }
+// Returns the fewest periods that could hear these steps, trying a handover at each of them.
+fn PlainNetwork.fewest_legs(self, craft: Craft, start: Int, end: Int, overlap: Int) -> Int? {
+  free_until = @best_dish(craft, start).1
+  if free_until >= end { return 1 }
+
+  var counts = List<Int>()
+  for next in start + 1..free_until - overlap + 1 {
+    if @fewest_legs(craft, next, end, overlap) is some(count) { counts.push(count + 1) }
+  }
+
+  counts.min()
 }
 
-test "each slot gets the dish that stays free longest, however wide the window was" (
+// Returns the first step at which the request fits, and how many listening periods it needs then.
+fn PlainNetwork.first_fit(self, request: SmallRequest) -> (Int, Int)? {
+  SmallRequest { craft, steps, overlap, .. } = request
+  for start in request.start..=request.start + request.slack {
+    if @best_dish(craft, start).1 < start + steps { continue }
+    arrival = start + round_trip_steps
+    return (start, @fewest_legs(craft, arrival, arrival + steps, overlap) else continue)
+  }
+
+  none
+}
+
+test "a request gets the first start, fewest handovers and best dishes, whatever its window" (
+  scale: Scale,
   dishes: [SmallDish; 4],
   requests: [SmallRequest; 8],
 ) {
-  var state = State {}
-  put_small_figures(edit state, dishes)
+  var state = State {}, plain = PlainNetwork { scale, dishes }
+  put_small_figures(edit state, scale, dishes)
   for number, request in requests {
-    pair = request.pair(state, request.start, request.start + request.slack) else continue
-    for slot in pair.listening + [pair.sending] {
-      expect best_dish(state, dishes, request.craft, slot.period.start) == slot.dish
+    found = request.pair(state, scale, request.start, request.start + request.slack)
+    expected = plain.first_fit(request)
+    expect (found is none) == (expected is none)
+    (pair, (start, leg_count)) = (found else continue, expected else continue)
+    expect pair.sending.period.start == start * scale.step and pair.listening.size == leg_count
+
+    slots = pair.listening + [pair.sending]
+    for slot in slots {
+      (dish, free_until) = plain.best_dish(request.craft, slot.period.start / scale.step)
+      expect slot.dish == dish and slot.period.end <= free_until * scale.step
     }
 
-    start = pair.sending.period.start
-    expect request.pair(state, start, start) == pair
+    expect request.pair(state, scale, start, start) == pair
     _ = state.confirm(request.craft.name, "{number}", pair)
+    plain.booked.append(slots.map(slot => (request.craft, slot)))
   }
 }
 
 // The figures change with no regard for what's booked, as they may once that's in the past.
 test "the rules accept each pair that the search finds, whatever was booked under other figures" (
+  scale: Scale,
   rounds: [([SmallDish; 4], [SmallRequest; 3]); 4],
 ) {
   var state = State {}
@@ -254,9 +310,9 @@ test "the rules accept each pair that the search finds, whatever was booked unde
   }
 
   for (dishes, requests) in rounds {
-    put_small_figures(edit state, dishes)
+    put_small_figures(edit state, scale, dishes)
     for request in requests {
-      pair = request.pair(state, request.start, request.start + request.slack) else continue
+      pair = request.pair(state, scale, request.start, request.start + request.slack) else continue
       (craft, id) = (request.craft.name, "{state.contacts.size()}")
       expect broken_rule(state, "ann", after => { _ = after.confirm(craft, id, pair) }) == ""
       _ = state.confirm(craft, id, pair)
