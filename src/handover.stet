@@ -1,7 +1,7 @@
 // Shares one reply between dishes, each of which starts listening before the one before it stops.
 import ./agendas { Slot }
 import ./network { day }
-import ./periods { Period }
+import ./periods { is_rising, Period }
 
 pub type OverlapSeconds = Int where 1 <= it <= day
 
@@ -66,6 +66,25 @@ pub spec fn is_covered(opening: Slot, kept: [Slot]) -> Bool {
   }
 }
 
+// A dish that began in time for a handover at `second` is still listening then. One that's open
+// from the reply's `start` needs no handover.
+pub spec fn is_carried(openings: [Slot], start: Int, overlap: Int, second: Int) -> Bool {
+  any opening in openings {
+    opening.period.start <= max(start, second - overlap) and second < opening.period.end
+  }
+}
+
+pub spec fn can_hear(openings: [Slot], start: Int, end: Int, overlap: Int) -> Bool {
+  every second in start..end { is_carried(openings, start, overlap, second) }
+}
+
+// Each leg could go to one of the openings, though perhaps on another dish.
+pub spec fn are_spanned(legs: [Slot], openings: [Slot]) -> Bool {
+  every leg in legs {
+    any opening in openings { opening.period.contains(leg.period) }
+  }
+}
+
 // Drops each opening that would never be chosen, as a preferred one has begun by its start. The
 // rest are in order of both their starts and their ends, which the other functions here rely on.
 pub fn outermost(openings: [Slot]) -> List<Slot> {
@@ -91,6 +110,10 @@ pub fn longest_from(openings: [Slot], second: Int) -> Slot? {
   claim if result is some(found) { openings.has(found) and found.period.start <= second }
   claim if is_ranked(openings) and result is some(found) { is_best_at(found, second, openings) }
 
+  claim if is_ranked(openings) and result is none {
+    every opening in openings { second < opening.period.start }
+  }
+
   begun = openings.partition_point(opening => opening.period.start <= second)
   if begun > 0 { openings[begun - 1] } else { none }
 }
@@ -111,6 +134,19 @@ pub fn relay(openings: [Slot], reply: Period, overlap: OverlapSeconds) -> List<S
     every second in reply.start..reply.end { is_heard(legs, second) }
   }
 
+  claim if is_ranked(openings) and can_hear(openings, reply.start, reply.end, overlap) {
+    result is not none
+  }
+
+  // No other way of sharing the reply between these openings has fewer legs.
+  claim if is_ranked(openings) and result is some(legs) {
+    every other: List<Slot> {
+      if is_relay(other, reply.start, reply.end, overlap) and are_spanned(other, openings) {
+        legs.size <= other.size
+      }
+    }
+  }
+
   var legs = List<Slot>(), start = reply.start, heard_until = reply.start
   while heard_until < reply.end {
     invariant if legs.is_empty() {
@@ -124,6 +160,26 @@ pub fn relay(openings: [Slot], reply: Period, overlap: OverlapSeconds) -> List<S
     // Each leg starts no later than the one before it ends, so what's been heard has no holes.
     invariant every second in reply.start..heard_until { is_heard(legs, second) }
 
+    invariant if is_ranked(openings) and not legs.is_empty() and heard_until < reply.end {
+      every opening in openings {
+        opening.period.start > reply.start or opening.period.end <= heard_until
+      }
+    }
+
+    // After any number of legs, no other relay has heard more than this one.
+    invariant every other: List<Slot> {
+      if is_ranked(openings)
+          and is_relay(other, reply.start, reply.end, overlap)
+          and are_spanned(other, openings)
+          and not legs.is_empty() {
+        legs.size <= other.size and other[legs.size - 1].period.end <= heard_until
+      }
+    }
+
+    prove if can_hear(openings, reply.start, reply.end, overlap) {
+      is_carried(openings, reply.start, overlap, heard_until)
+    }
+
     opening = try longest_from(openings, start)
     end = min(opening.period.end, reply.end)
     if start < reply.start or end <= heard_until { return none }
@@ -135,11 +191,35 @@ pub fn relay(openings: [Slot], reply: Period, overlap: OverlapSeconds) -> List<S
   legs
 }
 
+// Each stretch can be heard, each opening is in a stretch, and no two stretches could be joined.
+pub spec fn are_stretches(stretches: [Period], openings: [Slot], overlap: Int) -> Bool {
+  is_rising(stretches)
+    and (every stretch in stretches { can_hear(openings, stretch.start, stretch.end, overlap) })
+    and (every opening in openings {
+      any stretch in stretches { stretch.contains(opening.period) }
+    })
+    and every j in 0..stretches.size {
+      every i in 0..j { stretches[i].end < stretches[j].start + overlap }
+    }
+}
+
 // Joins the `outermost` openings that overlap enough for a handover. A reply can be relayed if and
 // only if it lies inside one of these periods, which are also in order of both start and end.
 pub fn unbroken_stretches(openings: [Slot], overlap: OverlapSeconds) -> List<Period> {
+  claim if is_ranked(openings) { are_stretches(result, openings, overlap) }
+
   var stretches = List<Period>()
-  for opening in openings {
+  for done, opening in openings {
+    invariant if is_ranked(openings) { are_stretches(stretches, openings[..done], overlap) }
+    invariant if done == 0 {
+      stretches.is_empty()
+    } else {
+      stretches.size > 0
+        and stretches[stretches.size - 1].end == openings[done - 1].period.end
+        and (not is_ranked(openings)
+          or stretches[stretches.size - 1].start <= openings[done - 1].period.start)
+    }
+
     if edit stretches.last() is some(last) and opening.period.start + overlap <= last.end {
       last = Period { start: last.start, end: opening.period.end }
     } else {

@@ -15,6 +15,15 @@ pub spec fn includes(periods: [Period], second: Int) -> Bool {
   any period in periods { period.start <= second < period.end }
 }
 
+// The periods are in order of both their starts and their ends.
+pub spec fn is_rising(periods: [Period]) -> Bool {
+  every j in 0..periods.size {
+    every i in 0..j {
+      periods[i].start <= periods[j].start and periods[i].end <= periods[j].end
+    }
+  }
+}
+
 // Returns the parts of `range` that are in none of `taken`, which may be unsorted and may overlap.
 pub fn gaps(range: Period, taken: [Period]) -> List<Period> {
   claim every second: Int {
