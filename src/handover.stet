@@ -1,7 +1,7 @@
 // Shares one reply between dishes, each of which starts listening before the one before it stops.
 import ./agendas { Slot }
 import ./network { day }
-import ./periods { is_rising, Period }
+import ./periods { is_inside_any, is_rising, Period }
 
 pub type OverlapSeconds = Int where 1 <= it <= day
 
@@ -191,6 +191,14 @@ pub fn relay(openings: [Slot], reply: Period, overlap: OverlapSeconds) -> List<S
   legs
 }
 
+// Whatever a relay hears, the openings that span its legs can hear.
+pub proof fn relay_is_heard(legs: [Slot], openings: [Slot], start: Int, end: Int, overlap: Int) {
+  require is_relay(legs, start, end, overlap), are_spanned(legs, openings)
+  claim can_hear(openings, start, end, overlap)
+
+  prove every i in 0..legs.size { can_hear(openings, start, legs[i].period.end, overlap) }
+}
+
 // Each stretch can be heard, each opening is in a stretch, and no two stretches could be joined.
 pub spec fn are_stretches(stretches: [Period], openings: [Slot], overlap: Int) -> Bool {
   is_rising(stretches)
@@ -201,6 +209,29 @@ pub spec fn are_stretches(stretches: [Period], openings: [Slot], overlap: Int) -
     and every j in 0..stretches.size {
       every i in 0..j { stretches[i].end < stretches[j].start + overlap }
     }
+}
+
+pub proof fn heard_in_one_stretch(
+  stretches: [Period],
+  openings: [Slot],
+  start: Int,
+  end: Int,
+  overlap: Int,
+) {
+  require are_stretches(stretches, openings, overlap), start < end, overlap > 0
+  claim can_hear(openings, start, end, overlap) == is_inside_any(stretches, start, end)
+
+  if can_hear(openings, start, end, overlap) {
+    prove is_carried(openings, start, overlap, start)
+    if stretches.find_last_where(stretch => stretch.start <= start) is some(last) {
+      prove start < stretches[last].end
+      prove if stretches[last].end < end {
+        is_carried(openings, start, overlap, stretches[last].end)
+      }
+
+      prove end <= stretches[last].end
+    }
+  }
 }
 
 // Joins the `outermost` openings that overlap enough for a handover. A reply can be relayed if and

@@ -34,6 +34,12 @@ pub spec fn takes(round_trips: [RoundTrip], sent: Int, seconds: Int) -> Bool {
   }
 }
 
+pub spec fn is_in_order(round_trips: [RoundTrip]) -> Bool {
+  every j in 0..round_trips.size {
+    every i in 0..j { round_trips[i].period.end <= round_trips[j].period.start }
+  }
+}
+
 // Sorts the round trips, and joins neighbors that agree, so that sending can run across them.
 // Returns none if two of them overlap.
 pub fn tidy_round_trips(supplied: [RoundTrip]) -> List<RoundTrip>? {

@@ -15,6 +15,10 @@ pub spec fn includes(periods: [Period], second: Int) -> Bool {
   any period in periods { period.start <= second < period.end }
 }
 
+pub spec fn is_inside_any(periods: [Period], start: Int, end: Int) -> Bool {
+  any period in periods { period.start <= start and end <= period.end }
+}
+
 // The periods are in order of both their starts and their ends.
 pub spec fn is_rising(periods: [Period]) -> Bool {
   every j in 0..periods.size {
