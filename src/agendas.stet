@@ -9,6 +9,12 @@ pub data Slot { dish: DishId, period: Period }
 
 pub data Booking { period: Period, activity: Activity, spacecraft: Text, contact_id: Text }
 
+// The booking leaves this second to `spacecraft`, on a dish that takes `turning_seconds` to turn.
+pub spec fn Booking.leaves(self, second: Int, spacecraft: Str, turning_seconds: Int) -> Bool {
+  turn = if @spacecraft == spacecraft { 0 } else { turning_seconds }
+  second < @period.start - turn or second >= @period.end + turn
+}
+
 // All that decides when one dish can serve one spacecraft. `now` is the second that's under way.
 pub data Agenda {
   dish: DishId,
@@ -20,10 +26,9 @@ pub data Agenda {
 }
 
 pub spec fn Agenda.is_free(self, second: Int) -> Bool {
-  includes(@visible, second) and second > @now + @turning_seconds and every booking in @booked {
-    turn = if booking.spacecraft == @spacecraft { 0 } else { @turning_seconds }
-    second < booking.period.start - turn or second >= booking.period.end + turn
-  }
+  includes(@visible, second)
+    and second > @now + @turning_seconds
+    and every booking in @booked { booking.leaves(second, @spacecraft, @turning_seconds) }
 }
 
 pub spec fn Agenda.is_free_during(self, start: Int, end: Int) -> Bool {

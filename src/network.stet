@@ -47,9 +47,7 @@ pub fn tidy_round_trips(supplied: [RoundTrip]) -> List<RoundTrip>? {
     every sent: Int, seconds: Int { takes(kept, sent, seconds) == takes(supplied, sent, seconds) }
   }
 
-  claim if result is some(kept) {
-    every i in 1..kept.size { kept[i - 1].period.end <= kept[i].period.start }
-  }
+  claim if result is some(kept) { is_in_order(kept) }
 
   sorted = supplied.sorted_by(round_trip => round_trip.period.start)
   var tidy = List<RoundTrip>()

@@ -7,6 +7,8 @@ pub fn Period.has(self, second: Int) -> Bool { @start <= second < @end }
 
 pub fn Period.contains(self, other: Period) -> Bool { @start <= other.start and other.end <= @end }
 
+pub fn Period.overlaps(self, other: Period) -> Bool { @start < other.end and other.start < @end }
+
 pub fn Period.widened(self, seconds: Size) -> Period {
   Period { start: @start - seconds, end: @end + seconds }
 }
@@ -26,6 +28,21 @@ pub spec fn is_rising(periods: [Period]) -> Bool {
       periods[i].start <= periods[j].start and periods[i].end <= periods[j].end
     }
   }
+}
+
+// The periods are in order, and no two of them touch.
+pub spec fn is_merged(periods: [Period]) -> Bool {
+  every j in 0..periods.size {
+    every i in 0..j { periods[i].end < periods[j].start }
+  }
+}
+
+pub proof fn run_is_in_one(periods: [Period], start: Int, end: Int) {
+  require is_merged(periods), start < end, every second in start..end { includes(periods, second) }
+  claim is_inside_any(periods, start, end)
+
+  prove includes(periods, start)
+  prove every period in periods { not includes(periods, period.end) }
 }
 
 // Returns the parts of `range` that are in none of `taken`, which may be unsorted and may overlap.
@@ -63,6 +80,7 @@ const all_time = Period { start: Int.min_value(), end: Int.max_value() }
 // Returns the same seconds in order, with the periods that touch or overlap joined into one.
 pub fn merged(periods: [Period]) -> List<Period> {
   claim every second: Int { includes(result, second) == includes(periods, second) }
+  claim is_merged(result)
 
   gaps(all_time, gaps(all_time, periods))
 }

@@ -5,8 +5,9 @@ import ./agendas { Agenda, Booking, Slot }
 import ./contact { BookingKey, Contact }
 import ./network { Dish, DishId, Planner, RoundTrip, Spacecraft, TurningSeconds, Visibility }
 import ./pairing { max_sending_seconds, Pair }
-import ./periods { Period }
+import ./periods { includes, is_merged, Period }
 import ./rules
+import ./valid { are_bookings_findable, is_searchable }
 
 pub const scheduler_role = 1
 
@@ -134,24 +135,183 @@ pub fn State.visible_periods(self, spacecraft: Str, dish: DishId) -> List<Period
 
 // Returns the dish's bookings that share a second with `range`, in order of their starts.
 pub fn State.bookings_during(self, dish: DishId, range: Period) -> List<Booking> {
-  nearby = @bookings.all().from((dish, range.start - max_sending_seconds)).before((dish, range.end))
-  nearby.values().filter(booking => booking.period.end > range.start)
+  claim if are_bookings_findable(self) {
+    every booking in result {
+      @bookings.row((dish, booking.period.start)) == some(booking)
+        and booking.period.overlaps(range)
+    }
+  }
+
+  claim if are_bookings_findable(self) {
+    every start: Int {
+      if @bookings.row((dish, start)) is some(booking) and booking.period.overlaps(range) {
+        result.has(booking)
+      }
+    }
+  }
+
+  earliest = range.start - max_sending_seconds
+  walk = @bookings.all().under(dish).from((dish, earliest)).before((dish, range.end))
+  spec rows = walk.plan.rows
+  nearby = walk.values()
+  proof keys_go_by_start(dish, earliest)
+  proof keys_go_by_start(dish, range.end)
+  prove every key, booking in rows {
+    key.0 == dish and key.1 < range.end and @bookings.row(key) == some(booking)
+  }
+
+  prove if are_bookings_findable(self) {
+    every _, booking in rows {
+      booking.period.start < range.end
+        and @bookings.row((dish, booking.period.start)) == some(booking)
+    }
+  }
+
+  prove if are_bookings_findable(self) {
+    every booking in nearby {
+      booking.period.start < range.end
+        and @bookings.row((dish, booking.period.start)) == some(booking)
+    }
+  }
+
+  prove every start in earliest..range.end {
+    if @bookings.row((dish, start)) is some(booking) { nearby.has(booking) }
+  }
+
+  nearby.filter(booking => booking.period.end > range.start)
+}
+
+// The store's claims about a walk speak of `follows`, and the prover needs to be told what that
+// means for these keys.
+proof fn keys_go_by_start(dish: DishId, limit: Int) {
+  require Int.min_value() <= limit <= Int.max_value()
+  claim every start: Int { follows((dish, limit), (dish, start)) == (start < limit) } by {
+    key_goes_by_start(dish, limit, start)
+  }
+}
+
+proof fn key_goes_by_start(dish: DishId, limit: Int, start: Int) {
+  require Int.min_value() <= limit <= Int.max_value(), Int.min_value() <= start <= Int.max_value()
+  claim follows((dish, limit), (dish, start)) == (start < limit)
+}
+
+spec fn follows(limit: store.Prefix<BookingKey>, key: BookingKey) -> Bool { limit.follows(key) }
+
+// Returns the start of the dish's first booking that starts at `from` or later.
+fn State.next_start(self, dish: DishId, from: Int) -> Int? {
+  claim if result is some(start) { from <= start and @bookings.row((dish, start)) is not none }
+  claim if result is none {
+    every start: Int { start < from or @bookings.row((dish, start)) is none }
+  }
+
+  proof keys_go_by_start(dish, from)
+  for row in @bookings.all().under(dish).from((dish, from)) { return row.key().1 }
+  none
+}
+
+// Whether a new contact could have this second, going by every booking that the dish has ever had.
+pub spec fn State.is_free(self, spacecraft: Str, dish: DishId, now: Int, second: Int) -> Bool {
+  @visibility.row((spacecraft, dish)) is some(visible)
+    and includes(visible.periods, second)
+    and @dishes.row(dish) is some(Dish { turning_seconds })
+    and second > now + turning_seconds
+    and every start: Int {
+      if @bookings.row((dish, start)) is some(booking) {
+        booking.leaves(second, spacecraft, turning_seconds)
+      }
+    }
+}
+
+pub spec fn State.is_free_during(
+  self,
+  spacecraft: Str,
+  dish: DishId,
+  now: Int,
+  start: Int,
+  end: Int,
+) -> Bool {
+  every second in start..end { @is_free(spacecraft, dish, now, second) }
+}
+
+// From any second in `range`, the agenda has its dish free for just as long as the store does.
+pub spec fn State.agrees_with(
+  self,
+  agenda: Agenda,
+  spacecraft: Str,
+  range: Period,
+  now: Int,
+) -> Bool {
+  every start: Int, end: Int {
+    if range.has(start) {
+      agenda.is_free_during(start, end) == @is_free_during(spacecraft, agenda.dish, now, start, end)
+    }
+  }
 }
 
 // Returns an agenda for each dish that ever sees the spacecraft. It's complete within `range`, and
 // for as long after that as the dish stays free.
 pub fn State.agendas(self, spacecraft: Str, range: Period, now: Int) -> List<Agenda> {
-  @visibility.all().under(spacecraft).map(row => {
-    (_, dish) = row.key()
-    turning_seconds = @turning_seconds(dish)
-    nearby = range.widened(turning_seconds)
+  claim if is_searchable(self) {
+    every agenda in result { @agrees_with(agenda, spacecraft, range, now) }
+  }
 
-    // Only the first booking after those matters, as any turn for a later one comes after it.
-    next = @bookings.all().under(dish).from((dish, nearby.end)).limit(1).values()
-    booked = @bookings_during(dish, nearby) + next
-    visible = row.value().periods.filter(pass => pass.start < range.end)
-    Agenda { dish, spacecraft, now, turning_seconds, visible, booked }
-  })
+  claim every dish: DishId {
+    if @visibility.row((spacecraft, dish)) is not none {
+      any agenda in result { agenda.dish == dish }
+    }
+  }
+
+  @visibility.all()
+    .under(spacecraft)
+    .keys()
+    .map(((_, dish)) => @agenda(spacecraft, dish, range, now))
+}
+
+fn State.agenda(self, spacecraft: Str, dish: DishId, range: Period, now: Int) -> Agenda {
+  claim result.dish == dish
+  claim if is_searchable(self) { @agrees_with(result, spacecraft, range, now) }
+
+  // The dish's free time is over by the start of its next booking, so no later second matters.
+  next = @next_start(dish, range.end)
+  known = Period { start: range.start, end: (next else range.end) + 1 }
+  turning_seconds = @turning_seconds(dish)
+  booked = @bookings_during(dish, known.widened(turning_seconds))
+  passes = @visible_periods(spacecraft, dish)
+  visible = passes.filter(pass => pass.start < range.end)
+  agenda = Agenda { dish, spacecraft, now, turning_seconds, visible, booked }
+  prove every start: Int, end: Int {
+    if is_searchable(self)
+        and range.has(start)
+        and start < end
+        and agenda.is_free_during(start, end) {
+      @is_free_during(spacecraft, dish, now, start, end)
+    }
+  } by {
+    prove if next is some(first) { not agenda.is_free(first) and end <= first }
+    prove every second in start..end { @is_free(spacecraft, dish, now, second) } by {
+      prove agenda.is_free(second)
+    }
+  }
+
+  prove every start: Int, end: Int {
+    if is_searchable(self)
+        and range.has(start)
+        and start < end
+        and @is_free_during(spacecraft, dish, now, start, end) {
+      agenda.is_free_during(start, end)
+    }
+  } by {
+    prove every second in start..end { includes(passes, second) } by {
+      prove @is_free(spacecraft, dish, now, second)
+    }
+
+    periods.run_is_in_one(passes, start, end)
+    prove every second in start..end { agenda.is_free(second) } by {
+      prove @is_free(spacecraft, dish, now, second)
+    }
+  }
+
+  agenda
 }
 
 // Counts the spacecraft's confirmed contacts whose reply hasn't been heard to its end.
