@@ -10,9 +10,10 @@ import ./contact { Contact, Status }
 import ./handover { OverlapSeconds }
 import ./network { day, Name }
 import ./paging { PageQuery }
-import ./pairing { Pair, SendingSeconds, Wanted }
+import ./pairing { SendingSeconds, Wanted }
 import ./periods { Period }
-import ./state { database, State }
+import ./search { find_pair }
+import ./state { database }
 import ./times { second_of, Time, timestamp_of }
 
 pub fn add_routes(edit router: http.Router<Text>) {
@@ -96,24 +97,6 @@ fn book_contact(
     contact = state.confirm(spacecraft, id, find_pair(state, spacecraft, wanted, now))
     Created(contact_view(spacecraft, id, contact)).respond()
   })
-}
-
-pub fn find_pair(state: State, spacecraft: Str, wanted: Wanted, now: Int) -> Pair {
-  if wanted.starts.end - 1 <= now {
-    fail error.conflict("That time has passed.", code: "too_late")
-  }
-
-  round_trips = state.round_trips(spacecraft)
-  if not round_trips.any(round_trip => wanted.fits_in(round_trip.period)) {
-    fail error.conflict(
-      "No one round trip has been supplied for the whole of the sending.",
-      code: "no_round_trip",
-    )
-  }
-
-  agendas = state.agendas(spacecraft, wanted.horizon(round_trips), now)
-  pairing.earliest_pair(wanted, round_trips, agendas)
-    else fail error.conflict("No dishes are free to both send and listen.", code: "no_antenna_time")
 }
 
 fn show_contact(

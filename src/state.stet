@@ -234,13 +234,7 @@ pub spec fn State.is_free_during(
 }
 
 // From any second in `range`, the agenda has its dish free for just as long as the store does.
-pub spec fn State.agrees_with(
-  self,
-  agenda: Agenda,
-  spacecraft: Str,
-  range: Period,
-  now: Int,
-) -> Bool {
+spec fn State.agrees_with(self, agenda: Agenda, spacecraft: Str, range: Period, now: Int) -> Bool {
   every start: Int, end: Int {
     if range.has(start) {
       agenda.is_free_during(start, end) == @is_free_during(spacecraft, agenda.dish, now, start, end)
@@ -248,18 +242,25 @@ pub spec fn State.agrees_with(
   }
 }
 
+pub spec fn State.is_described_by(
+  self,
+  agendas: [Agenda],
+  spacecraft: Str,
+  range: Period,
+  now: Int,
+) -> Bool {
+  (every agenda in agendas { @agrees_with(agenda, spacecraft, range, now) })
+    and every dish: DishId {
+      if @visibility.row((spacecraft, dish)) is not none {
+        any agenda in agendas { agenda.dish == dish }
+      }
+    }
+}
+
 // Returns an agenda for each dish that ever sees the spacecraft. It's complete within `range`, and
 // for as long after that as the dish stays free.
 pub fn State.agendas(self, spacecraft: Str, range: Period, now: Int) -> List<Agenda> {
-  claim if is_searchable(self) {
-    every agenda in result { @agrees_with(agenda, spacecraft, range, now) }
-  }
-
-  claim every dish: DishId {
-    if @visibility.row((spacecraft, dish)) is not none {
-      any agenda in result { agenda.dish == dish }
-    }
-  }
+  claim if is_searchable(self) { @is_described_by(result, spacecraft, range, now) }
 
   @visibility.all()
     .under(spacecraft)

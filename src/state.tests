@@ -1,5 +1,5 @@
-import ./contacts
 import ./pairing { Wanted }
+import ./search
 
 // ## The rules
 // These tests break each rule in `State.rules` on purpose. The routes never do, so nothing else
@@ -222,7 +222,7 @@ fn SmallRequest.pair(self, state: State, scale: Scale, first: Int, last: Int) ->
     overlap_seconds: @overlap * scale.step,
   }
 
-  contacts.find_pair(state, @craft.name, wanted, now: -100 * scale.step) catch _ { return none }
+  search.find_pair(state, @craft.name, wanted, now: -100 * scale.step) catch _ { return none }
 }
 
 // What has been booked is kept in a list of its own, so nothing here is fetched from the store.

@@ -1,0 +1,142 @@
+// Finds the pair for a request. The claims here speak of all that's stored, and not of what the
+// search chooses to fetch.
+import error
+import ./agendas { Agenda, Slot }
+import ./network { DishId }
+import ./pairing { Pair, Wanted }
+import ./periods { Period }
+import ./state { State }
+import ./valid { is_searchable }
+
+pub spec fn is_available(slot: Slot, state: State, spacecraft: Str, now: Int) -> Bool {
+  state.is_free_during(spacecraft, slot.dish, now, slot.period.start, slot.period.end)
+}
+
+// The pair is what was asked for, has the stored round trip, and uses dishes only while they're
+// free.
+pub spec fn fits(pair: Pair, wanted: Wanted, state: State, spacecraft: Str, now: Int) -> Bool {
+  state.spacecraft.row(spacecraft) is some(found)
+    and pair.answers(wanted, found.round_trips)
+    and is_available(pair.sending, state, spacecraft, now)
+    and every leg in pair.listening { is_available(leg, state, spacecraft, now) }
+}
+
+// However long any dish stays free from the slot's start, the slot's own dish does too. If that
+// other dish comes first by name, the slot's stays free for at least a second more.
+spec fn has_best_dish(slot: Slot, state: State, spacecraft: Str, now: Int) -> Bool {
+  start = slot.period.start
+  every rival: DishId, end: Int {
+    if start < end and state.is_free_during(spacecraft, rival, now, start, end) {
+      needed = if rival < slot.dish { end + 1 } else { end }
+      state.is_free_during(spacecraft, slot.dish, now, start, needed)
+    }
+  }
+}
+
+spec fn has_best_dishes(pair: Pair, state: State, spacecraft: Str, now: Int) -> Bool {
+  has_best_dish(pair.sending, state, spacecraft, now)
+    and every leg in pair.listening { has_best_dish(leg, state, spacecraft, now) }
+}
+
+pub fn find_pair(state: State, spacecraft: Str, wanted: Wanted, now: Int) -> Pair {
+  claim if is_searchable(state) and succeeds { fits(result, wanted, state, spacecraft, now) }
+  claim if is_searchable(state) and succeeds { has_best_dishes(result, state, spacecraft, now) }
+
+  // A request that fits is never refused. No pair starts sooner, or as soon with fewer handovers.
+  claim every other: Pair {
+    if is_searchable(state) and fits(other, wanted, state, spacecraft, now) {
+      succeeds and result.is_as_good_as(other)
+    }
+  }
+
+  prove every other: Pair {
+    if fits(other, wanted, state, spacecraft, now) { now < other.sending.period.start }
+  } by {
+    prove state.is_free(spacecraft, other.sending.dish, now, other.sending.period.start)
+  }
+
+  if wanted.starts.end - 1 <= now {
+    fail error.conflict("That time has passed.", code: "too_late")
+  }
+
+  round_trips = state.round_trips(spacecraft)
+  if not round_trips.any(round_trip => wanted.fits_in(round_trip.period)) {
+    fail error.conflict(
+      "No one round trip has been supplied for the whole of the sending.",
+      code: "no_round_trip",
+    )
+  }
+
+  horizon = wanted.horizon(round_trips)
+  agendas = state.agendas(spacecraft, horizon, now)
+  proof if is_searchable(state) { agendas_serve(agendas, horizon, state, spacecraft, now) }
+  prove every other: Pair {
+    if is_searchable(state) and fits(other, wanted, state, spacecraft, now) {
+      other.has_free_dishes(agendas)
+    }
+  } by {
+    prove other.is_inside(horizon)
+  }
+
+  pair = pairing.earliest_pair(wanted, round_trips, agendas)
+    else fail error.conflict("No dishes are free to both send and listen.", code: "no_antenna_time")
+  prove pair.is_inside(horizon)
+  pair
+}
+
+// What's true of a slot by the agendas is true of it by the store.
+proof fn agendas_serve(agendas: [Agenda], range: Period, state: State, spacecraft: Str, now: Int) {
+  require state.is_described_by(agendas, spacecraft, range, now)
+  claim every slot: Slot {
+    if range.contains(slot.period) {
+      pairing.is_available(slot, agendas) == is_available(slot, state, spacecraft, now)
+        and (not pairing.has_best_dish(slot, agendas)
+          or has_best_dish(slot, state, spacecraft, now))
+    }
+  } by {
+    agendas_serve_slot(slot, agendas, range, state, spacecraft, now)
+  }
+}
+
+proof fn agendas_serve_slot(
+  slot: Slot,
+  agendas: [Agenda],
+  range: Period,
+  state: State,
+  spacecraft: Str,
+  now: Int,
+) {
+  require state.is_described_by(agendas, spacecraft, range, now), range.contains(slot.period)
+  claim pairing.is_available(slot, agendas) == is_available(slot, state, spacecraft, now)
+  claim if pairing.has_best_dish(slot, agendas) { has_best_dish(slot, state, spacecraft, now) }
+
+  spec start = slot.period.start
+  prove if is_available(slot, state, spacecraft, now) {
+    state.is_free(spacecraft, slot.dish, now, start)
+  }
+
+  prove every rival: DishId, end: Int {
+    if pairing.has_best_dish(slot, agendas)
+        and start < end
+        and state.is_free_during(spacecraft, rival, now, start, end) {
+      state.is_free_during(
+        spacecraft,
+        slot.dish,
+        now,
+        start,
+        if rival < slot.dish { end + 1 } else { end },
+      )
+    }
+  } by {
+    prove state.is_free(spacecraft, rival, now, start)
+    prove any agenda in agendas { agenda.dish == rival and agenda.is_free_during(start, end) }
+    if rival < slot.dish {
+      prove any own in agendas { own.dish == slot.dish and own.is_free_during(start, end + 1) }
+      prove every own in agendas {
+        if own.is_free_during(start, end + 1) { end < Int.max_value() }
+      } by {
+        prove own.is_free(end)
+      }
+    }
+  }
+}
