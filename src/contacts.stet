@@ -12,7 +12,6 @@ import ./network { day, Name }
 import ./paging { PageQuery }
 import ./pairing { SendingSeconds, Wanted }
 import ./periods { Period }
-import ./search { find_pair }
 import ./state { database }
 import ./times { second_of, Time, timestamp_of }
 
@@ -94,7 +93,7 @@ fn book_contact(
     }
 
     id = tx.new_id()
-    contact = state.confirm(spacecraft, id, find_pair(state, spacecraft, wanted, now))
+    contact = state.book(spacecraft, id, wanted, now)
     Created(contact_view(spacecraft, id, contact)).respond()
   })
 }

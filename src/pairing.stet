@@ -47,6 +47,8 @@ pub spec fn Pair.answers(self, wanted: Wanted, round_trips: [RoundTrip]) -> Bool
     }
 }
 
+pub spec fn Pair.has_slot(self, slot: Slot) -> Bool { slot == @sending or @listening.has(slot) }
+
 pub spec fn Pair.is_inside(self, range: Period) -> Bool {
   range.contains(@sending.period) and every leg in @listening { range.contains(leg.period) }
 }

@@ -4,10 +4,13 @@ import server/store
 import ./agendas { Agenda, Booking, Slot }
 import ./contact { BookingKey, Contact }
 import ./network { Dish, DishId, Planner, RoundTrip, Spacecraft, TurningSeconds, Visibility }
-import ./pairing { max_sending_seconds, Pair }
+import ./pairing { max_sending_seconds, Pair, Wanted }
 import ./periods { includes, is_merged, Period }
 import ./rules
-import ./valid { are_bookings_findable, is_searchable }
+import ./search
+import ./valid {
+  are_bookings_findable, books_only_free_time, is_searchable, is_valid, uses_supplied_round_trips,
+}
 
 pub const scheduler_role = 1
 
@@ -55,6 +58,8 @@ pub type State {
 }
 
 pub State is store.Tables
+
+pub proof fn new_state_is_valid() { claim is_valid(State {}) }
 
 pub const database = saved_state.Database<State>.new()
 
@@ -111,6 +116,13 @@ pub State is saved_state.Stored {
       "a contact has the round trip that was supplied",
       rules.is_on_time(before, after, now),
     )
+
+    // Only the tests that break a rule on purpose skip these proofs (see package.stet).
+    if not tx.skips_proof {
+      proved require if is_valid(before) { is_valid(after) }
+      proved require if is_valid(before) { books_only_free_time(before, after, now) }
+      proved require if is_valid(before) { uses_supplied_round_trips(before, after) }
+    }
   }
 }
 
@@ -322,21 +334,75 @@ pub fn State.count_unfinished(self, spacecraft: Str, now: Int) -> Int {
 
 // ## Changing contacts
 
-spec fn State.holds(self, slot: Slot, id: Str) -> Bool {
+pub spec fn State.holds(self, slot: Slot, spacecraft: Str, id: Str) -> Bool {
   @bookings.row((slot.dish, slot.period.start)) is some(booking)
     and booking.period == slot.period
+    and booking.spacecraft == spacecraft
     and booking.contact_id == id
 }
 
-pub fn State.confirm(edit self, spacecraft: Str, id: Str, pair: Pair) -> Contact {
-  claim @holds(pair.sending, id) and every leg in pair.listening { @holds(leg, id) }
+// Books the first pair that fits.
+pub fn State.book(edit self, spacecraft: Str, id: Str, wanted: Wanted, now: Int) -> Contact {
+  claim if is_valid(old self) { is_valid(self) }
+  claim if is_valid(old self) { books_only_free_time(old self, self, now) }
+  claim if is_valid(old self) { uses_supplied_round_trips(old self, self) }
 
+  spec before = self
+  pair = search.find_pair(self, spacecraft, wanted, now)
+  contact = @confirm(spacecraft, id, pair)
+  proof if is_valid(before) {
+    valid.booking_keeps_valid(before, self, spacecraft, id, pair, wanted, now)
+  }
+
+  contact
+}
+
+// `self` is `before`, with this contact and its bookings added.
+pub spec fn State.has_confirmed(
+  self,
+  before: State,
+  spacecraft: Text,
+  id: Text,
+  pair: Pair,
+) -> Bool {
+  before.contacts.row((spacecraft, id)) is none
+    and @contacts.row((spacecraft, id)) == some(Contact { pair, status: :confirmed })
+    and @contacts.differs_only_at(before.contacts, (spacecraft, id))
+    and @holds(pair.sending, spacecraft, id)
+    and (every leg in pair.listening { @holds(leg, spacecraft, id) })
+    and every dish: DishId, start: Int {
+      @bookings.row((dish, start)) == before.bookings.row((dish, start))
+        or (before.bookings.row((dish, start)) is none
+          and @bookings.row((dish, start)) is some(added)
+          and added.spacecraft == spacecraft
+          and added.contact_id == id
+          and added.period.start == start
+          and pair.has_slot(Slot { dish, period: added.period }))
+    }
+}
+
+pub fn State.confirm(edit self, spacecraft: Str, id: Str, pair: Pair) -> Contact {
+  claim result == Contact { pair, status: :confirmed }
+  claim @has_confirmed(old self, spacecraft, id, pair)
+
+  spec before = @bookings
   contact = Contact { pair, status: :confirmed }
   rows = contact.bookings(spacecraft, id)
   for done, (place, booking) in rows {
     invariant every i in 0..done { @bookings.row(rows[i].0) == some(rows[i].1) }
+    invariant every key: BookingKey {
+      @bookings.row(key) == before.row(key)
+        or (before.row(key) is none and any i in 0..done { rows[i].0 == key })
+    }
 
     @bookings.insert(place, booking)
+  }
+
+  prove every (key, added) in rows {
+    added.spacecraft == spacecraft
+      and added.contact_id == id
+      and added.period.start == key.1
+      and pair.has_slot(Slot { dish: key.0, period: added.period })
   }
 
   @contacts.insert((spacecraft, id), contact)
@@ -347,13 +413,40 @@ pub fn State.confirm(edit self, spacecraft: Str, id: Str, pair: Pair) -> Contact
 pub fn State.release(edit self, spacecraft: Str, id: Str) -> Contact {
   claim result.status is :released and @contacts.row((spacecraft, id)) == some(result)
   claim if (old @contacts).row((spacecraft, id)) is some(Contact { pair, status: :confirmed }) {
-    not @holds(pair.sending, id) and every leg in pair.listening { not @holds(leg, id) }
+    not @holds(pair.sending, spacecraft, id)
+      and every leg in pair.listening { not @holds(leg, spacecraft, id) }
   }
 
+  claim if is_valid(old self) { is_valid(self) }
+  claim every key: BookingKey {
+    @bookings.row(key) is none or @bookings.row(key) == (old @bookings).row(key)
+  }
+
+  spec before = self
   var contact = @contacts.get((spacecraft, id)) else panic("the caller has found the contact")
   if contact.status is :released { return contact }
 
-  for (place, _) in contact.bookings(spacecraft, id) { @bookings.remove(place) }
+  rows = contact.bookings(spacecraft, id)
+  for done, (place, _) in rows {
+    invariant every i in 0..done { @bookings.row(rows[i].0) is none }
+    invariant every key: BookingKey {
+      @bookings.row(key) == before.bookings.row(key)
+        or (@bookings.row(key) is none and any i in 0..done { rows[i].0 == key })
+    }
+
+    @bookings.remove(place)
+  }
+
+  prove if is_valid(before) {
+    every (key, _) in rows {
+      before.bookings.row(key) is some(own)
+        and own.spacecraft == spacecraft
+        and own.contact_id == id
+    }
+  }
+
+  prove @bookings.row((contact.pair.sending.dish, contact.pair.sending.period.start)) is none
+  prove every leg in contact.pair.listening { @bookings.row((leg.dish, leg.period.start)) is none }
   contact.status = :released
   @contacts.put((spacecraft, id), contact)
   contact

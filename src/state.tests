@@ -1,6 +1,3 @@
-import ./pairing { Wanted }
-import ./search
-
 // ## The rules
 // These tests break each rule in `State.rules` on purpose. The routes never do, so nothing else
 // would notice if a rule were weakened or removed.

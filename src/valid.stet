@@ -1,8 +1,11 @@
-// What's always true of the stored rows. Only proofs use this.
-import ./agendas { Booking }
+// What's always true of the stored rows. Only proofs use this: a new server starts out valid, and
+// `State.rules` has it proved that every change keeps it so.
+import ./agendas { Slot }
+import ./contact { Contact }
 import ./network { DishId, is_in_order }
-import ./pairing { max_sending_seconds }
+import ./pairing { max_sending_seconds, Pair, Wanted }
 import ./periods { is_merged }
+import ./search
 import ./state { State }
 
 // Each booking is kept under its start, and is short enough for `bookings_during` to find.
@@ -25,4 +28,103 @@ pub spec fn are_forecasts_tidy(state: State) -> Bool {
 
 pub spec fn is_searchable(state: State) -> Bool {
   are_bookings_findable(state) and are_forecasts_tidy(state)
+}
+
+// No dish is promised to two contacts for the same second.
+spec fn are_dishes_unshared(state: State) -> Bool {
+  every dish: DishId, start: Int, other_start: Int {
+    if state.bookings.row((dish, start)) is some(booking)
+        and state.bookings.row((dish, other_start)) is some(other)
+        and booking.period.overlaps(other.period) {
+      booking.spacecraft == other.spacecraft and booking.contact_id == other.contact_id
+    }
+  }
+}
+
+// A confirmed contact holds its sending and all of its listening.
+spec fn are_contacts_whole(state: State) -> Bool {
+  every spacecraft: Text, id: Text {
+    if state.contacts.row((spacecraft, id)) is some(Contact { pair, status: :confirmed }) {
+      state.holds(pair.sending, spacecraft, id)
+        and every leg in pair.listening { state.holds(leg, spacecraft, id) }
+    }
+  }
+}
+
+// Nothing else is booked, so neither a released contact nor the wait for a reply holds a dish.
+spec fn are_bookings_needed(state: State) -> Bool {
+  every dish: DishId, start: Int {
+    if state.bookings.row((dish, start)) is some(booking) {
+      state.contacts.row((booking.spacecraft, booking.contact_id))
+          is some(Contact { pair, status: :confirmed })
+        and pair.has_slot(Slot { dish, period: booking.period })
+    }
+  }
+}
+
+pub spec fn is_valid(state: State) -> Bool {
+  is_searchable(state)
+    and are_dishes_unshared(state)
+    and are_contacts_whole(state)
+    and are_bookings_needed(state)
+}
+
+// Each booking that a change adds or alters is in sight, and had its dish free, with time to turn.
+pub spec fn books_only_free_time(before: State, after: State, now: Int) -> Bool {
+  every dish: DishId, start: Int {
+    if after.bookings.row((dish, start)) is some(booking)
+        and before.bookings.row((dish, start)) != some(booking) {
+      before.is_free_during(booking.spacecraft, dish, now, booking.period.start, booking.period.end)
+    }
+  }
+}
+
+// Each contact that a change adds has the round trip that's supplied for all of its sending.
+pub spec fn uses_supplied_round_trips(before: State, after: State) -> Bool {
+  every spacecraft: Text, id: Text {
+    if after.contacts.row((spacecraft, id)) is some(contact)
+        and before.contacts.row((spacecraft, id)) is none {
+      before.spacecraft.row(spacecraft) is some(found) and any supplied in found.round_trips {
+        supplied.period.contains(contact.pair.sending.period)
+          and supplied.seconds == contact.pair.round_trip_seconds
+      }
+    }
+  }
+}
+
+pub proof fn booking_keeps_valid(
+  before: State,
+  after: State,
+  spacecraft: Text,
+  id: Text,
+  pair: Pair,
+  wanted: Wanted,
+  now: Int,
+) {
+  require is_valid(before), search.fits(pair, wanted, before, spacecraft, now)
+  require after.has_confirmed(before, spacecraft, id, pair)
+  require identical(after.spacecraft, before.spacecraft),
+    identical(after.visibility, before.visibility)
+  claim is_valid(after)
+    and books_only_free_time(before, after, now)
+    and uses_supplied_round_trips(before, after)
+
+  prove books_only_free_time(before, after, now)
+  prove are_bookings_findable(after)
+  prove every dish: DishId, start: Int, other_start: Int {
+    if after.bookings.row((dish, start)) is some(added)
+        and before.bookings.row((dish, start)) is none
+        and before.bookings.row((dish, other_start)) is some(other) {
+      not added.period.overlaps(other.period)
+    }
+  } by {
+    if after.bookings.row((dish, start)) is some(added) {
+      spec later = max(start, other_start)
+      prove later >= added.period.end or before.is_free(added.spacecraft, dish, now, later)
+    }
+  }
+
+  prove are_dishes_unshared(after)
+  prove are_contacts_whole(after)
+  prove are_bookings_needed(after)
 }
