@@ -4,8 +4,9 @@ import json { Json }
 import server/http { Response }
 import ./agendas { Booking }
 import ./network { DishId }
-import ./periods { Period }
+import ./periods { is_inside_any, is_merged, Period }
 import ./state { State }
+import ./valid { is_searchable, is_valid }
 
 pub data ContactId { spacecraft: Text, id: Text }
 pub ContactId is Json
@@ -13,30 +14,97 @@ pub ContactId is Json
 // Returns all of the time from `now` on, with room to add a turning time to its end.
 pub fn from_now(now: Int) -> Period { Period { start: now, end: 1 << 60 } }
 
+spec fn is_in_sight(booking: Booking, dish: DishId, state: State) -> Bool {
+  state.visibility.row((booking.spacecraft, dish)) is some(visible)
+    and is_inside_any(visible.periods, booking.period.start, booking.period.end)
+}
+
 // The contacts that have the dish during `range`, and when it can't see their spacecraft.
 pub fn out_of_sight(state: State, spacecraft: Str, dish: DishId, range: Period) -> List<ContactId> {
+  claim if is_searchable(state) {
+    every contact: ContactId {
+      result.has(contact) == any start: Int {
+        state.bookings.row((dish, start)) is some(booking)
+          and booking.spacecraft == spacecraft
+          and booking.period.overlaps(range)
+          and not is_in_sight(booking, dish, state)
+          and contact == contact_of(booking)
+      }
+    }
+  }
+
   visible = state.visible_periods(spacecraft, dish)
+  bookings = state.bookings_during(dish, range)
   var found = Set<ContactId>()
-  for booking in state.bookings_during(dish, range) {
+  for done, booking in bookings {
+    invariant if is_searchable(state) {
+      every contact: ContactId {
+        found.has(contact) == any i in 0..done {
+          bookings[i].spacecraft == spacecraft
+            and not is_in_sight(bookings[i], dish, state)
+            and contact == contact_of(bookings[i])
+        }
+      }
+    }
+
     if booking.spacecraft != spacecraft { continue }
-    pass = visible.get(visible.partition_point(period => period.end < booking.period.end))
-    is_seen = pass is some(period) and period.contains(booking.period)
-    if not is_seen { found.add(contact_of(booking)) }
+    if not is_during_any(booking.period, visible) { found.add(contact_of(booking)) }
   }
 
   found.keys()
 }
 
+fn is_during_any(period: Period, passes: [Period]) -> Bool {
+  claim if is_merged(passes) { result == is_inside_any(passes, period.start, period.end) }
+
+  pass = passes.get(passes.partition_point(pass => pass.end < period.end))
+  pass is some(found) and found.contains(period)
+}
+
 // The contacts that have the dish in or next to `range`, and too soon after another contact.
 // Releasing them all leaves the dish time for every turn that it has yet to finish.
 pub fn crowded(state: State, dish: DishId, range: Period, now: Int) -> List<ContactId> {
+  // If there are none, each booking that hasn't begun has time to turn from the one before it.
+  claim if is_valid(state) and result.is_empty() {
+    every start: Int, earlier_start: Int {
+      if state.bookings.row((dish, start)) is some(booking)
+          and state.bookings.row((dish, earlier_start)) is some(earlier)
+          and now < start
+          and range.has(start)
+          and earlier_start < start
+          and (every between in earlier_start + 1..start {
+            state.bookings.row((dish, between)) is none
+          })
+          and earlier.spacecraft != booking.spacecraft {
+        state.dishes.row(dish) is some(figures)
+          and earlier.period.end + figures.turning_seconds <= start
+      }
+    }
+  }
+
   turning_seconds = state.turning_seconds(dish)
+  bookings = state.bookings_during(dish, range.widened(turning_seconds))
   var found = Set<ContactId>(), last_to_end: Booking? = none
-  for booking in state.bookings_during(dish, range.widened(turning_seconds)) {
+  for done, booking in bookings {
+    invariant if done == 0 { last_to_end is none }
+    invariant if is_valid(state) and found.is_empty() and done > 0 {
+      last_to_end is some(last)
+        and (any i in 0..done { bookings[i] == last })
+        and bookings[done - 1].period.end <= last.period.end
+    }
+
+    invariant if is_valid(state) and found.is_empty() {
+      every i in 1..done {
+        if now < bookings[i].period.start and bookings[i - 1].spacecraft != bookings[i].spacecraft {
+          bookings[i - 1].period.end + turning_seconds <= bookings[i].period.start
+        }
+      }
+    }
+
     if found.has(contact_of(booking)) { continue }
     if last_to_end is some(earlier) {
       turn = if earlier.spacecraft == booking.spacecraft { 0 } else { turning_seconds }
-      is_too_soon = earlier.contact_id != booking.contact_id
+      is_too_soon = contact_of(earlier) != contact_of(booking)
         and booking.period.start < earlier.period.end + turn
       if is_too_soon and booking.period.start > now {
         found.add(contact_of(booking))
@@ -52,17 +120,44 @@ pub fn crowded(state: State, dish: DishId, range: Period, now: Int) -> List<Cont
   found.keys()
 }
 
+spec fn is_mistimed(state: State, spacecraft: Str, id: Str, now: Int) -> Bool {
+  state.contacts.row((spacecraft, id)) is some(contact)
+    and contact.is_unfinished(now)
+    and state.spacecraft.row(spacecraft) is some(found)
+    and not contact.pair.has_round_trip_from(found.round_trips)
+}
+
 // The unfinished contacts whose round trip isn't the one that's supplied for their sending.
 pub fn mistimed(state: State, spacecraft: Str, now: Int) -> List<ContactId> {
+  claim every id: Text {
+    result.has(ContactId { spacecraft, id }) == is_mistimed(state, spacecraft, id, now)
+  }
+
   supplied = state.round_trips(spacecraft)
-  var found = List<ContactId>()
-  for row in state.contacts
-      .all_by(it => it.confirmed_by_end)
-      .under(spacecraft)
-      .after((spacecraft, now)) {
-    if not row.value().pair.agrees_with(supplied) {
-      found.push(ContactId { spacecraft, id: row.key().1 })
+  rows = state.contacts
+    .all_by(it => it.confirmed_by_end)
+    .under(spacecraft)
+    .after((spacecraft, now))
+    .to_list()
+  prove every (key, contact) in rows {
+    key.0 == spacecraft and state.contacts.row(key) == some(contact) and contact.is_unfinished(now)
+  }
+
+  prove every id: Text {
+    if state.contacts.row((spacecraft, id)) is some(contact) and contact.is_unfinished(now) {
+      rows.has(((spacecraft, id), contact))
     }
+  }
+
+  var found = List<ContactId>()
+  for done, (key, contact) in rows {
+    invariant every id: Text {
+      found.has(ContactId { spacecraft, id }) == any i in 0..done {
+        rows[i].0.1 == id and not rows[i].1.pair.has_round_trip_from(supplied)
+      }
+    }
+
+    if not contact.pair.agrees_with(supplied) { found.push(ContactId { spacecraft, id: key.1 }) }
   }
 
   found

@@ -13,6 +13,10 @@ pub type BookingKey = (DishId, Int)
 // Returns the second at which the reply ends.
 pub fn Contact.end(self) -> Int { @pair.sending.period.end + @pair.round_trip_seconds }
 
+pub spec fn Contact.is_unfinished(self, now: Int) -> Bool {
+  @status is :confirmed and now < @pair.sending.period.end + @pair.round_trip_seconds
+}
+
 pub fn Contact.dishes(self) -> Set<DishId> {
   var dishes = Set.of(@pair.listening.map(leg => leg.dish))
   dishes.add(@pair.sending.dish)

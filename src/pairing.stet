@@ -31,7 +31,17 @@ pub type Pair {
 
 pub Pair is store.Row
 
+pub spec fn Pair.has_round_trip_from(self, round_trips: [RoundTrip]) -> Bool {
+  any supplied in round_trips {
+    supplied.period.start <= @sending.period.start
+      and @sending.period.end <= supplied.period.end
+      and supplied.seconds == @round_trip_seconds
+  }
+}
+
 pub fn Pair.agrees_with(self, round_trips: [RoundTrip]) -> Bool {
+  claim result == @has_round_trip_from(round_trips)
+
   round_trips.any(supplied => {
     supplied.period.contains(@sending.period) and supplied.seconds == @round_trip_seconds
   })
@@ -42,9 +52,7 @@ pub spec fn Pair.answers(self, wanted: Wanted, round_trips: [RoundTrip]) -> Bool
   wanted.starts.has(@sending.period.start)
     and @sending.period.end == @sending.period.start + wanted.sending_seconds
     and @overlap_seconds == wanted.overlap_seconds
-    and any supplied in round_trips {
-      supplied.period.contains(@sending.period) and supplied.seconds == @round_trip_seconds
-    }
+    and @has_round_trip_from(round_trips)
 }
 
 pub spec fn Pair.has_slot(self, slot: Slot) -> Bool { slot == @sending or @listening.has(slot) }

@@ -162,35 +162,35 @@ pub fn State.bookings_during(self, dish: DishId, range: Period) -> List<Booking>
     }
   }
 
+  claim if are_bookings_findable(self) {
+    every j in 0..result.size {
+      every i in 0..j { result[i].period.start < result[j].period.start }
+    }
+  }
+
   earliest = range.start - max_sending_seconds
-  walk = @bookings.all().under(dish).from((dish, earliest)).before((dish, range.end))
-  spec rows = walk.plan.rows
-  nearby = walk.values()
+  var nearby =
+    @bookings.all().under(dish).from((dish, earliest)).before((dish, range.end)).to_list()
   proof keys_go_by_start(dish, earliest)
   proof keys_go_by_start(dish, range.end)
-  prove every key, booking in rows {
+  prove every (key, booking) in nearby {
     key.0 == dish and key.1 < range.end and @bookings.row(key) == some(booking)
   }
 
-  prove if are_bookings_findable(self) {
-    every _, booking in rows {
-      booking.period.start < range.end
-        and @bookings.row((dish, booking.period.start)) == some(booking)
-    }
+  prove every j in 0..nearby.size {
+    every i in 0..j { nearby[i].0 < nearby[j].0 }
   }
 
-  prove if are_bookings_findable(self) {
-    every booking in nearby {
-      booking.period.start < range.end
-        and @bookings.row((dish, booking.period.start)) == some(booking)
-    }
+  prove every j in 0..nearby.size {
+    every i in 0..j { nearby[i].0.1 < nearby[j].0.1 }
   }
 
   prove every start in earliest..range.end {
-    if @bookings.row((dish, start)) is some(booking) { nearby.has(booking) }
+    if @bookings.row((dish, start)) is some(booking) { nearby.has(((dish, start), booking)) }
   }
 
-  nearby.filter(booking => booking.period.end > range.start)
+  nearby.retain(((_, booking)) => booking.period.end > range.start)
+  nearby.map(((_, booking)) => booking)
 }
 
 // The store's claims about a walk speak of `follows`, and the prover needs to be told what that

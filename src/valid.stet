@@ -84,10 +84,8 @@ pub spec fn uses_supplied_round_trips(before: State, after: State) -> Bool {
   every spacecraft: Text, id: Text {
     if after.contacts.row((spacecraft, id)) is some(contact)
         and before.contacts.row((spacecraft, id)) is none {
-      before.spacecraft.row(spacecraft) is some(found) and any supplied in found.round_trips {
-        supplied.period.contains(contact.pair.sending.period)
-          and supplied.seconds == contact.pair.round_trip_seconds
-      }
+      before.spacecraft.row(spacecraft) is some(found)
+        and contact.pair.has_round_trip_from(found.round_trips)
     }
   }
 }
