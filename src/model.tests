@@ -2,7 +2,7 @@
 // whole hours. The model is written from the spec, and calls none of the server's code.
 import json
 import time
-import server/scenarios { hour, kill, Reply, start, TestClient, wait }
+import server/scenarios { hour, kill, move_clock, Reply, start, TestClient, wait }
 import ./scenes { at_hour, midnight, put_dish, put_passes, put_round_trips, release, with_network }
 
 type Craft = juno | lucy
@@ -17,12 +17,13 @@ type Action =
   | set_turning(Station, Bool)
   | set_round_trip(Craft, FewHours)
   | let_time_pass(FewHours)
+  | set_clock_back(Hour)
   | crash
 
 // Each round books first, so that the other actions have contacts to meet.
 type Rounds = List<(Craft, Hour, FewHours, Action)> where it.size <= 10
 
-data Held { station: Station, start: Int, end: Int, craft: Craft, contact: Text }
+data Held { station: Station, start: Int, end: Int, craft: Craft, contact: Text, round_trip: Int }
 
 // `now` is the hour that's under way. `passes` is by spacecraft, and then by station.
 data Model {
@@ -96,7 +97,8 @@ fn hour_at(reply: Reply, path: Str) -> Int {
 fn held_at(reply: Reply, path: Str, craft: Craft) -> Held {
   station = Station.from_name(reply.text_at("{path}.station")) else panic("it's a station")
   (start, end) = (hour_at(reply, "{path}.start"), hour_at(reply, "{path}.end"))
-  Held { station, start, end, craft, contact: reply.text_at("id") }
+  round_trip = reply.int_at("round_trip_seconds") / 3_600
+  Held { station, start, end, craft, contact: reply.text_at("id"), round_trip }
 }
 
 fn Model.book(edit self, planner: TestClient, craft: Craft, first: Int, hours: Int) {
@@ -148,7 +150,9 @@ fn Model.act(edit self, action: Action, scheduler: TestClient, planners: [TestCl
       changed.passes[Int(craft)][Int(station)] = (rise, rise + hours + 1)
       reply = put_passes(scheduler, craft.name, "{station.name}/main", [(rise, rise + hours + 1)])
       works = @held.all(held => {
-        held.end <= @now or changed.sees(held.craft, held.station, held.start, held.end)
+        (held.craft, held.station) != (craft, station)
+          or held.end <= @now
+          or changed.sees(craft, station, held.start, held.end)
       })
 
       @adopt(changed, works, reply)
@@ -161,13 +165,17 @@ fn Model.act(edit self, action: Action, scheduler: TestClient, planners: [TestCl
     :set_round_trip(craft, hours) => {
       changed.round_trip[Int(craft)] = hours
       reply = put_round_trips(scheduler, craft.name, [(0, 48, hours * 3_600)])
-      is_awaited = @held.any(held => held.craft == craft and held.end > @now)
-      @adopt(changed, hours == @round_trip[Int(craft)] or not is_awaited, reply)
+      works = @held.all(held => held.craft != craft or held.end <= @now or held.round_trip == hours)
+      @adopt(changed, works, reply)
     }
     :let_time_pass(hours) => {
       until = max(@now, -1) + hours
       wait((until - @now) * hour)
       @now = until
+    }
+    :set_clock_back(hours) => if @now - hours >= -14 {
+      move_clock(-hours * hour)
+      @now -= hours
     }
     :crash => {
       kill()

@@ -1,3 +1,5 @@
+import ./conflicts
+
 // ## The rules
 // These tests break each rule in `State.rules` on purpose. The routes never do, so nothing else
 // would notice if a rule were weakened or removed.
@@ -314,5 +316,77 @@ test "the rules accept each pair that the search finds, whatever was booked unde
       expect broken_rule(state, "ann", after => { _ = after.confirm(craft, id, pair) }) == ""
       _ = state.confirm(craft, id, pair)
     }
+  }
+}
+
+// Each pair is found on an empty network with other passes, so it may or may not fit this one.
+test "the rules refuse a contact just when a dish can't see it or isn't free" (
+  scale: Scale,
+  dishes: [SmallDish; 4],
+  other_dishes: [SmallDish; 4],
+  requests: [SmallRequest; 8],
+) {
+  var state = State {}, empty = State {}, plain = PlainNetwork { scale, dishes }
+  put_small_figures(edit state, scale, dishes)
+  put_small_figures(edit empty, scale, other_dishes)
+  for number, request in requests {
+    (craft, id) = (request.craft, "{number}")
+    state.planners.put((craft.name, "ann"), Planner { name: "ann" })
+    pair = request.pair(empty, scale, request.start, request.start + request.slack) else continue
+    slots = pair.listening + [pair.sending]
+
+    // The store itself refuses a second booking with the same dish and start.
+    if slots.any(slot => state.bookings.has((slot.dish, slot.period.start))) { continue }
+
+    steps = slots.flat_map(slot => {
+      dish = dish_ids.find(slot.dish) else panic("it's one of those")
+      (start, end) = (slot.period.start / scale.step, slot.period.end / scale.step)
+      List.filled_by(end - start, i => (dish, start + i))
+    })
+
+    broken = broken_rule(state, "ann", after => { _ = after.confirm(craft.name, id, pair) })
+    if not steps.all(((dish, step)) => dishes[dish].sees(step)) {
+      expect broken == "a dish is booked only while it can see the spacecraft"
+    } else if not steps.all(((dish, step)) => plain.is_free(craft, dish, step)) {
+      expect broken == one_at_a_time
+    } else {
+      expect broken == ""
+      _ = state.confirm(craft.name, id, pair)
+      plain.booked.append(slots.map(slot => (craft, slot)))
+    }
+  }
+}
+
+test "a turning time is refused just when it doesn't fit, until the named contacts are released" (
+  scale: Scale,
+  dishes: [SmallDish; 4],
+  requests: [SmallRequest; 8],
+  turn: Brief,
+) {
+  var state = State {}, booked = List<(Craft, Slot)>()
+  put_small_figures(edit state, scale, dishes)
+  for number, request in requests {
+    pair = request.pair(state, scale, request.start, request.start + request.slack) else continue
+    _ = state.confirm(request.craft.name, "{number}", pair)
+    for slot in pair.listening + [pair.sending] { booked.push((request.craft, slot)) }
+  }
+
+  slower = Dish { turning_seconds: turn * scale.step }
+  for dish in dish_ids {
+    here = booked.filter(((_, slot)) => slot.dish == dish)
+    fits = here.all(((craft, slot)) => here.all(((other_craft, other)) => {
+      craft == other_craft
+        or other.period.start < slot.period.start
+        or slot.period.end + slower.turning_seconds <= other.period.start
+    }))
+
+    broken = broken_rule(state, "scheduler", after => after.dishes.put(dish, slower))
+    expect broken == if fits { "" } else { one_at_a_time }
+    expect "" == broken_rule(state, "scheduler", after => {
+      after.dishes.put(dish, slower)
+      for contact in conflicts.crowded(after, dish, conflicts.from_now(0), 0) {
+        _ = after.release(contact.spacecraft, contact.id)
+      }
+    })
   }
 }
