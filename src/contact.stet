@@ -14,7 +14,7 @@ pub type BookingKey = (DishId, Int)
 pub fn Contact.end(self) -> Int { @pair.sending.period.end + @pair.round_trip_seconds }
 
 pub spec fn Contact.is_unfinished(self, now: Int) -> Bool {
-  @status is :confirmed and now < @pair.sending.period.end + @pair.round_trip_seconds
+  @status is :confirmed and now < @pair.end()
 }
 
 pub fn Contact.dishes(self) -> Set<DishId> {

@@ -59,6 +59,13 @@ pub spec fn is_within_best(slot: Slot, openings: [Slot]) -> Bool {
   }
 }
 
+// No opening that has begun by the slot's start lasts beyond its end.
+pub spec fn is_longest(slot: Slot, openings: [Slot]) -> Bool {
+  every opening in openings {
+    opening.period.start > slot.period.start or opening.period.end <= slot.period.end
+  }
+}
+
 // One of `kept` begins no later than the opening, and is at least as good.
 pub spec fn is_covered(opening: Slot, kept: [Slot]) -> Bool {
   any other in kept {
@@ -136,6 +143,10 @@ pub fn relay(openings: [Slot], reply: Period, overlap: OverlapSeconds) -> List<S
 
   claim if is_ranked(openings) and can_hear(openings, reply.start, reply.end, overlap) {
     result is not none
+  }
+
+  claim if is_ranked(openings) and result is some(legs) {
+    every leg in legs { leg.period.end == reply.end or is_longest(leg, openings) }
   }
 
   // No other way of sharing the reply between these openings has fewer legs.

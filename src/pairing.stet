@@ -55,6 +55,9 @@ pub spec fn Pair.answers(self, wanted: Wanted, round_trips: [RoundTrip]) -> Bool
     and @has_round_trip_from(round_trips)
 }
 
+// The second at which the reply ends.
+pub spec fn Pair.end(self) -> Int { @sending.period.end + @round_trip_seconds }
+
 pub spec fn Pair.has_slot(self, slot: Slot) -> Bool { slot == @sending or @listening.has(slot) }
 
 pub spec fn Pair.is_inside(self, range: Period) -> Bool {
@@ -108,6 +111,13 @@ pub spec fn has_best_dish(slot: Slot, agendas: [Agenda]) -> Bool {
   }
 }
 
+// No dish is free for all of the slot and for a second more.
+pub spec fn is_longest(slot: Slot, agendas: [Agenda]) -> Bool {
+  every agenda in agendas {
+    not agenda.is_free_during(slot.period.start, slot.period.end + 1)
+  }
+}
+
 // Returns the pair that starts first, or none if none fits. The round trips have to be in order.
 pub fn earliest_pair(wanted: Wanted, round_trips: [RoundTrip], agendas: [Agenda]) -> Pair? {
   claim if result is some(pair) { pair.answers(wanted, round_trips) }
@@ -124,6 +134,10 @@ pub fn earliest_pair(wanted: Wanted, round_trips: [RoundTrip], agendas: [Agenda]
   claim if result is some(pair) {
     has_best_dish(pair.sending, agendas)
       and every leg in pair.listening { has_best_dish(leg, agendas) }
+  }
+
+  claim if result is some(pair) {
+    every leg in pair.listening { leg.period.end == pair.end() or is_longest(leg, agendas) }
   }
 
   // A request that fits is never refused. No pair starts sooner, or as soon with fewer handovers.
@@ -247,8 +261,10 @@ fn earliest_among(wanted: Wanted, round_trips: [RoundTrip], openings: [Slot]) ->
 }
 
 spec fn Pair.is_best_of(self, openings: [Slot]) -> Bool {
-  handover.is_within_best(@sending, openings)
-    and every leg in @listening { handover.is_within_best(leg, openings) }
+  handover.is_within_best(@sending, openings) and every leg in @listening {
+    handover.is_within_best(leg, openings)
+      and (leg.period.end == @end() or handover.is_longest(leg, openings))
+  }
 }
 
 // Returns the free periods that start in `range`, less those that would never be chosen.
@@ -263,6 +279,14 @@ fn best_openings(agendas: [Agenda], range: Period) -> List<Slot> {
   claim every slot: Slot {
     if range.has(slot.period.start) and is_available(slot, agendas) {
       any opening in result { opening.period.contains(slot.period) }
+    }
+  }
+
+  claim every slot: Slot {
+    if range.has(slot.period.start)
+        and slot.period.end < range.end
+        and handover.is_longest(slot, result) {
+      is_longest(slot, agendas)
     }
   }
 
