@@ -1,7 +1,8 @@
 // Tests that find every route by themselves.
 import server/access_test { Customer }
 import server/request_search
-import server/scenarios
+import server/scenarios { TestClient }
+import server/two_worlds
 import ./scenes {
   add_mission, book, log_in, put_dish, put_passes, put_round_trips, sign_up, with_server,
 }
@@ -33,4 +34,39 @@ test "each route keeps missions apart" with scenarios {
 
 test "no sequence of requests breaks a rule" (seed: request_search.Seed) with scenarios {
   request_search.run(with_server, seed, set_up_mission)
+}
+
+// Bookings are on the stations' schedules for every mission to see, but nothing else is.
+test "a planner can't tell that another mission exists until it books" with scenarios {
+  set_time_limit(5m)
+
+  // The first test here shows that these refuse a planner, which they do before reading any row.
+  staff_only = [
+    "PUT /stations/:station/dishes/:dish",
+    "PUT /spacecraft/:spacecraft",
+    "PUT /spacecraft/:spacecraft/planners/:name",
+    "DELETE /spacecraft/:spacecraft/planners/:name",
+    "PUT /spacecraft/:spacecraft/visibility/:station/:dish",
+    "PUT /spacecraft/:spacecraft/round-trips",
+  ]
+
+  two_worlds.run(with_server, except: staff_only, worlds => {
+    (scheduler, bo, _) = (log_in("scheduler"), sign_up("bo"), sign_up("ann"))
+    expect put_dish(scheduler, "madrid", "dss-63", 600).status() == 200
+    add_forecast_mission(scheduler, "lucy", "bo")
+    expect book(bo, "lucy", 0, 5, 1).status() == 201
+    _ = worlds.secretly(owner: scheduler, outsiders: [bo], () => {
+      add_forecast_mission(scheduler, "juno", "ann")
+      scheduler.get("/spacecraft/juno")
+    })
+
+    _ = book(bo, "juno", 0, 5, 1)
+    _ = book(bo, "lucy", 0, 5, 1)
+  })
+}
+
+fn add_forecast_mission(scheduler: TestClient, spacecraft: Str, planner: Str) {
+  add_mission(scheduler, spacecraft, [planner])
+  expect put_passes(scheduler, spacecraft, "madrid/dss-63", [(0, 24)]).status() == 200
+  expect put_round_trips(scheduler, spacecraft, [(0, 24, 7_200)]).status() == 200
 }
