@@ -187,10 +187,6 @@ pub fn relay(openings: [Slot], reply: Period, overlap: OverlapSeconds) -> List<S
       }
     }
 
-    prove if can_hear(openings, reply.start, reply.end, overlap) {
-      is_carried(openings, reply.start, overlap, heard_until)
-    }
-
     opening = try longest_from(openings, start)
     end = min(opening.period.end, reply.end)
     if start < reply.start or end <= heard_until { return none }
@@ -233,14 +229,10 @@ pub proof fn heard_in_one_stretch(
   claim can_hear(openings, start, end, overlap) == is_inside_any(stretches, start, end)
 
   if can_hear(openings, start, end, overlap) {
-    prove is_carried(openings, start, overlap, start)
     if stretches.find_last_where(stretch => stretch.start <= start) is some(last) {
-      prove start < stretches[last].end
       prove if stretches[last].end < end {
         is_carried(openings, start, overlap, stretches[last].end)
       }
-
-      prove end <= stretches[last].end
     }
   }
 }
@@ -252,6 +244,7 @@ pub fn unbroken_stretches(openings: [Slot], overlap: OverlapSeconds) -> List<Per
 
   var stretches = List<Period>()
   for done, opening in openings {
+    // These are the stretches of the openings so far, and only the last of them can still grow.
     invariant if is_ranked(openings) { are_stretches(stretches, openings[..done], overlap) }
     invariant if done == 0 {
       stretches.is_empty()

@@ -218,7 +218,6 @@ fn earliest_among(wanted: Wanted, round_trips: [RoundTrip], openings: [Slot]) ->
       arrival + seconds,
       wanted.overlap_seconds,
     )
-    prove is_inside_any(periods, start, start + seconds)
     prove is_inside_any(sendable, start, start + seconds)
     prove is_inside_any(hearable, arrival, arrival + seconds)
   }
@@ -233,26 +232,6 @@ fn earliest_among(wanted: Wanted, round_trips: [RoundTrip], openings: [Slot]) ->
     }
 
     start = earliest_start(wanted, round_trip, sendable, hearable) else continue
-    spec arrival = start + round_trip.seconds
-    proof handover.heard_in_one_stretch(
-      stretches,
-      openings,
-      arrival,
-      arrival + seconds,
-      wanted.overlap_seconds,
-    )
-    prove is_inside_any(periods, start, start + seconds)
-    prove is_inside_any(stretches, arrival, arrival + seconds)
-    prove every other: Pair {
-      if is_in_order(round_trips)
-          and other.answers(wanted, round_trips)
-          and other.is_spanned(openings) {
-        start < other.sending.period.start
-          or (start == other.sending.period.start
-            and other.round_trip_seconds == round_trip.seconds)
-      }
-    }
-
     sending = Period { start, end: start + seconds }
     return pair_for(sending, round_trip.seconds, wanted.overlap_seconds, openings)
   }
@@ -384,6 +363,7 @@ fn earliest_start(
   seconds = wanted.sending_seconds
   var start = max(wanted.starts.start, round_trip.period.start)
   while start < wanted.starts.end and start + seconds <= round_trip.period.end {
+    // No start that would work has been passed over.
     invariant every other: Int {
       if wanted.can_start(other, round_trip.period)
           and is_possible(other, seconds, round_trip.seconds, sendable, hearable) {

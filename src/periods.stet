@@ -41,7 +41,6 @@ pub proof fn run_is_in_one(periods: [Period], start: Int, end: Int) {
   require is_merged(periods), start < end, every second in start..end { includes(periods, second) }
   claim is_inside_any(periods, start, end)
 
-  prove includes(periods, start)
   prove every period in periods { not includes(periods, period.end) }
 }
 

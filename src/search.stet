@@ -125,11 +125,8 @@ pub proof fn window_is_ignored(
   if find_pair(state, spacecraft, one, now) returns a
       and find_pair(state, spacecraft, other, now) returns b
       and a.sending.period == b.sending.period {
-    prove a.round_trip_seconds == b.round_trip_seconds
     same_start_same_dish(a.sending, b.sending, state, spacecraft, now)
     same_legs(a, b, min(a.listening.size, b.listening.size), state, spacecraft, now)
-    prove a.listening.size == b.listening.size
-    prove a.listening == b.listening
   }
 }
 
@@ -164,8 +161,6 @@ proof fn never_outlasts(
   decreases Int.max_value() - end
 
   if state.is_free_during(spacecraft, first.dish, now, slot.period.start, end) {
-    prove state.is_free_during(spacecraft, slot.dish, now, slot.period.start, end + 1)
-    prove state.is_free(spacecraft, slot.dish, now, end)
     never_outlasts(slot, first, end + 1, state, spacecraft, now)
   }
 }
@@ -184,13 +179,9 @@ proof fn same_legs(a: Pair, b: Pair, count: Int, state: State, spacecraft: Str, 
   if count > 0 {
     same_legs(a, b, count - 1, state, spacecraft, now)
     (one, other) = (a.listening[count - 1], b.listening[count - 1])
-    prove one.period.start == other.period.start
     same_start_same_dish(one, other, state, spacecraft, now)
     prove one.period.end >= other.period.end
       or state.is_free_during(spacecraft, one.dish, now, one.period.start, one.period.end + 1)
-    prove other.period.end >= one.period.end
-      or state.is_free_during(spacecraft, one.dish, now, one.period.start, other.period.end + 1)
-    prove one.period.end == other.period.end
   }
 }
 
@@ -207,9 +198,6 @@ proof fn handovers_change_dish(
   } by {
     (leg, next) = (pair.listening[i - 1], pair.listening[i])
     prove is_longest(leg, state, spacecraft, now)
-    prove state.is_free(spacecraft, next.dish, now, leg.period.end)
-    prove leg.dish != next.dish
-      or state.is_free_during(spacecraft, leg.dish, now, leg.period.start, leg.period.end + 1)
   }
 }
 
@@ -240,10 +228,6 @@ proof fn agendas_serve_slot(
   claim if pairing.has_best_dish(slot, agendas) { has_best_dish(slot, state, spacecraft, now) }
 
   spec start = slot.period.start
-  prove if is_available(slot, state, spacecraft, now) {
-    state.is_free(spacecraft, slot.dish, now, start)
-  }
-
   prove every rival: DishId, end: Int {
     if pairing.has_best_dish(slot, agendas)
         and start < end
@@ -257,14 +241,9 @@ proof fn agendas_serve_slot(
       )
     }
   } by {
-    prove state.is_free(spacecraft, rival, now, start)
-    prove any agenda in agendas { agenda.dish == rival and agenda.is_free_during(start, end) }
     if rival < slot.dish {
-      prove any own in agendas { own.dish == slot.dish and own.is_free_during(start, end + 1) }
       prove every own in agendas {
         if own.is_free_during(start, end + 1) { end < Int.max_value() }
-      } by {
-        prove own.is_free(end)
       }
     }
   }

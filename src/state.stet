@@ -178,10 +178,6 @@ pub fn State.bookings_during(self, dish: DishId, range: Period) -> List<Booking>
   }
 
   prove every j in 0..nearby.size {
-    every i in 0..j { nearby[i].0 < nearby[j].0 }
-  }
-
-  prove every j in 0..nearby.size {
     every i in 0..j { nearby[i].0.1 < nearby[j].0.1 }
   }
 
@@ -301,9 +297,7 @@ fn State.agenda(self, spacecraft: Str, dish: DishId, range: Period, now: Int) ->
     }
   } by {
     prove if next is some(first) { not agenda.is_free(first) and end <= first }
-    prove every second in start..end { @is_free(spacecraft, dish, now, second) } by {
-      prove agenda.is_free(second)
-    }
+    prove every second in start..end { @is_free(spacecraft, dish, now, second) }
   }
 
   prove every start: Int, end: Int {
@@ -314,14 +308,7 @@ fn State.agenda(self, spacecraft: Str, dish: DishId, range: Period, now: Int) ->
       agenda.is_free_during(start, end)
     }
   } by {
-    prove every second in start..end { includes(passes, second) } by {
-      prove @is_free(spacecraft, dish, now, second)
-    }
-
     periods.run_is_in_one(passes, start, end)
-    prove every second in start..end { agenda.is_free(second) } by {
-      prove @is_free(spacecraft, dish, now, second)
-    }
   }
 
   agenda

@@ -123,6 +123,4 @@ pub proof fn booking_keeps_valid(
   }
 
   prove are_dishes_unshared(after)
-  prove are_contacts_whole(after)
-  prove are_bookings_needed(after)
 }
