@@ -134,30 +134,31 @@ pub fn mistimed(state: State, spacecraft: Str, now: Int) -> List<ContactId> {
   }
 
   supplied = state.round_trips(spacecraft)
-  rows = state.contacts
+  keys = state.contacts
     .all_by(it => it.confirmed_by_end)
     .under(spacecraft)
     .after((spacecraft, now))
-    .to_list()
-  prove every (key, contact) in rows {
-    key.0 == spacecraft and state.contacts.row(key) == some(contact) and contact.is_unfinished(now)
+    .keys()
+  prove every key in keys {
+    key.0 == spacecraft and state.contacts.row(key) is some(contact) and contact.is_unfinished(now)
   }
 
   prove every id: Text {
     if state.contacts.row((spacecraft, id)) is some(contact) and contact.is_unfinished(now) {
-      rows.has(((spacecraft, id), contact))
+      keys.has((spacecraft, id))
     }
   }
 
   var found = List<ContactId>()
-  for done, (key, contact) in rows {
+  for done, key in keys {
     invariant every id: Text {
-      found.has(ContactId { spacecraft, id }) == any i in 0..done {
-        rows[i].0.1 == id and not rows[i].1.pair.has_round_trip_from(supplied)
-      }
+      found.has(ContactId { spacecraft, id })
+        == (is_mistimed(state, spacecraft, id, now) and keys[..done].has((spacecraft, id)))
     }
 
-    if not contact.pair.agrees_with(supplied) { found.push(ContactId { spacecraft, id: key.1 }) }
+    agrees = state.contacts.read(key, contact => contact.pair.agrees_with(supplied))
+      else panic("the index has found it")
+    if not agrees { found.push(ContactId { spacecraft, id: key.1 }) }
   }
 
   found
