@@ -62,7 +62,8 @@ fn is_during_any(period: Period, passes: [Period]) -> Bool {
 }
 
 // The contacts that have the dish in or next to `range`, and too soon after another contact.
-// Releasing them all leaves the dish time for every turn that it has yet to finish.
+// Releasing them all leaves the dish time for every turn that it has yet to finish, except that
+// releasing one that's under way can show up another.
 pub fn crowded(state: State, dish: DishId, range: Period, now: Int) -> List<ContactId> {
   // If there are none, each booking that hasn't begun has time to turn from the one before it.
   claim if is_valid(state) and result.is_empty() {

@@ -7,7 +7,9 @@ pub fn Period.has(self, second: Int) -> Bool { @start <= second < @end }
 
 pub fn Period.contains(self, other: Period) -> Bool { @start <= other.start and other.end <= @end }
 
-pub fn Period.overlaps(self, other: Period) -> Bool { @start < other.end and other.start < @end }
+pub spec fn Period.overlaps(self, other: Period) -> Bool {
+  @start < other.end and other.start < @end
+}
 
 pub fn Period.widened(self, seconds: Size) -> Period {
   Period { start: @start - seconds, end: @end + seconds }

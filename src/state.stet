@@ -1,4 +1,6 @@
 // The stored data, and the rules that every change to it has to pass.
+part proofs/state
+
 import server/saved_state { Tx }
 import server/store
 import ./agendas { Agenda, Booking, Slot }
@@ -188,22 +190,6 @@ pub fn State.bookings_during(self, dish: DishId, range: Period) -> List<Booking>
   nearby.retain(((_, booking)) => booking.period.end > range.start)
   nearby.map(((_, booking)) => booking)
 }
-
-// The store's claims about a walk speak of `follows`, and the prover needs to be told what that
-// means for these keys.
-proof fn keys_go_by_start(dish: DishId, limit: Int) {
-  require Int.min_value() <= limit <= Int.max_value()
-  claim every start: Int { follows((dish, limit), (dish, start)) == (start < limit) } by {
-    key_goes_by_start(dish, limit, start)
-  }
-}
-
-proof fn key_goes_by_start(dish: DishId, limit: Int, start: Int) {
-  require Int.min_value() <= limit <= Int.max_value(), Int.min_value() <= start <= Int.max_value()
-  claim follows((dish, limit), (dish, start)) == (start < limit)
-}
-
-spec fn follows(limit: store.Prefix<BookingKey>, key: BookingKey) -> Bool { limit.follows(key) }
 
 // Returns the start of the dish's first booking that starts at `from` or later.
 fn State.next_start(self, dish: DishId, from: Int) -> Int? {

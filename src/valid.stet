@@ -1,5 +1,7 @@
 // What's always true of the stored rows. Only proofs use this: a new server starts out valid, and
 // `State.rules` has it proved that every change keeps it so.
+part proofs/valid
+
 import ./agendas { Slot }
 import ./contact { Contact }
 import ./network { DishId, is_in_order }
@@ -88,39 +90,4 @@ pub spec fn uses_supplied_round_trips(before: State, after: State) -> Bool {
         and contact.pair.has_round_trip_from(found.round_trips)
     }
   }
-}
-
-pub proof fn booking_keeps_valid(
-  before: State,
-  after: State,
-  spacecraft: Text,
-  id: Text,
-  pair: Pair,
-  wanted: Wanted,
-  now: Int,
-) {
-  require is_valid(before), search.fits(pair, wanted, before, spacecraft, now)
-  require after.has_confirmed(before, spacecraft, id, pair)
-  require identical(after.spacecraft, before.spacecraft),
-    identical(after.visibility, before.visibility)
-  claim is_valid(after)
-    and books_only_free_time(before, after, now)
-    and uses_supplied_round_trips(before, after)
-
-  prove books_only_free_time(before, after, now)
-  prove are_bookings_findable(after)
-  prove every dish: DishId, start: Int, other_start: Int {
-    if after.bookings.row((dish, start)) is some(added)
-        and before.bookings.row((dish, start)) is none
-        and before.bookings.row((dish, other_start)) is some(other) {
-      not added.period.overlaps(other.period)
-    }
-  } by {
-    if after.bookings.row((dish, start)) is some(added) {
-      spec later = max(start, other_start)
-      prove later >= added.period.end or before.is_free(added.spacecraft, dish, now, later)
-    }
-  }
-
-  prove are_dishes_unshared(after)
 }
