@@ -171,24 +171,67 @@ pub fn State.bookings_during(self, dish: DishId, range: Period) -> List<Booking>
   }
 
   earliest = range.start - max_sending_seconds
-  var nearby =
-    @bookings.all().under(dish).from((dish, earliest)).before((dish, range.end)).to_list()
+  nearby = @bookings.all().under(dish).from((dish, earliest)).before((dish, range.end))
+  spec rows = nearby.plan.rows
   proof keys_go_by_start(dish, earliest)
   proof keys_go_by_start(dish, range.end)
-  prove every (key, booking) in nearby {
+  prove every key, booking in rows {
     key.0 == dish and key.1 < range.end and @bookings.row(key) == some(booking)
   }
 
-  prove every j in 0..nearby.size {
-    every i in 0..j { nearby[i].0.1 < nearby[j].0.1 }
-  }
-
   prove every start in earliest..range.end {
-    if @bookings.row((dish, start)) is some(booking) { nearby.has(((dish, start), booking)) }
+    rows.get((dish, start)) == @bookings.row((dish, start))
   }
 
-  nearby.retain(((_, booking)) => booking.period.end > range.start)
-  nearby.map(((_, booking)) => booking)
+  var found = List<Booking>()
+  for row in nearby {
+    invariant if are_bookings_findable(self) {
+      every booking in found {
+        @bookings.row((dish, booking.period.start)) == some(booking)
+          and booking.period.overlaps(range)
+      }
+    }
+
+    invariant every key: BookingKey {
+      if rows.get(key) is some(booking) and booking.period.end > range.start {
+        found.has(booking) or _rest.rows_left().get(key) is not none
+      }
+    }
+
+    invariant if are_bookings_findable(self) {
+      every j in 0..found.size {
+        every i in 0..j { found[i].period.start < found[j].period.start }
+      }
+    }
+
+    invariant every key: BookingKey {
+      if are_bookings_findable(self) and _rest.rows_left().get(key) is not none {
+        every booking in found { booking.period.start < key.1 }
+      }
+    }
+
+    booking = row.value()
+    spec key = row.key()
+    prove key.0 == dish and key.1 < range.end and @bookings.row(key) == some(booking)
+    prove if are_bookings_findable(self) { booking.period.start == key.1 }
+    prove every later: BookingKey {
+      if _rest.rows_left().get(later) is not none {
+        rows.get(later) is not none and later.0 == dish
+      }
+    }
+
+    prove every later: BookingKey {
+      if _rest.rows_left().get(later) is not none and later != key { key < later }
+    }
+
+    prove every later: BookingKey {
+      if _rest.rows_left().get(later) is not none and later != key { key.1 < later.1 }
+    }
+
+    if booking.period.end > range.start { found.push(booking) }
+  }
+
+  found
 }
 
 // Returns the start of the dish's first booking that starts at `from` or later.
