@@ -359,6 +359,10 @@ pub spec fn State.holds(self, slot: Slot, spacecraft: Str, id: Str) -> Bool {
 
 // Books the first pair that fits.
 pub fn State.book(edit self, spacecraft: Str, id: Str, wanted: Wanted, now: Int) -> Contact {
+  claim if search.find_pair(old self, spacecraft, wanted, now) returns pair {
+    succeeds and result.pair == pair and @has_confirmed(old self, spacecraft, id, pair)
+  }
+
   claim if is_valid(old self) { is_valid(self) }
   claim if is_valid(old self) { books_only_free_time(old self, self, now) }
   claim if is_valid(old self) { uses_supplied_round_trips(old self, self) }
