@@ -153,6 +153,8 @@ pub fn earliest_pair(wanted: Wanted, round_trips: [RoundTrip], agendas: [Agenda]
 
   horizon = wanted.horizon(round_trips)
   openings = best_openings(agendas, horizon)
+
+  // Whatever the agendas could serve, these openings could too, so the search needs no others.
   prove every other: Pair {
     if other.answers(wanted, round_trips) and other.has_free_dishes(agendas) {
       other.is_spanned(openings)

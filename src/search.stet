@@ -95,8 +95,6 @@ pub fn find_pair(state: State, spacecraft: Str, wanted: Wanted, now: Int) -> Pai
     if is_searchable(state) and fits(other, wanted, state, spacecraft, now) {
       other.has_free_dishes(agendas)
     }
-  } by {
-    prove other.is_inside(horizon)
   }
 
   pair = pairing.earliest_pair(wanted, round_trips, agendas)

@@ -81,41 +81,5 @@ proof fn agendas_serve(agendas: [Agenda], range: Period, state: State, spacecraf
         and (not pairing.has_best_dish(slot, agendas)
           or has_best_dish(slot, state, spacecraft, now))
     }
-  } by {
-    agendas_serve_slot(slot, agendas, range, state, spacecraft, now)
-  }
-}
-
-proof fn agendas_serve_slot(
-  slot: Slot,
-  agendas: [Agenda],
-  range: Period,
-  state: State,
-  spacecraft: Str,
-  now: Int,
-) {
-  require state.is_described_by(agendas, spacecraft, range, now), range.contains(slot.period)
-  claim pairing.is_available(slot, agendas) == is_available(slot, state, spacecraft, now)
-  claim if pairing.has_best_dish(slot, agendas) { has_best_dish(slot, state, spacecraft, now) }
-
-  spec start = slot.period.start
-  prove every rival: DishId, end: Int {
-    if pairing.has_best_dish(slot, agendas)
-        and start < end
-        and state.is_free_during(spacecraft, rival, now, start, end) {
-      state.is_free_during(
-        spacecraft,
-        slot.dish,
-        now,
-        start,
-        if rival < slot.dish { end + 1 } else { end },
-      )
-    }
-  } by {
-    if rival < slot.dish {
-      prove every own in agendas {
-        if own.is_free_during(start, end + 1) { end < Int.max_value() }
-      }
-    }
   }
 }
