@@ -61,14 +61,27 @@ NOTES.md has the smaller rules, such as which dish is chosen.
 
 ## What's proved, and what isn't
 
-**Proved, for every input:**
+**Proved of every route,** whatever the clock says (src/state.stet and src/valid.stet):
 - A contact's listening runs from the start of its sending to the end, both shifted by exactly its round trip, with exactly its overlap at each handover.
-- A contact that the search finds has the length and overlap that were asked for, starts when it was allowed to, and has a round trip that's supplied for all of its sending. Every second of its reply is heard.
-- The search uses a dish only while it can see the spacecraft, and never during a booking or the turn before or after another spacecraft's. The sending and each listening period get the dish that stays free longest from their own start, and in a tie, the first by station and then by dish. All that is of the figures and bookings that the search is given. Fetching those from the store, including each dish's next booking, is only tested.
-- A dish counts as free at every other second, from its turning time after now. Merging visibility periods or round trips changes no second's figure.
-- Confirming books the sending and all of the listening, and releasing leaves none of them booked to the contact.
-- Only the scheduler changes dishes, spacecraft, forecasts and planners. Only a spacecraft's planners book for it, and only they or the scheduler release. A contact is never moved or removed. These trust the library's sign-in and store.
+- No two contacts ever hold a dish for the same second.
+- When a booking is made, its dish can see the spacecraft throughout, and has time to turn from now and to and from each booking for another spacecraft. The contact's round trip is the one that's supplied for all of its sending.
+- A confirmed contact holds its sending and all of its listening, and nothing else is booked. So neither a released contact nor the wait for a reply holds a dish.
+- Only the scheduler changes dishes, spacecraft, forecasts and planners. Only a spacecraft's planners book for it, and only they or the scheduler release. A contact is never moved or removed.
 
-**Checked on every change,** which is refused if it fails: a contact has all of its bookings or none, and no booking that's yet to begin is out of sight, shares a dish with another contact, lacks time to turn or has the wrong round trip. The checks themselves are only tested.
+**Proved of the search,** against every dish, pass and booking in the store (src/search.stet):
+- It never refuses a request that fits. It gives the earliest start that fits, and the fewest handovers that are possible at that start.
+- The contact has the length and overlap that were asked for, and starts when it was allowed to. Every second of its reply is heard, and each handover is between two different dishes.
+- The sending and each listening period get the dish that stays free longest from their own start, and in a tie, the first by station and then by dish.
+- On the same schedule, two requests that get the same sending period, with the same overlap, get the same dishes.
 
-**Only tested:** that a request which fits is never refused, and gets the earliest start (against a search of every second); that an exact request gets the same dishes as a wider one with the same sending time (on drawn bookings in the store); that a handover is between two different dishes; the schedules, the JSON and the scheduler's refusals (against a plain model); who may read what; and races, crashes and disk faults. test/largest.py runs the built server at the limits above.
+**Proved of the checks on new figures** (src/conflicts.stet): they name just the contacts that would be out of sight in the time that they're asked about, and just the unfinished ones whose round trip would be wrong. If they name none for a turning time, it fits before each booking in that time that hasn't begun. Merging visibility periods or round trips changes no second's figure.
+
+**Where the proofs stop:**
+- They're about calls that return, so they don't rule out a panic, such as an overflow. One would fail that request and save nothing.
+- They trust the library's sign-in and store, and end short of the JSON in both directions.
+- Most rest on src/valid.stet, which is proved of a new server and kept by every change. Nothing checks it of rows that are read from the disk.
+- That the routes go on to accept a valid request, and refuse figures that would spoil a contact, isn't proved.
+
+**Checked on every change,** which is refused if it fails: a contact has all of its bookings or none. A new contact is in sight, clear of the others with time to turn, and has the right round trip. New figures leave that true of what's still to come. These guards are only tested, apart from the proved checks above that they call.
+
+**Only tested:** that a request which fits gets past the routes and the guards, even with the clock set back; that a turning time which fits is accepted, and which contacts are named if it doesn't; the schedules, the JSON and the scheduler's refusals (against a plain model); who may read what, and that a planner learns nothing of a mission that has no bookings; and races, crashes and disk faults. The search is also tested against a count of every step, with bookings of up to a day. test/largest.py runs the built server at the limits above.
