@@ -43,6 +43,32 @@ test "a turning time can only grow into the gaps between spacecraft" with scenar
   })
 }
 
+test "a dish still has to turn from a contact that was released after it began" with scenarios {
+  // By 02:00, Madrid has either finished sending to Juno, or has an hour of it left.
+  (juno_hours, longest_turn) = each((1, 10_800), (3, 7_140))
+  with_network((Network { scheduler, ann, bo }) => {
+    expect put_dish(scheduler, "madrid", "main", 0).status() == 200
+    (begun, next) = (book(ann, "juno", 0, 0, juno_hours), book(bo, "lucy", 4, 4, 1))
+
+    wait(17 * hour)  // It's just after 02:00.
+    expect release(ann, begun).status() == 200
+    expect is_refused_for(put_dish(scheduler, "madrid", "main", longest_turn + 60), [next])
+    expect put_dish(scheduler, "madrid", "main", longest_turn).status() == 200
+  })
+}
+
+test "a dish needn't turn again when the contact that it turned for is released" with scenarios {
+  with_network((Network { scheduler, ann, bo }) => {
+    expect book(bo, "lucy", 0, 0, 1).status() == 201
+    (begun, _) = (book(ann, "juno", 3, 3, 1), book(ann, "juno", 4, 4, 1))
+
+    wait(18 * hour)  // It's just after 03:00, and Madrid has already turned to Juno.
+    expect put_dish(scheduler, "madrid", "main", 10_800).status() == 200
+    expect release(ann, begun).status() == 200
+    expect put_dish(scheduler, "madrid", "main", 10_800).status() == 200
+  })
+}
+
 test "what's over doesn't hold the scheduler back, but a reply on its way does" with scenarios {
   with_network((Network { scheduler, ann, bo }) => {
     booked = book(ann, "juno", 5, 5, 1)
