@@ -25,13 +25,19 @@ type Rounds = List<(Craft, Hour, FewHours, Action)> where it.size <= 10
 
 data Held { station: Station, start: Int, end: Int, craft: Craft, contact: Text, round_trip: Int }
 
-// `now` is the hour that's under way. `passes` is by spacecraft, and then by station.
+// A dish pointed at `craft` from the hour `start` on. The end is in minutes, since a release comes
+// a moment into its hour.
+data Use { craft: Craft, start: Int, end_minute: Int }
+
+// `now` is the hour that's under way. `passes` is by spacecraft, and then by station. `released` is
+// each dish's last use for a contact that has since been released.
 data Model {
   now: Int = -15,
   turning: [Int; 3] = [0; 3],
   round_trip: [Int; 2] = [6, 1],
   passes: [[(Int, Int); 3]; 2] = [[(0, 9), (8, 17), (16, 25)]; 2],
   held: List<Held> = [],
+  released: [Use?; 3] = [none; 3],
   replies: List<Reply> = [],
 }
 
@@ -76,16 +82,24 @@ fn Model.best_station(self, craft: Craft, start: Int) -> Station? {
   Station.all.min_by(station => (-@free_until(craft, station, start), station.name))
 }
 
+// Returns what the station's dish last points at before the hour `start`.
+fn Model.use_before(self, station: Station, start: Int) -> Use? {
+  var uses = List<Use>()
+  if @released[Int(station)] is some(use) and use.start <= @now { uses.push(use) }
+  for held in @held {
+    if held.station != station or held.start >= start { continue }
+    uses.push(Use { craft: held.craft, start: held.start, end_minute: held.end * 60 })
+  }
+
+  uses.max_by(use => use.end_minute)
+}
+
 // Whether the station's dish has time to turn before each booking that's yet to begin.
 fn Model.can_turn(self, station: Station) -> Bool {
-  here = @held.filter(held => held.station == station)
-  here.all(
-    later => later.start <= @now or not here.any(earlier => {
-      earlier.contact != later.contact
-        and earlier.start < later.start
-        and @clashes(earlier, later.craft, later.start, later.end)
-    })
-  )
+  @held.filter(held => held.station == station and held.start > @now).all(held => {
+    use = @use_before(station, held.start) else return true
+    use.craft == held.craft or use.end_minute + @turning[Int(station)] * 60 <= held.start * 60
+  })
 }
 
 fn hour_at(reply: Reply, path: Str) -> Int {
@@ -131,7 +145,23 @@ fn Model.release(edit self, scheduler: TestClient, position: Int) {
   own = @held.filter(held => held.contact == booked.text_at("id"))
   is_over = not own.is_empty() and own.all(held => held.end <= @now)
   expect release(scheduler, booked).status() == if is_over { 409 } else { 200 }
-  if not is_over { @held.retain(held => not own.has(held)) }
+  if is_over { return }
+
+  @held.retain(held => not own.has(held))
+  for held in own.filter(held => held.start <= @now).sorted_by(held => held.start) {
+    use = Use {
+      craft: held.craft,
+      start: held.start,
+      end_minute: min(held.end * 60, @now * 60 + 1),
+    }
+
+    edit last = @released[Int(held.station)]
+    if last is some(other) and other.start <= @now and other.end_minute > use.end_minute {
+      continue
+    }
+
+    last = use
+  }
 }
 
 // The scheduler's new figures, which are in `changed`, have to be accepted if and only if they
@@ -139,6 +169,14 @@ fn Model.release(edit self, scheduler: TestClient, position: Int) {
 fn Model.adopt(edit self, take changed: Model, works: Bool, reply: Reply) {
   expect reply.status() == if works { 200 } else { 409 }
   if works { self = changed }
+}
+
+fn Model.set_turning(edit self, scheduler: TestClient, station: Station, hours: Int) -> Reply {
+  var changed = copy self
+  changed.turning[Int(station)] = hours
+  reply = put_dish(scheduler, station.name, "main", hours * 3_600)
+  @adopt(changed, changed.can_turn(station), reply)
+  reply
 }
 
 fn Model.act(edit self, action: Action, scheduler: TestClient, planners: [TestClient]) {
@@ -158,9 +196,7 @@ fn Model.act(edit self, action: Action, scheduler: TestClient, planners: [TestCl
       @adopt(changed, works, reply)
     }
     :set_turning(station, is_slow) => {
-      changed.turning[Int(station)] = if is_slow { 1 } else { 0 }
-      reply = put_dish(scheduler, station.name, "main", changed.turning[Int(station)] * 3_600)
-      @adopt(changed, changed.can_turn(station), reply)
+      _ = @set_turning(scheduler, station, if is_slow { 1 } else { 0 })
     }
     :set_round_trip(craft, hours) => {
       changed.round_trip[Int(craft)] = hours
@@ -209,6 +245,60 @@ test "the server agrees with a plain model" (rounds: Rounds) with scenarios {
       for action in [Action.book(craft, first, hours), other] {
         model.act(action, scheduler, [ann, bo])
         model.expect_schedules(scheduler)
+      }
+    }
+  })
+}
+
+// ## Turning times, while contacts begin and are released
+
+type Morning = Int where 0 <= it <= 7
+type Turn = Int where 0 <= it <= 5
+
+// Releases the contacts that a refusal names, after which the figure has to be accepted.
+fn Model.insist_on_turning(edit self, scheduler: TestClient, hours: Int) {
+  reply = @set_turning(scheduler, :madrid, hours)
+  if reply.status() == 200 { return }
+
+  for i in 0..reply.int_at("contacts.size") {
+    @release(scheduler, @position_of(reply.text_at("contacts.{i}.id")))
+  }
+
+  expect @set_turning(scheduler, :madrid, hours).status() == 200
+}
+
+fn Model.position_of(self, contact: Str) -> Int {
+  @replies.find_where(booked => booked.text_at("id") == contact) else panic("it was booked")
+}
+
+// Madrid's morning is filled first. Each round then lets an hour or two pass, and tries a turning
+// time before and after it releases the contact that began there last.
+test "a turning time is accepted just when it fits after what the dish last pointed at" (
+  contacts: [(Craft, Morning); 8],
+  rounds: [(Bool, Turn, Turn, Bool); 4],
+) with scenarios {
+  set_time_limit(120s)
+  with_network((scenes.Network { scheduler, ann, bo }) => {
+    var model = Model {}
+    for station in Station.all { _ = model.set_turning(scheduler, station, 0) }
+    for (craft, first) in contacts { model.act(:book(craft, first, 1), scheduler, [ann, bo]) }
+
+    for (waits_longer, first_turn, second_turn, insists) in rounds {
+      model.act(:let_time_pass(if waits_longer { 2 } else { 1 }), scheduler, [])
+      _ = model.set_turning(scheduler, :madrid, first_turn)
+
+      begun = model.held.filter(held => held.station == :madrid and held.start <= model.now)
+      if begun.max_by(held => held.start) is some(last) {
+        model.release(scheduler, model.position_of(last.contact))
+      }
+
+      // The figure that's in force is never refused.
+      in_force = model.turning[Int(Station.madrid)]
+      expect model.set_turning(scheduler, :madrid, in_force).status() == 200
+      if insists {
+        model.insist_on_turning(scheduler, second_turn)
+      } else {
+        _ = model.set_turning(scheduler, :madrid, second_turn)
       }
     }
   })
