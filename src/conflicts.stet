@@ -3,10 +3,10 @@
 import json { Json }
 import server/http { Response }
 import ./agendas { Booking }
-import ./network { DishId }
+import ./network { Dish, DishId }
 import ./periods { is_inside_any, is_merged, Period }
 import ./state { State }
-import ./valid { is_searchable, is_valid }
+import ./valid { is_searchable }
 
 pub data ContactId { spacecraft: Text, id: Text }
 pub ContactId is Json
@@ -61,52 +61,62 @@ fn is_during_any(period: Period, passes: [Period]) -> Bool {
   pass is some(found) and found.contains(period)
 }
 
-// The contacts that have the dish in or next to `range`, and too soon after another contact.
-// Releasing them all leaves the dish time for every turn that it has yet to finish, except that
-// releasing one that's under way can show up another.
-pub fn crowded(state: State, dish: DishId, range: Period, now: Int) -> List<ContactId> {
-  // If there are none, each booking that hasn't begun has time to turn from the one before it.
-  claim if is_valid(state) and result.is_empty() {
-    every start: Int, earlier_start: Int {
-      if state.bookings.row((dish, start)) is some(booking)
-          and state.bookings.row((dish, earlier_start)) is some(earlier)
-          and now < start
-          and range.has(start)
-          and earlier_start < start
-          and (every between in earlier_start + 1..start {
-            state.bookings.row((dish, between)) is none
-          })
-          and earlier.spacecraft != booking.spacecraft {
-        state.dishes.row(dish) is some(figures)
-          and earlier.period.end + figures.turning_seconds <= start
+// The dish points, or has pointed, at `use`'s spacecraft, beginning before the second `start`.
+spec fn is_use_before(use: Booking, start: Int, state: State, dish: DishId, now: Int) -> Bool {
+  state.released_use(dish, now) == some(use)
+    or (use.period.start < start and state.bookings.row((dish, use.period.start)) == some(use))
+}
+
+// After each earlier use, the dish either has time to turn for the booking, or has turned already.
+spec fn has_time_to_turn(booking: Booking, state: State, dish: DishId, now: Int) -> Bool {
+  start = booking.period.start
+  state.dishes.row(dish) is some(Dish { turning_seconds }) and every earlier: Booking {
+    if is_use_before(earlier, start, state, dish, now)
+        and start < earlier.period.end + turning_seconds {
+      any later: Booking {
+        is_use_before(later, start, state, dish, now)
+          and later.spacecraft == booking.spacecraft
+          and earlier.period.end <= later.period.end
+      }
+    }
+  }
+}
+
+// The contacts that have yet to begin on the dish, too soon after it has served another spacecraft.
+// Releasing them all leaves the dish time for every turn that it has yet to finish.
+pub fn crowded(state: State, dish: DishId, now: Int) -> List<ContactId> {
+  claim if is_searchable(state) and result.is_empty() {
+    every start: Int {
+      if state.bookings.row((dish, start)) is some(booking) and now < start < from_now(now).end {
+        has_time_to_turn(booking, state, dish, now)
       }
     }
   }
 
   turning_seconds = state.turning_seconds(dish)
-  bookings = state.bookings_during(dish, range.widened(turning_seconds))
-  var found = Set<ContactId>(), last_to_end: Booking? = none
+  bookings = state.bookings_during(dish, from_now(now).widened(turning_seconds))
+  var found = Set<ContactId>(), last_to_end = state.released_use(dish, now)
   for done, booking in bookings {
-    invariant if done == 0 { last_to_end is none }
-    invariant if is_valid(state) and found.is_empty() and done > 0 {
-      last_to_end is some(last)
-        and (any i in 0..done { bookings[i] == last })
-        and bookings[done - 1].period.end <= last.period.end
+    invariant if found.is_empty() {
+      if last_to_end is some(last) {
+        (state.released_use(dish, now) == some(last) or any i in 0..done { bookings[i] == last })
+          and (state.released_use(dish, now) is not some(use) or use.period.end <= last.period.end)
+          and every i in 0..done { bookings[i].period.end <= last.period.end }
+      } else {
+        done == 0 and state.released_use(dish, now) is none
+      }
     }
 
-    invariant if is_valid(state) and found.is_empty() {
-      every i in 1..done {
-        if now < bookings[i].period.start and bookings[i - 1].spacecraft != bookings[i].spacecraft {
-          bookings[i - 1].period.end + turning_seconds <= bookings[i].period.start
-        }
+    invariant if is_searchable(state) and found.is_empty() {
+      every i in 0..done {
+        if now < bookings[i].period.start { has_time_to_turn(bookings[i], state, dish, now) }
       }
     }
 
     if found.has(contact_of(booking)) { continue }
     if last_to_end is some(earlier) {
-      turn = if earlier.spacecraft == booking.spacecraft { 0 } else { turning_seconds }
-      is_too_soon = contact_of(earlier) != contact_of(booking)
-        and booking.period.start < earlier.period.end + turn
+      is_too_soon = earlier.spacecraft != booking.spacecraft
+        and booking.period.start < earlier.period.end + turning_seconds
       if is_too_soon and booking.period.start > now {
         found.add(contact_of(booking))
         continue

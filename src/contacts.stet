@@ -140,10 +140,11 @@ fn release_contact(
   database.write(request, caller, (state, tx) => {
     access.check_sees_spacecraft(state, tx.user_id, tx.role, spacecraft)
     contact = error.found(state.contacts.get((spacecraft, id)))
-    if contact.status is :confirmed and contact.end() <= tx.now.seconds() {
+    now = tx.now.seconds()
+    if contact.status is :confirmed and contact.end() <= now {
       fail error.conflict("That contact is over.", code: "finished")
     }
 
-    http.json_of(200, contact_view(spacecraft, id, state.release(spacecraft, id)))
+    http.json_of(200, contact_view(spacecraft, id, state.release(spacecraft, id, now)))
   })
 }

@@ -45,7 +45,7 @@ pub fn has_room(before: State, after: State, now: Int) -> Bool {
   })
 
   do_new_contacts_fit and after.dishes.all_changes(before.dishes, (dish, _, _) => {
-    conflicts.crowded(after, dish, from_now(now), now).is_empty()
+    conflicts.crowded(after, dish, now).is_empty()
   })
 }
 

@@ -57,6 +57,10 @@ pub type State {
   // The sending and listening of each confirmed contact.
   pub readonly bookings: store.Table<BookingKey, Booking, store.InMemory, BookingIndexes> =
     store.Table(),
+
+  // Each dish's last booking that was released after it began, cut short at the release. It's on no
+  // schedule, but the dish still has to turn from there.
+  pub readonly released_uses: store.Table<DishId, Booking> = store.Table(),
 }
 
 pub State is store.Tables
@@ -71,7 +75,8 @@ pub State is saved_state.Stored {
   // The routes refuse a bad request themselves. These rules are for the day that one has a bug.
   fn rules(before: State, after: State, edit tx: Tx) {
     // A new table won't compile until it's listed here.
-    State { dishes, spacecraft, visibility, planners, contacts, bookings: _ } = after
+    State { dishes, spacecraft, visibility, planners, contacts, bookings: _, released_uses: _ } =
+      after
     (is_scheduler, now) = (tx.role >= scheduler_role, tx.now.seconds())
 
     same_network = dishes.all_changes(before.dishes, (_, _, _) => false)
@@ -145,6 +150,12 @@ pub fn State.round_trips(self, spacecraft: Str) -> List<RoundTrip> {
 
 pub fn State.visible_periods(self, spacecraft: Str, dish: DishId) -> List<Period> {
   if @visibility.get((spacecraft, dish)) is some(found) { found.periods } else { [] }
+}
+
+// If the clock is set back to before a released booking began, it no longer counts.
+pub fn State.released_use(self, dish: DishId, now: Int) -> Booking? {
+  use = try @released_uses.get(dish)
+  if use.period.start <= now { use } else { none }
 }
 
 // Returns the dish's bookings that share a second with `range`, in order of their starts.
@@ -430,7 +441,7 @@ pub fn State.confirm(edit self, spacecraft: Str, id: Str, pair: Pair) -> Contact
 }
 
 // Releasing a contact again does nothing, since its time may be someone else's by then.
-pub fn State.release(edit self, spacecraft: Str, id: Str) -> Contact {
+pub fn State.release(edit self, spacecraft: Str, id: Str, now: Int) -> Contact {
   claim result.status is :released and @contacts.row((spacecraft, id)) == some(result)
   claim if (old @contacts).row((spacecraft, id)) is some(Contact { pair, status: :confirmed }) {
     not @holds(pair.sending, spacecraft, id)
@@ -467,7 +478,18 @@ pub fn State.release(edit self, spacecraft: Str, id: Str) -> Contact {
 
   prove @bookings.row((contact.pair.sending.dish, contact.pair.sending.period.start)) is none
   prove every leg in contact.pair.listening { @bookings.row((leg.dish, leg.period.start)) is none }
+  @remember_uses(rows, now)
   contact.status = :released
   @contacts.put((spacecraft, id), contact)
   contact
+}
+
+// Notes where these bookings, which are being released, have left their dishes pointing.
+fn State.remember_uses(edit self, rows: [(BookingKey, Booking)], now: Int) {
+  for ((dish, _), booking) in rows {
+    if booking.period.start > now { continue }
+    period = Period { start: booking.period.start, end: min(booking.period.end, now + 1) }
+    if @released_use(dish, now) is some(last) and last.period.end > period.end { continue }
+    @released_uses.put(dish, Booking { ..booking, period })
+  }
 }

@@ -89,9 +89,11 @@ fn with_one_contact() -> State {
 
 test "only the spacecraft's planners or the scheduler release a contact" {
   before = with_one_contact()
-  expect broken_rule(before, each("ann", "scheduler"), state => { _ = state.release("juno", "a") })
-    == ""
-  expect broken_rule(before, "bo", state => { _ = state.release("juno", "a") })
+  expect broken_rule(before, each("ann", "scheduler"), state => {
+    _ = state.release("juno", "a", now: 0)
+  }) == ""
+
+  expect broken_rule(before, "bo", state => { _ = state.release("juno", "a", now: 0) })
     == "only a spacecraft's planners book for it"
 }
 
@@ -99,7 +101,7 @@ test "a contact can't be released with half of its bookings" {
   before = with_one_contact()
   half = (madrid, each(1_000, 6_000))
   expect together == broken_rule(before, "ann", state => {
-    _ = state.release("juno", "a")
+    _ = state.release("juno", "a", now: 0)
     state.bookings.put(half, before.bookings.get(half) else panic("it was booked"))
   })
 }
@@ -384,8 +386,8 @@ test "a turning time is refused just when it doesn't fit, until the named contac
     expect broken == if fits { "" } else { one_at_a_time }
     expect "" == broken_rule(state, "scheduler", after => {
       after.dishes.put(dish, slower)
-      for contact in conflicts.crowded(after, dish, conflicts.from_now(0), 0) {
-        _ = after.release(contact.spacecraft, contact.id)
+      for contact in conflicts.crowded(after, dish, now: 0) {
+        _ = after.release(contact.spacecraft, contact.id, now: 0)
       }
     })
   }

@@ -41,8 +41,7 @@ fn save_dish(
     id = DishId { station, name: dish }
     state.dishes.put(id, Dish { turning_seconds: body.turning_seconds })
 
-    now = tx.now.seconds()
-    affected = conflicts.crowded(state, id, conflicts.from_now(now), now)
+    affected = conflicts.crowded(state, id, tx.now.seconds())
     if not affected.is_empty() { return conflicts.refusal(affected) }
     http.json_of(200, DishView { station, dish, turning_seconds: body.turning_seconds })
   })
