@@ -26,7 +26,8 @@ None.
 - Sending is never handed over, so one dish has to see all of it.
 - A contact can be released until its reply has ended, and that takes all of it off the schedules, even a part that's past. Releasing it again changes nothing.
 - New figures that would spoil a confirmed contact are refused, and the reply names the contacts. The scheduler releases those and sends the figures again. Nothing is moved or dropped silently.
-- New visibility has to cover each booking that hasn't ended. New round trips have to keep the figure for each contact whose reply hasn't ended. A longer turning time has to fit before each booking that hasn't begun.
+- New visibility has to cover each booking that hasn't ended. New round trips have to keep the figure for each contact whose reply hasn't ended. A turning time has to fit between each booking that hasn't begun and the dish's use before it.
+- A contact that's released after it has begun still counts as its dishes' last use, up to the release, so a dish has to turn from it, and needn't turn to its spacecraft again. If the clock is set back to before that use, it doesn't count.
 - If the clock is set back, what was over counts as unfinished again, and holds its dishes even where newer figures wouldn't allow it. A new request is judged by today's figures, and isn't refused because an older booking doesn't fit them.
 - A dismissed planner's contacts stay, as they belong to the mission.
 - Every day has 86,400 seconds, so a leap second inside a round trip isn't allowed for.

@@ -66,6 +66,7 @@ NOTES.md has the smaller rules, such as which dish is chosen.
 - No two contacts ever hold a dish for the same second.
 - When a booking is made, its dish can see the spacecraft throughout, and has time to turn from now and to and from each booking for another spacecraft. The contact's round trip is the one that's supplied for all of its sending.
 - A confirmed contact holds its sending and all of its listening, and nothing else is booked. So neither a released contact nor the wait for a reply holds a dish.
+- When a contact is released after it has begun, each dish is remembered to have been in use up to then, and no use is remembered that didn't happen.
 - Only the scheduler changes dishes, spacecraft, forecasts and planners. Only a spacecraft's planners book for it, and only they or the scheduler release. A contact is never moved or removed.
 
 **Proved of the search,** against every dish, pass and booking in the store (src/search.stet):
@@ -74,7 +75,7 @@ NOTES.md has the smaller rules, such as which dish is chosen.
 - The sending and each listening period get the dish that stays free longest from their own start, and in a tie, the first by station and then by dish.
 - On the same schedule, two requests that get the same sending period, with the same overlap, get the same dishes.
 
-**Proved of the checks on new figures** (src/conflicts.stet): they name just the contacts that would be out of sight in the time that they're asked about, and just the unfinished ones whose round trip would be wrong. If they name none for a turning time, it fits before each booking in that time that hasn't begun. Merging visibility periods or round trips changes no second's figure.
+**Proved of the checks on new figures** (src/conflicts.stet): they name just the contacts that would be out of sight in the time that they're asked about, and just the unfinished ones whose round trip would be wrong. If they name none for a turning time, it fits between each booking that hasn't begun and the dish's last use for another spacecraft, even by a contact that has since been released. Merging visibility periods or round trips changes no second's figure.
 
 **Where the proofs stop:**
 - They're about calls that return, so they don't rule out a panic, such as an overflow. One would fail that request and save nothing.

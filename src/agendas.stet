@@ -15,6 +15,12 @@ pub spec fn Booking.leaves(self, second: Int, spacecraft: Str, turning_seconds: 
   second < @period.start - turn or second >= @period.end + turn
 }
 
+pub spec fn Booking.is_past_part_of(self, whole: Booking, now: Int) -> Bool {
+  @spacecraft == whole.spacecraft
+    and @period.start == whole.period.start
+    and @period.end == min(whole.period.end, now + 1)
+}
+
 // All that decides when one dish can serve one spacecraft. `now` is the second that's under way.
 pub data Agenda {
   dish: DishId,

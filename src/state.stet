@@ -11,7 +11,8 @@ import ./periods { includes, is_merged, Period }
 import ./rules
 import ./search
 import ./valid {
-  are_bookings_findable, books_only_free_time, is_searchable, is_valid, uses_supplied_round_trips,
+  are_bookings_findable, books_only_free_time, forgets_no_use, invents_no_use, is_searchable,
+  is_valid, uses_supplied_round_trips,
 }
 
 pub const scheduler_role = 1
@@ -129,6 +130,8 @@ pub State is saved_state.Stored {
       proved require if is_valid(before) { is_valid(after) }
       proved require if is_valid(before) { books_only_free_time(before, after, now) }
       proved require if is_valid(before) { uses_supplied_round_trips(before, after) }
+      proved require if is_valid(before) { forgets_no_use(before, after, now) }
+      proved require if is_valid(before) { invents_no_use(before, after, now) }
     }
   }
 }
@@ -156,6 +159,10 @@ pub fn State.visible_periods(self, spacecraft: Str, dish: DishId) -> List<Period
 pub fn State.released_use(self, dish: DishId, now: Int) -> Booking? {
   use = try @released_uses.get(dish)
   if use.period.start <= now { use } else { none }
+}
+
+pub spec fn State.was_used_until(self, dish: DishId, end: Int, now: Int) -> Bool {
+  @released_use(dish, now) is some(use) and end <= use.period.end
 }
 
 // Returns the dish's bookings that share a second with `range`, in order of their starts.
@@ -377,6 +384,7 @@ pub fn State.book(edit self, spacecraft: Str, id: Str, wanted: Wanted, now: Int)
   claim if is_valid(old self) { is_valid(self) }
   claim if is_valid(old self) { books_only_free_time(old self, self, now) }
   claim if is_valid(old self) { uses_supplied_round_trips(old self, self) }
+  claim forgets_no_use(old self, self, now)
 
   spec before = self
   pair = search.find_pair(self, spacecraft, wanted, now)
@@ -449,6 +457,8 @@ pub fn State.release(edit self, spacecraft: Str, id: Str, now: Int) -> Contact {
   }
 
   claim if is_valid(old self) { is_valid(self) }
+  claim if is_valid(old self) { forgets_no_use(old self, self, now) }
+  claim if is_valid(old self) { invents_no_use(old self, self, now) }
   claim every key: BookingKey {
     @bookings.row(key) is none or @bookings.row(key) == (old @bookings).row(key)
   }
@@ -469,10 +479,12 @@ pub fn State.release(edit self, spacecraft: Str, id: Str, now: Int) -> Contact {
   }
 
   prove if is_valid(before) {
-    every (key, _) in rows {
+    every (key, booking) in rows {
       before.bookings.row(key) is some(own)
         and own.spacecraft == spacecraft
         and own.contact_id == id
+        and own.period == booking.period
+        and own.spacecraft == booking.spacecraft
     }
   }
 
@@ -486,6 +498,24 @@ pub fn State.release(edit self, spacecraft: Str, id: Str, now: Int) -> Contact {
 
 // Notes where these bookings, which are being released, have left their dishes pointing.
 fn State.remember_uses(edit self, rows: [(BookingKey, Booking)], now: Int) {
+  claim every (key, booking) in rows {
+    if booking.period.start <= now {
+      @was_used_until(key.0, min(booking.period.end, now + 1), now)
+    }
+  }
+
+  claim every dish: DishId {
+    if (old self).released_use(dish, now) is some(use) {
+      @was_used_until(dish, use.period.end, now)
+    }
+  }
+
+  claim every dish: DishId {
+    if @released_uses.row(dish) is some(use) and (old @released_uses).row(dish) != some(use) {
+      any (key, booking) in rows { key.0 == dish and use.is_past_part_of(booking, now) }
+    }
+  }
+
   for ((dish, _), booking) in rows {
     if booking.period.start > now { continue }
     period = Period { start: booking.period.start, end: min(booking.period.end, now + 1) }
