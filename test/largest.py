@@ -55,8 +55,8 @@ def add_spacecraft(name, round_trips):
     call("round trips", "PUT", f"/spacecraft/{name}/round-trips", {"round_trips": round_trips})
 
 
-def put_visibility(name, dish, periods, status=200):
-    path = f"/spacecraft/{name}/visibility/array/{dish}"
+def put_visibility(name, dish, periods, status=200, station="array"):
+    path = f"/spacecraft/{name}/visibility/{station}/{dish}"
     return call("visibility", "PUT", path, {"periods": periods}, status)
 
 
@@ -97,6 +97,28 @@ def hand_over_all_day():
     call("release", "POST", f"/spacecraft/relay/contacts/{contact['id']}/release")
 
 
+def book_beside_other_missions():
+    """A short contact fits before five missions' handovers, and its reply comes after them."""
+    first, station = 120 * DAY, "s" * 64
+    dishes = [str(number).rjust(64, "d") for number in range(DISHES)]
+    add_spacecraft("late", [period(first, first + DAY) | {"seconds": 30 * DAY}])
+    for dish in dishes:
+        call("dish", "PUT", f"/stations/{station}/dishes/{dish}", {"turning_seconds": 0})
+        put_visibility("late", dish, [period(first, first + 31 * DAY)], station=station)
+
+    for mission in range(5):
+        name, start = str(mission).rjust(64, "m"), first + (2 * mission + 1) * DAY
+        add_spacecraft(name, [period(start, start + DAY) | {"seconds": DAY}])
+        for number, dish in enumerate(dishes):
+            rises = range(start + DAY + number, start + 2 * DAY, DISHES)
+            passes = [period(rise, rise + 2) for rise in rises]
+            put_visibility(name, dish, passes + [period(start, start + DAY - 1)], station=station)
+        assert len(book("handovers", name, start, start, DAY - 1)["listening"]) == DAY - 2
+
+    contact = book("beside others", "late", first, first, 10)
+    assert contact["listening"][0]["start"] == at(first + 30 * DAY)
+
+
 def fill_one_dish():
     """Eight clients at once ask for the first free time, and each gets a different one."""
     first, span = 80 * DAY, 31 * DAY
@@ -133,6 +155,7 @@ try:
     server.wait()
     server = start_server()
     assert count_bookings() == 2 * CONTACTS
+    book_beside_other_missions()
     server.terminate()
     assert server.wait(20) == 0, "the server didn't stop cleanly"
 finally:
