@@ -56,6 +56,7 @@ Madrid sends from 00:00 to 03:00. Goldstone listens from 15:00 to 17:00, and Can
 - An error is `{error, message}`. A contact that can't be booked gets 409 with `no_antenna_time`, `no_round_trip`, `too_late` or `too_many_contacts`. Figures that would spoil confirmed contacts get 409 `contacts_affected`, with those `contacts`.
 - To retry a booking safely, send the same `idempotency-key` header.
 - Sending, turning and an overlap each take up to a day, and a round trip up to 30 days. A request's starts span up to 31 days. A spacecraft has up to 1,000 round trips, 100 dishes with 1,000 periods each, and 10,000 unfinished contacts.
+- A search reads every mission's bookings from the request's first start to its last possible reply. A million of them take about a second and 600 MB, and other writes wait meanwhile. It's stopped after 10 seconds, or at the server's memory limit, `STET_MEMORY`.
 
 NOTES.md has the smaller rules, such as which dish is chosen.
 
@@ -78,7 +79,7 @@ NOTES.md has the smaller rules, such as which dish is chosen.
 **Proved of the checks on new figures** (src/conflicts.stet): they name just the contacts that would be out of sight in the time that they're asked about, and just the unfinished ones whose round trip would be wrong. If they name none for a turning time, it fits between each booking that hasn't begun and the dish's last use for another spacecraft, even by a contact that has since been released. Merging visibility periods or round trips changes no second's figure.
 
 **Where the proofs stop:**
-- They're about calls that return, so they don't rule out a panic, such as an overflow. One would fail that request and save nothing.
+- They're about calls that return, so they don't rule out a panic, such as an overflow, or running out of memory or time. Any of those would fail that request and save nothing.
 - They trust the library's sign-in and store, and end short of the JSON in both directions.
 - Most rest on src/valid.stet, which is proved of a new server and kept by every change. Nothing checks it of rows that are read from the disk.
 - That the routes go on to accept a valid request, and refuse figures that would spoil a contact, isn't proved.

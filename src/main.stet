@@ -23,7 +23,9 @@ fn add_routes(edit router: http.Router<Text>) {
   spacecraft.add_routes(edit router)
 
   // The largest contact has a handover every second for a day, and takes about a second to save.
-  router.with(http.Options { cpu: 10s }, group => {
+  // A search, or a check on new figures, copies every mission's bookings in its time. Nothing but
+  // the size of the store bounds those, so only the server's own memory limit applies.
+  router.with(http.Options { cpu: 10s, memory: system.no_limit }, group => {
     contacts.add_routes(edit group)
     forecasts.add_routes(edit group)
     stations.add_routes(edit group)
