@@ -144,6 +144,8 @@ pub fn mistimed(state: State, spacecraft: Str, now: Int) -> List<ContactId> {
     result.has(ContactId { spacecraft, id }) == is_mistimed(state, spacecraft, id, now)
   }
 
+  claim every contact in result { contact.spacecraft == spacecraft }
+
   supplied = state.round_trips(spacecraft)
   keys = state.contacts
     .all_by(it => it.confirmed_by_end)

@@ -26,6 +26,12 @@ test "reception is handed over with the overlap that was asked for" with scenari
   })
 }
 
+test "dishes overlap by a minute if the request doesn't say" with scenarios {
+  with_network((Network { ann, .. }) => {
+    expect slot_at(book(ann, "juno", 1, 1, 3), "listening.1") == "goldstone 08:59:00-10:00:00"
+  })
+}
+
 test "another mission can use the time between, once the dish has turned" with scenarios {
   with_network((Network { ann, bo, .. }) => {
     expect slot_at(book(ann, "juno", 0, 0, 1), "listening.0") == "madrid 06:00:00-07:00:00"

@@ -451,6 +451,7 @@ pub fn State.confirm(edit self, spacecraft: Str, id: Str, pair: Pair) -> Contact
 // Releasing a contact again does nothing, since its time may be someone else's by then.
 pub fn State.release(edit self, spacecraft: Str, id: Str, now: Int) -> Contact {
   claim result.status is :released and @contacts.row((spacecraft, id)) == some(result)
+  claim @contacts.differs_only_at(old @contacts, (spacecraft, id))
   claim if (old @contacts).row((spacecraft, id)) is some(Contact { pair, status: :confirmed }) {
     not @holds(pair.sending, spacecraft, id)
       and every leg in pair.listening { not @holds(leg, spacecraft, id) }
