@@ -1,7 +1,9 @@
 # Notes
 
 ## Open questions about the spec
-None.
+- **Should a longer turning time also have to fit between now and a dish's next booking?** Today it only has to fit after the dish's last use, as if the dish had turned as soon as it was idle. So two hours are accepted for an idle dish whose next booking is in ten minutes, though a new booking that soon would be refused. The alternative is to name that contact, which the scheduler would then have to release.
+- **Should there be a limit on what a mission or a stranger can store?** Released contacts and accounts are kept for ever, and only unfinished contacts are limited. A planner's script that books and releases in a loop adds about 150 bytes each time, or megabytes for a reply with a handover every second, and anyone can add 600 accounts an hour from one address. A full store refuses everyone's bookings until it's given more memory. The alternatives are a quota, forgetting released contacts after a time, and accounts by invitation.
+- **Should an account be able to change its password, or be shut off?** Neither can be done today. A planner whose password has leaked can be dismissed, but the scheduler's account keeps its powers, even if another scheduler is added. The alternative is a route for each.
 
 ## Rules that must always hold
 1. Listening covers my whole reply, shifted by exactly the supplied round trip, and dishes overlap at each handover.
@@ -30,5 +32,5 @@ None.
 - A contact that's released after it has begun still counts as its dishes' last use, up to the release, so a dish has to turn from it, and needn't turn to its spacecraft again. If the clock is set back to before that use, it doesn't count.
 - If the clock is set back, what was over counts as unfinished again, and holds its dishes even where newer figures wouldn't allow it. A new request is judged by today's figures, and isn't refused because an older booking doesn't fit them.
 - A dismissed planner's contacts stay, as they belong to the mission.
-- Every day has 86,400 seconds, so a leap second inside a round trip isn't allowed for.
+- Every day has 86,400 seconds, so a leap second inside a round trip isn't allowed for, and 23:59:60 is read as the midnight after it.
 - Stations, dishes, spacecraft, accounts and past contacts are never deleted. To retire a dish, empty its visibility.

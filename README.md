@@ -54,7 +54,7 @@ Madrid sends from 00:00 to 03:00. Goldstone listens from 15:00 to 17:00, and Can
 - Times are RFC 3339, in whole seconds, and a period leaves out its end. The name of a station, dish or spacecraft is up to 64 of `a-z`, `0-9`, `-` and `_`, and any other gets 404.
 - Dishes, contacts and schedules come in pages. Pass `limit` (100, at most 1,000), and the reply's `next` as `cursor`.
 - An error is `{error, message}`. A contact that can't be booked gets 409 with `no_antenna_time`, `no_round_trip`, `too_late` or `too_many_contacts`. Figures that would spoil confirmed contacts get 409 `contacts_affected`, with those `contacts`.
-- To retry a booking safely, send the same `idempotency-key` header.
+- To retry a booking safely, send the same `idempotency-key` header, within a day. The retry gets the first reply, or 409 `already_done` if that wasn't kept.
 - Sending, turning and an overlap each take up to a day, and a round trip up to 30 days. A request's starts span up to 31 days. A spacecraft has up to 1,000 round trips, 100 dishes with 1,000 periods each, and 10,000 unfinished contacts.
 - A search reads every mission's bookings from the request's first start to its last possible reply. A million of them take about a second and 600 MB, and other writes wait meanwhile. It's stopped after 10 seconds, or at the server's memory limit, `STET_MEMORY`.
 
@@ -81,9 +81,9 @@ NOTES.md has the smaller rules, such as which dish is chosen.
 **Where the proofs stop:**
 - They're about calls that return, so they don't rule out a panic, such as an overflow, or running out of memory or time. Any of those would fail that request and save nothing.
 - They trust the library's sign-in and store, and end short of the JSON in both directions.
-- Most rest on src/valid.stet, which is proved of a new server and kept by every change. Nothing checks it of rows that are read from the disk.
+- Most rest on src/valid.stet, which is proved of a new server and kept by every change. Nothing checks it of rows that are read from the disk, though the store won't start from a damaged journal.
 - That the routes go on to accept a valid request, and refuse figures that would spoil a contact, isn't proved.
 
 **Checked on every change,** which is refused if it fails: a contact has all of its bookings or none. A new contact is in sight, clear of the others with time to turn, and has the right round trip. New figures leave that true of what's still to come. These guards are only tested, apart from the proved checks above that they call.
 
-**Only tested:** that a request which fits gets past the routes and the guards, even with the clock set back; that a turning time which fits is accepted, and which contacts are named if it doesn't; the schedules, the JSON and the scheduler's refusals (against a plain model); who may read what, and that a planner learns nothing of a mission that has no bookings; and races, crashes and disk faults. The search is also tested against a count of every step, with bookings of up to a day. test/largest.py runs the built server at the limits above.
+**Only tested:** that a request which fits gets past the routes and the guards, even with the clock set back; that a turning time which fits is accepted, and that releasing the contacts which are named for one that doesn't is enough; that a contact can't be released once it's over; the schedules, the JSON and the scheduler's refusals (against a plain model); who may read what, and that a planner learns nothing of a mission that has no bookings; and races, crashes and disk faults. The search is also tested against a count of every step, with bookings of up to a day. test/largest.py runs the built server at the limits above.
