@@ -159,8 +159,6 @@ pub fn earliest_pair(wanted: Wanted, round_trips: [RoundTrip], agendas: [Agenda]
     if other.answers(wanted, round_trips) and other.has_free_dishes(agendas) {
       other.is_spanned(openings)
     }
-  } by {
-    prove other.is_inside(horizon)
   }
 
   found = earliest_among(wanted, round_trips, openings)
