@@ -1,9 +1,7 @@
 # Notes
 
 ## Open questions about the spec
-- **Should a longer turning time also have to fit between now and a dish's next booking?** Today it only has to fit after the dish's last use, as if the dish had turned as soon as it was idle. So two hours are accepted for an idle dish whose next booking is in ten minutes, though a new booking that soon would be refused. The alternative is to name that contact, which the scheduler would then have to release.
-- **Should there be a limit on what a mission or a stranger can store?** Released contacts and accounts are kept for ever, and only unfinished contacts are limited. A planner's script that books and releases in a loop adds about 150 bytes each time, or megabytes for a reply with a handover every second, and anyone can add 600 accounts an hour from one address. A full store refuses everyone's bookings until it's given more memory. The alternatives are a quota, forgetting released contacts after a time, and accounts by invitation.
-- **Should an account be able to change its password, or be shut off?** Neither can be done today. A planner whose password has leaked can be dismissed, but the scheduler's account keeps its powers, even if another scheduler is added. The alternative is a route for each.
+None.
 
 ## Rules that must always hold
 1. Listening covers my whole reply, shifted by exactly the supplied round trip, and dishes overlap at each handover.
@@ -14,6 +12,9 @@
 6. Only the scheduler changes the network's figures. Only my spacecraft's planners book for it, and only they or the scheduler release its contacts.
 7. Of the dishes that could serve, I get the one that stays free longest.
 8. On the same schedule, two requests that get the same sending time, with the same overlap, get the same dishes, however wide their windows were.
+9. Once I've changed my password, neither the old one nor any earlier token gets anyone in, even after a crash.
+10. An account that's shut out can do nothing, and only whoever starts the server can shut one out.
+11. Neither changing a password nor shutting an account out changes a contact, a figure or anyone else's access.
 
 ## Other rules
 - A request needs no approval. If it fits, it's confirmed at once: first come, first served.
@@ -29,8 +30,12 @@
 - A contact can be released until its reply has ended, and that takes all of it off the schedules, even a part that's past. Releasing it again changes nothing.
 - New figures that would spoil a confirmed contact are refused, and the reply names the contacts. The scheduler releases those and sends the figures again. Nothing is moved or dropped silently.
 - New visibility has to cover each booking that hasn't ended. New round trips have to keep the figure for each contact whose reply hasn't ended. A turning time has to fit between each booking that hasn't begun and the dish's use before it.
+- A longer turning time needn't fit between now and an idle dish's next booking. A dish turns toward its next booking as soon as it's idle.
 - A contact that's released after it has begun still counts as its dishes' last use, up to the release, so a dish has to turn from it, and needn't turn to its spacecraft again. If the clock is set back to before that use, it doesn't count.
 - If the clock is set back, what was over counts as unfinished again, and holds its dishes even where newer figures wouldn't allow it. A new request is judged by today's figures, and isn't refused because an older booking doesn't fit them.
 - A dismissed planner's contacts stay, as they belong to the mission.
 - Every day has 86,400 seconds, so a leap second inside a round trip isn't allowed for, and 23:59:60 is read as the midnight after it.
 - Stations, dishes, spacecraft, accounts and past contacts are never deleted. To retire a dish, empty its visibility.
+- There's no quota on storage. Planners are appointed and trusted, and the service runs inside the network's own walls.
+- An account that changes its password keeps its name, its powers and its spacecraft. A restart never puts an old password back, whatever `SCHEDULER_PASSWORD` says.
+- An account is shut out for good, and its name stays taken. Its contacts and figures stay, and it's among a spacecraft's planners until the scheduler dismisses it.
