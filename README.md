@@ -39,6 +39,7 @@ Madrid sends from 00:00 to 03:00. Goldstone listens from 15:00 to 17:00, and Can
 | Route | Who | What |
 |-|-|-|
 | `POST /join`, `POST /login` | anyone | `{name, password}` gives a bearer `token`, which `POST /logout` ends |
+| `POST /password` | anyone signed in | `{old_password, new_password}` gives a new `token`, and ends all of the account's earlier ones. A wrong old password gets 403 `bad_password`, and a new one that `POST /join` would refuse gets 400 |
 | `PUT /stations/:station/dishes/:dish` | scheduler | `{turning_seconds}` adds or changes a dish |
 | `PUT /spacecraft/:spacecraft` | scheduler | adds a spacecraft |
 | `PUT`, `DELETE /spacecraft/:spacecraft/planners/:name` | scheduler | adds or dismisses a planner |

@@ -1,4 +1,6 @@
-// Signing up and logging in. A new account can do nothing until the scheduler makes it a planner.
+// Signing up, logging in and changing a password. A new account can do nothing until the scheduler
+// makes it a planner.
+import server/account
 import server/http { Anyone, NoLimit, Request, Response, SignedIn }
 import server/members
 import server/verbs { Verbs }
@@ -11,6 +13,7 @@ pub fn add_routes(edit router: http.Router<Text>) {
   router.with(members.slow, group => {
     group.write("POST /join", join)
     group.write("POST /login", log_in)
+    group.write("POST /password", change_password)
   })
 }
 
@@ -24,4 +27,12 @@ fn log_in(_: Anyone<NoLimit>, request: Request) -> Response {
 
 fn log_out(caller: SignedIn<Text>, request: Request) -> Response {
   members.log_out(request, caller, database)
+}
+
+fn change_password(caller: SignedIn<Text>, request: Request) -> Response {
+  old_password = account.password_in(request, "old_password")
+  new_password = account.password_in(request, "new_password")
+  members.new_password(request, caller, old_password, new_password, database, (_, member) => {
+    member.to_response()
+  })
 }

@@ -1,16 +1,20 @@
 // Tests that find every route by themselves.
 import server/access_test { Customer }
 import server/request_search
-import server/scenarios { TestClient }
+import server/scenarios { as_user, TestClient }
 import server/two_worlds
 import ./scenes {
-  add_mission, book, log_in, put_dish, put_passes, put_round_trips, sign_up, with_server,
+  add_mission, book, log_in, post_password, put_dish, put_passes, put_round_trips, sign_up,
+  with_server,
 }
 
 fn set_up_mission(name: Str) -> Customer {
   scheduler = log_in("scheduler")
   expect put_dish(scheduler, "madrid", "dss-63", 600).status() == 200
-  (planner, spare) = (sign_up(name), sign_up("{name}-spare"))
+
+  // The password stays the same, so that this request still works when the search replays it.
+  changed = post_password(sign_up(name), "{name} password", "{name} password")
+  (planner, spare) = (as_user(name).with_login(changed), sign_up("{name}-spare"))
   add_mission(scheduler, name, [name, "{name}-spare"])
   expect put_passes(scheduler, name, "madrid/dss-63", [(0, 9_000)]).status() == 200
   expect put_round_trips(scheduler, name, [(0, 9_000, 7_200)]).status() == 200
@@ -62,6 +66,7 @@ test "a planner can't tell that another mission exists until it books" with scen
 
     _ = book(bo, "juno", 0, 5, 1)
     _ = book(bo, "lucy", 0, 5, 1)
+    _ = post_password(bo, "bo password", "a fresh password")
   })
 }
 

@@ -13,9 +13,22 @@ pub fn sign_up(name: Str) -> TestClient {
   as_user(name).with_login(anonymous().post("/join", "name={name}&password={name}+password", :form))
 }
 
+pub fn try_joining(name: Str, password: Str) -> Reply {
+  anonymous().post("/join", json.object().put("name", name).put("password", password).finish())
+}
+
 pub fn log_in(name: Str) -> TestClient {
   as_user(name)
     .with_login(anonymous().post("/login", "name={name}&password={name}+password", :form))
+}
+
+pub fn try_password(name: Str, password: Str) -> Reply {
+  anonymous().post("/login", json.object().put("name", name).put("password", password).finish())
+}
+
+pub fn post_password(client: TestClient, old_password: Str, new_password: Str) -> Reply {
+  body = json.object().put("old_password", old_password).put("new_password", new_password)
+  client.post("/password", body.finish())
 }
 
 pub fn put_dish(client: TestClient, station: Str, dish: Str, turning_seconds: Int) -> Reply {
@@ -108,4 +121,46 @@ pub fn release(client: TestClient, booked: Reply) -> Reply {
     "/spacecraft/{booked.text_at("spacecraft")}/contacts/{booked.text_at("id")}/release",
     "",
   )
+}
+
+pub data Example { scheduler: TestClient, ann: TestClient, booked: Reply }
+
+// The example in README.md, with its contact booked, on the day that the scenes count from.
+pub fn with_example(scene: fn(Example)) {
+  settings = ["SCHEDULER_NAME=scheduler", "SCHEDULER_PASSWORD=a long password"]
+  scenarios.run(main.main, settings: settings, () => {
+    scheduler = as_user("scheduler").with_login(try_password("scheduler", "a long password"))
+    ann = as_user("ann").with_login(try_joining("ann", "another password"))
+    add_mission(scheduler, "new-horizons", ["ann"])
+    expect put_round_trips(scheduler, "new-horizons", [(0, 24, 54_000)]).status() == 200
+    for (station, rise, set) in [("madrid", 0, 9), ("goldstone", 8, 17), ("canberra", 16, 23)] {
+      expect put_dish(scheduler, station, "main", 600).status() == 200
+      expect put_passes(scheduler, "new-horizons", "{station}/main", [(rise, set)]).status() == 200
+    }
+
+    body = json.object()
+      .put("earliest_start", at_hour(0))
+      .put("latest_start", at_hour(6))
+      .put("sending_seconds", 10_800)
+      .put("overlap_seconds", 300)
+    booked = ann.post("/spacecraft/new-horizons/contacts", body.finish())
+    expect booked.status() == 201
+    scene(Example { scheduler, ann, booked })
+  })
+}
+
+// Returns all that the client is shown of the example's figures, planners and contacts.
+pub fn example_as_seen_by(client: TestClient) -> List<Text> {
+  mission = "/spacecraft/new-horizons"
+  var paths: List<Text> = ["/dishes", mission, "{mission}/round-trips", "{mission}/contacts"]
+  for station in ["madrid", "goldstone", "canberra"] {
+    paths.push("{mission}/visibility/{station}/main")
+    paths.push("/stations/{station}/schedule")
+  }
+
+  paths.map(path => {
+    reply = client.get(path)
+    expect reply.status() == 200
+    reply.body
+  })
 }
