@@ -1,7 +1,7 @@
 import tasks
 import server/scenarios { anonymous, as_user, checkpoint, kill, power_loss, start, wait }
 import ./scenes {
-  Example, example_as_seen_by, post_password, put_dish, release, sign_up, try_password,
+  Example, example_as_seen_by, post_password, put_dish, release, sign_up, try_joining, try_password,
   with_example, with_server,
 }
 
@@ -38,6 +38,33 @@ test "a refused change of password changes nothing" with scenarios {
     expect ann.get("/dishes").status() == 200
     expect try_password("ann", "another password").status() == 200
     expect try_password("ann", "a fresh password").status() == 401
+  })
+}
+
+test "a new password is refused just when joining would refuse it" with scenarios {
+  name = "Iris Großé"
+  (password, status) = each(
+    ("Iris Großé", 400),
+    ("\tiRIS gROSSÉ\u{a0}", 400),
+    ("İrıs Große\u{301}", 400),
+    ("Iris Große", 200),
+    ("Iris Großé\u{0}", 200),
+    ("password", 400),
+    ("", 400),
+    ("x".repeat(4_096), 200),
+    ("x".repeat(4_097), 400),
+  )
+
+  with_server(() => expect try_joining(name, password).status() == status)
+  with_server(() => {
+    iris = as_user("iris").with_login(try_joining(name, "another password"))
+    changed = post_password(iris, "another password", password)
+    expect changed.status() == status
+    if status == 400 {
+      expect changed.text_at("error") == "bad_password"
+      expect try_password(name, "another password").status() == 200
+      expect iris.post("/logout", "").status() == 204
+    }
   })
 }
 
