@@ -13,6 +13,7 @@ import ./accounts
 import ./contacts
 import ./forecasts
 import ./schedules
+import ./shutting_out
 import ./spacecraft
 import ./state { database, scheduler_role }
 import ./stations
@@ -47,6 +48,8 @@ pub fn main() {
   // Check the settings first, since opening the data may upgrade it, and that can't be undone.
   http_config.validate(host)
   with saved_state.Store = database.open() {
+    // This comes first, so that a start which it refuses doesn't add a scheduler either.
+    shutting_out.apply_setting()
     members.add_admin_from_env("SCHEDULER_NAME", "SCHEDULER_PASSWORD", database, scheduler_role)
     cores.each(config.core_count(port), _ => {
       http.serve(
