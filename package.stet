@@ -7,3 +7,8 @@ limits src/main.stet
   // `including` lets an operator link a subfolder to another disk, which they name in MORE_DATA.
   may edit ($DATA or data) including $MORE_DATA
   nobody may use saved_state.Tx.skip_proof
+
+  // No route shuts an account out, and nothing lets one back in or frees its name.
+  only src/main may use src/shutting_out.stet
+  only src/shutting_out may use members.disable, members.allowed_by_app
+  nobody may use members.enable, members.remove_account, members.delete_account

@@ -19,6 +19,8 @@ import ./state { database, scheduler_role }
 import ./stations
 
 fn add_routes(edit router: http.Router<Text>) {
+  claim members.disable never called  // No route shuts an account out.
+
   accounts.add_routes(edit router)
   schedules.add_routes(edit router)
   spacecraft.add_routes(edit router)
