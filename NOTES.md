@@ -39,3 +39,6 @@ None.
 - There's no quota on storage. Planners are appointed and trusted, and the service runs inside the network's own walls.
 - An account that changes its password keeps its name, its powers and its spacecraft. A restart never puts an old password back, whatever `SCHEDULER_PASSWORD` says.
 - An account is shut out for good, and its name stays taken. Its contacts and figures stay, and it's among a spacecraft's planners until the scheduler dismisses it.
+- A new password may be the same as the old one. That still ends every earlier token.
+- `SHUT_OUT` ignores case, as logging in does. It's refused if it names the same account as `SCHEDULER_NAME`, even one that's already shut out, and a start that it stops adds no scheduler.
+- A wrong password for an account that's shut out gets 401, as for any other.

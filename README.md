@@ -34,6 +34,20 @@ curl -s -H "Authorization: Bearer $ann" $api/stations/canberra/schedule
 
 Madrid sends from 00:00 to 03:00. Goldstone listens from 15:00 to 17:00, and Canberra from 16:55 to 18:00.
 
+Released contacts and accounts are kept for ever, with no quota, and anyone who can reach the service can sign up. So run it inside the network's own walls.
+
+## If the scheduler's password has leaked
+
+1. **Change it.** Log in, and send `POST /password` with `{old_password, new_password}`. That ends the old password and every earlier token. Restarting with another `SCHEDULER_PASSWORD` does nothing, since it's only used to make the account.
+2. **If you can't, shut the account out.** A thief may have changed the password first, or be using up its tries. Stop the server, and start it with a new scheduler, under a name that nobody has:
+
+       SHUT_OUT=scheduler SCHEDULER_NAME=relief SCHEDULER_PASSWORD='a relief password' tmp/main
+
+   The old account's tokens then get 401, and its login gets 403 `shut_out`. That's for good, so later starts don't need `SHUT_OUT`. If the new name is taken or its password is refused, the old account is still shut out, and the log warns that no scheduler was added. Start again with others.
+3. **Look at what the thief did,** since neither step undoes it. Check the figures, the released contacts, and each spacecraft's planners, who may include the thief's own accounts.
+
+`SHUT_OUT` works on anyone's account, one for each start. If nobody has that name, or it's the account that `SCHEDULER_NAME` names, the server says so on standard error and exits with 2, and nobody is shut out. An empty setting counts as none.
+
 ## Routes
 
 | Route | Who | What |
@@ -56,6 +70,7 @@ Madrid sends from 00:00 to 03:00. Goldstone listens from 15:00 to 17:00, and Can
 - Dishes, contacts and schedules come in pages. Pass `limit` (100, at most 1,000), and the reply's `next` as `cursor`.
 - An error is `{error, message}`. A contact that can't be booked gets 409 with `no_antenna_time`, `no_round_trip`, `too_late` or `too_many_contacts`. Figures that would spoil confirmed contacts get 409 `contacts_affected`, with those `contacts`.
 - To retry a booking safely, send the same `idempotency-key` header, within a day. The retry gets the first reply, or 409 `already_done` if that wasn't kept.
+- An account gets ten wrong old passwords at `POST /password`, and then one try every 30 seconds. A try that's too soon waits or gets 429.
 - Sending, turning and an overlap each take up to a day, and a round trip up to 30 days. A request's starts span up to 31 days. A spacecraft has up to 1,000 round trips, 100 dishes with 1,000 periods each, and 10,000 unfinished contacts.
 - A search reads every mission's bookings from the request's first start to its last possible reply. A million of them take about a second and 600 MB, and other writes wait meanwhile. It's stopped after 10 seconds, or at the server's memory limit, `STET_MEMORY`.
 
@@ -70,6 +85,8 @@ NOTES.md has the smaller rules, such as which dish is chosen.
 - A confirmed contact holds its sending and all of its listening, and nothing else is booked. So neither a released contact nor the wait for a reply holds a dish.
 - When a contact is released after it has begun, each dish is remembered to have been in use up to then, and no use is remembered that didn't happen.
 - Only the scheduler changes dishes, spacecraft, forecasts and planners. Only a spacecraft's planners book for it, and only they or the scheduler release. A contact is never moved or removed.
+
+No route calls the library's function that shuts an account out, which is also proved (src/main.stet). The limits in package.stet keep any code from letting one back in or removing it.
 
 **Proved of the search,** against every dish, pass and booking in the store (src/search.stet):
 - It never refuses a request that fits. It gives the earliest start that fits, and the fewest handovers that are possible at that start.
@@ -87,4 +104,4 @@ NOTES.md has the smaller rules, such as which dish is chosen.
 
 **Checked on every change,** which is refused if it fails: a contact has all of its bookings or none. A new contact is in sight, clear of the others with time to turn, and has the right round trip. New figures leave that true of what's still to come. These guards are only tested, apart from the proved checks above that they call.
 
-**Only tested:** that a request which fits gets past the routes and the guards, even with the clock set back; that a turning time which fits is accepted, and that releasing the contacts which are named for one that doesn't is enough; that a contact can't be released once it's over; the schedules, the JSON and the scheduler's refusals (against a plain model); who may read what, and that a planner learns nothing of a mission that has no bookings; and races, crashes and disk faults. The search is also tested against a count of every step, with bookings of up to a day. test/largest.py runs the built server at the limits above.
+**Only tested:** that a request which fits gets past the routes and the guards, even with the clock set back; that a turning time which fits is accepted, and that releasing the contacts which are named for one that doesn't is enough; that a contact can't be released once it's over; the schedules, the JSON and the scheduler's refusals (against a plain model); who may read what, and that a planner learns nothing of a mission that has no bookings; that a new password or `SHUT_OUT` ends an account's old access and changes nothing else; and races, crashes and disk faults. The search is also tested against a count of every step, with bookings of up to a day. test/largest.py runs the built server at the limits above, and test/leak.py takes back a password on it.
