@@ -1,11 +1,27 @@
 // A contact as it's stored. It has one status, which its sending and listening share.
+import server/store
 import ./agendas { Activity, Booking, Slot }
 import ./network { DishId }
 import ./pairing { Pair }
+import ./periods { Period }
 
 pub type Status = confirmed | released
 
-pub data Contact { pair: Pair, status: Status }
+// `starts` is the window that the planner asked for, and `revision` counts the refits.
+pub data Contact { pair: Pair, status: Status, starts: Period, revision: Size }
+  where starts.has(pair.sending.period.start)
+
+pub Contact is store.Row {
+  version = 2
+  fn upgrade(take old: ContactV1) -> Contact {
+    starts = old.pair.sending.period.first_second()
+    Contact { pair: old.pair, status: old.status, starts, revision: 0 }
+  }
+}
+
+// A contact as it was saved before there were refits.
+data ContactV1 { pair: Pair, status: Status }
+pub ContactV1 is store.Row
 
 // A dish, and the second at which the booking starts.
 pub type BookingKey = (DishId, Int)

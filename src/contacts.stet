@@ -32,6 +32,9 @@ data ContactView is Json {
   id: Text,
   spacecraft: Text,
   status: Status,
+  revision: Int,
+  earliest_start: Timestamp,
+  latest_start: Timestamp,
   round_trip_seconds: Int,
   overlap_seconds: Int,
   sending: SlotView,
@@ -48,6 +51,9 @@ fn contact_view(spacecraft: Str, id: Str, contact: Contact) -> ContactView {
     id,
     spacecraft,
     status: contact.status,
+    revision: contact.revision,
+    earliest_start: timestamp_of(contact.starts.start),
+    latest_start: timestamp_of(contact.starts.end - 1),
     round_trip_seconds: contact.pair.round_trip_seconds,
     overlap_seconds: contact.pair.overlap_seconds,
     sending: slot_view(contact.pair.sending),

@@ -1,6 +1,6 @@
 import tasks
 import server/scenarios { hour, TestClient, wait }
-import ./scenes { book, Network, release, slot_at, with_network }
+import ./scenes { book, Network, release, slot_at, window_of, with_network }
 
 test "a command from Madrid is answered at Goldstone" with scenarios {
   with_network((Network { ann, .. }) => {
@@ -11,6 +11,22 @@ test "a command from Madrid is answered at Goldstone" with scenarios {
     expect booked.json_at("listening")
       == `[{"station":"goldstone","dish":"main","start":"2027-03-02T11:00:00Z","end":"2027-03-02T12:00:01Z"}]`
     expect ann.get("/spacecraft/juno/contacts/{booked.text_at("id")}").body == booked.body
+  })
+}
+
+test "a contact shows the starts that were asked for, and begins at revision 0" with scenarios {
+  with_network((Network { ann, .. }) => {
+    exact = ann.post(
+      "/spacecraft/juno/contacts",
+      `{"earliest_start":"2027-03-02T01:00:00Z","sending_seconds":60}`,
+    )
+    expect window_of(exact) == "01:00:00-01:00:00" and exact.int_at("revision") == 0
+
+    later = book(ann, "juno", 1, 4, 1)
+    expect slot_at(later, "sending") == "madrid 01:01:00-02:01:00"
+    expect window_of(later) == "01:00:00-04:00:00"
+    released = release(ann, later)
+    expect window_of(released) == "01:00:00-04:00:00" and released.int_at("revision") == 0
   })
 }
 

@@ -11,6 +11,8 @@ pub spec fn Period.overlaps(self, other: Period) -> Bool {
   @start < other.end and other.start < @end
 }
 
+pub fn Period.first_second(self) -> Period { Period { start: @start, end: @start + 1 } }
+
 pub fn Period.widened(self, seconds: Size) -> Period {
   Period { start: @start - seconds, end: @end + seconds }
 }

@@ -115,6 +115,10 @@ pub fn slot_at(reply: Reply, path: Str) -> Text {
   "{reply.text_at("{path}.station")} {start[11..19]}-{end[11..19]}"
 }
 
+pub fn window_of(contact: Reply) -> Text {
+  "{contact.text_at("earliest_start")[11..19]}-{contact.text_at("latest_start")[11..19]}"
+}
+
 // Releases the contact that's shown in `booked`.
 pub fn release(client: TestClient, booked: Reply) -> Reply {
   client.post(

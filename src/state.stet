@@ -378,7 +378,9 @@ pub spec fn State.holds(self, slot: Slot, spacecraft: Str, id: Str) -> Bool {
 // Books the first pair that fits.
 pub fn State.book(edit self, spacecraft: Str, id: Str, wanted: Wanted, now: Int) -> Contact {
   claim if search.find_pair(old self, spacecraft, wanted, now) returns pair {
-    succeeds and result.pair == pair and @has_confirmed(old self, spacecraft, id, pair)
+    succeeds
+      and result == Contact { pair, status: :confirmed, starts: wanted.starts, revision: 0 }
+      and @has_confirmed(old self, spacecraft, id, result)
   }
 
   claim if is_valid(old self) { is_valid(self) }
@@ -388,9 +390,9 @@ pub fn State.book(edit self, spacecraft: Str, id: Str, wanted: Wanted, now: Int)
 
   spec before = self
   pair = search.find_pair(self, spacecraft, wanted, now)
-  contact = @confirm(spacecraft, id, pair)
+  contact = @confirm(spacecraft, id, pair, wanted.starts)
   proof if is_valid(before) {
-    valid.booking_keeps_valid(before, self, spacecraft, id, pair, wanted, now)
+    valid.booking_keeps_valid(before, self, spacecraft, id, contact, wanted, now)
   }
 
   contact
@@ -402,10 +404,12 @@ pub spec fn State.has_confirmed(
   before: State,
   spacecraft: Text,
   id: Text,
-  pair: Pair,
+  contact: Contact,
 ) -> Bool {
+  pair = contact.pair
   before.contacts.row((spacecraft, id)) is none
-    and @contacts.row((spacecraft, id)) == some(Contact { pair, status: :confirmed })
+    and @contacts.row((spacecraft, id)) == some(contact)
+    and contact.status is :confirmed
     and @contacts.differs_only_at(before.contacts, (spacecraft, id))
     and @holds(pair.sending, spacecraft, id)
     and (every leg in pair.listening { @holds(leg, spacecraft, id) })
@@ -420,12 +424,12 @@ pub spec fn State.has_confirmed(
     }
 }
 
-pub fn State.confirm(edit self, spacecraft: Str, id: Str, pair: Pair) -> Contact {
-  claim result == Contact { pair, status: :confirmed }
-  claim @has_confirmed(old self, spacecraft, id, pair)
+pub fn State.confirm(edit self, spacecraft: Str, id: Str, pair: Pair, starts: Period) -> Contact {
+  claim result == Contact { pair, status: :confirmed, starts, revision: 0 }
+  claim @has_confirmed(old self, spacecraft, id, result)
 
   spec before = @bookings
-  contact = Contact { pair, status: :confirmed }
+  contact = Contact { pair, status: :confirmed, starts, revision: 0 }
   rows = contact.bookings(spacecraft, id)
   for done, (place, booking) in rows {
     invariant every i in 0..done { @bookings.row(rows[i].0) == some(rows[i].1) }
@@ -452,7 +456,7 @@ pub fn State.confirm(edit self, spacecraft: Str, id: Str, pair: Pair) -> Contact
 pub fn State.release(edit self, spacecraft: Str, id: Str, now: Int) -> Contact {
   claim result.status is :released and @contacts.row((spacecraft, id)) == some(result)
   claim @contacts.differs_only_at(old @contacts, (spacecraft, id))
-  claim if (old @contacts).row((spacecraft, id)) is some(Contact { pair, status: :confirmed }) {
+  claim if (old @contacts).row((spacecraft, id)) is some(Contact { pair, status: :confirmed, .. }) {
     not @holds(pair.sending, spacecraft, id)
       and every leg in pair.listening { not @holds(leg, spacecraft, id) }
   }

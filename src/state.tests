@@ -56,8 +56,12 @@ fn pair_at(start: Int) -> Pair {
     else panic("it fits")
 }
 
+fn State.confirm_exactly(edit self, spacecraft: Str, id: Str, pair: Pair) {
+  _ = @confirm(spacecraft, id, pair, pair.sending.period.first_second())
+}
+
 fn confirm_at(edit state: State, id: Str, start: Int) {
-  _ = state.confirm("juno", id, pair_at(start))
+  state.confirm_exactly("juno", id, pair_at(start))
 }
 
 test "only a spacecraft's planners book for it" {
@@ -108,7 +112,7 @@ test "a contact can't be released with half of its bookings" {
 
 test "a contact is never moved or removed" {
   rule = "a contact is never moved or removed, only released"
-  moved = Contact { pair: pair_at(2_000), status: :confirmed }
+  moved = Contact { pair: pair_at(2_000), status: :confirmed, starts: first_day, revision: 0 }
   before = with_one_contact()
   expect broken_rule(before, "ann", state => state.contacts.put(("juno", "a"), moved)) == rule
   expect broken_rule(before, "ann", state => state.contacts.remove(("juno", "a"))) == rule
@@ -142,7 +146,7 @@ test "a dish has one contact at a time" {
 
 test "a dish has time to turn" {
   var before = juno_network()
-  _ = before.confirm("lucy", "a", pair_at(1_000))
+  before.confirm_exactly("lucy", "a", pair_at(1_000))
   for start in [841, 1_159] {
     expect broken_rule(before, "ann", state => confirm_at(edit state, "b", start)) == one_at_a_time
   }
@@ -295,7 +299,7 @@ test "a request gets the first start, fewest handovers and best dishes, whatever
     }
 
     expect request.pair(state, scale, start, start) == pair
-    _ = state.confirm(request.craft.name, "{number}", pair)
+    state.confirm_exactly(request.craft.name, "{number}", pair)
     plain.booked.append(slots.map(slot => (request.craft, slot)))
   }
 }
@@ -315,8 +319,8 @@ test "the rules accept each pair that the search finds, whatever was booked unde
     for request in requests {
       pair = request.pair(state, scale, request.start, request.start + request.slack) else continue
       (craft, id) = (request.craft.name, "{state.contacts.size()}")
-      expect broken_rule(state, "ann", after => { _ = after.confirm(craft, id, pair) }) == ""
-      _ = state.confirm(craft, id, pair)
+      expect broken_rule(state, "ann", after => after.confirm_exactly(craft, id, pair)) == ""
+      state.confirm_exactly(craft, id, pair)
     }
   }
 }
@@ -346,14 +350,14 @@ test "the rules refuse a contact just when a dish can't see it or isn't free" (
       List.filled_by(end - start, i => (dish, start + i))
     })
 
-    broken = broken_rule(state, "ann", after => { _ = after.confirm(craft.name, id, pair) })
+    broken = broken_rule(state, "ann", after => after.confirm_exactly(craft.name, id, pair))
     if not steps.all(((dish, step)) => dishes[dish].sees(step)) {
       expect broken == "a dish is booked only while it can see the spacecraft"
     } else if not steps.all(((dish, step)) => plain.is_free(craft, dish, step)) {
       expect broken == one_at_a_time
     } else {
       expect broken == ""
-      _ = state.confirm(craft.name, id, pair)
+      state.confirm_exactly(craft.name, id, pair)
       plain.booked.append(slots.map(slot => (craft, slot)))
     }
   }
@@ -369,7 +373,7 @@ test "a turning time is refused just when it doesn't fit, until the named contac
   put_small_figures(edit state, scale, dishes)
   for number, request in requests {
     pair = request.pair(state, scale, request.start, request.start + request.slack) else continue
-    _ = state.confirm(request.craft.name, "{number}", pair)
+    state.confirm_exactly(request.craft.name, "{number}", pair)
     for slot in pair.listening + [pair.sending] { booked.push((request.craft, slot)) }
   }
 

@@ -46,7 +46,7 @@ spec fn are_dishes_unshared(state: State) -> Bool {
 // A confirmed contact holds its sending and all of its listening.
 spec fn are_contacts_whole(state: State) -> Bool {
   every spacecraft: Text, id: Text {
-    if state.contacts.row((spacecraft, id)) is some(Contact { pair, status: :confirmed }) {
+    if state.contacts.row((spacecraft, id)) is some(Contact { pair, status: :confirmed, .. }) {
       state.holds(pair.sending, spacecraft, id)
         and every leg in pair.listening { state.holds(leg, spacecraft, id) }
     }
@@ -58,7 +58,7 @@ spec fn are_bookings_needed(state: State) -> Bool {
   every dish: DishId, start: Int {
     if state.bookings.row((dish, start)) is some(booking) {
       state.contacts.row((booking.spacecraft, booking.contact_id))
-          is some(Contact { pair, status: :confirmed })
+          is some(Contact { pair, status: :confirmed, .. })
         and pair.has_slot(Slot { dish, period: booking.period })
     }
   }

@@ -6,12 +6,12 @@ pub proof fn booking_keeps_valid(
   after: State,
   spacecraft: Text,
   id: Text,
-  pair: Pair,
+  contact: Contact,
   wanted: Wanted,
   now: Int,
 ) {
-  require is_valid(before), search.fits(pair, wanted, before, spacecraft, now)
-  require after.has_confirmed(before, spacecraft, id, pair)
+  require is_valid(before), search.fits(contact.pair, wanted, before, spacecraft, now)
+  require after.has_confirmed(before, spacecraft, id, contact)
   require identical(after.spacecraft, before.spacecraft),
     identical(after.visibility, before.visibility)
   claim is_valid(after)
