@@ -40,6 +40,11 @@ pub spec fn is_in_order(round_trips: [RoundTrip]) -> Bool {
   }
 }
 
+// Returns the round trip that's supplied for all of `sending`, if there is one.
+pub fn round_trip_for(sending: Period, round_trips: [RoundTrip]) -> RoundTripSeconds? {
+  round_trips.first_where(supplied => supplied.period.contains(sending))?.seconds
+}
+
 // Sorts the round trips, and joins neighbors that agree, so that sending can run across them.
 // Returns none if two of them overlap.
 pub fn tidy_round_trips(supplied: [RoundTrip]) -> List<RoundTrip>? {

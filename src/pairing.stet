@@ -166,6 +166,18 @@ pub fn earliest_pair(wanted: Wanted, round_trips: [RoundTrip], agendas: [Agenda]
   found
 }
 
+// Returns a pair with this very sending, or none if its reply can't be heard.
+pub fn with_sending(
+  sending: Slot,
+  round_trip_seconds: RoundTripSeconds,
+  overlap_seconds: OverlapSeconds,
+  agendas: [Agenda],
+) -> Pair? {
+  reply = sending.period.shifted(round_trip_seconds)
+  listening = try handover.relay(best_openings(agendas, reply), reply, overlap_seconds)
+  Pair { sending, listening, round_trip_seconds, overlap_seconds }
+}
+
 // Each of its slots could go to one of the openings, though perhaps on another dish.
 spec fn Pair.is_spanned(self, openings: [Slot]) -> Bool {
   (any opening in openings { opening.period.contains(@sending.period) })
@@ -440,7 +452,7 @@ fn pair_for(
   sender = try handover.longest_from(openings, period.start)
   if not sender.period.contains(period) { return none }
 
-  reply = Period { start: period.start + round_trip_seconds, end: period.end + round_trip_seconds }
+  reply = period.shifted(round_trip_seconds)
   listening = try handover.relay(openings, reply, overlap_seconds)
   Pair {
     sending: Slot { dish: sender.dish, period },

@@ -27,6 +27,15 @@ test "sending waits until another dish can hear the reply" {
   expect earliest_pair(any_time(31), always_taking(100), agendas) is none
 }
 
+test "a given sending is paired with listening, though its own dish is no longer free" {
+  agendas = [agenda("b", [period(100, 120)]), agenda("c", [period(115, 131)])]
+  pair = with_sending(slot("a", 0, 30), 101, 5, agendas) else panic("it can be heard")
+  expect pair.sending == slot("a", 0, 30)
+  expect pair.listening == [slot("b", 101, 120), slot("c", 115, 131)]
+  expect with_sending(slot("a", 0, 30), each(99, 102), 5, agendas) is none
+  expect with_sending(slot("a", 0, 30), 101, 6, agendas) is none
+}
+
 test "one dish sends and listens at once if the round trip is short" {
   pair = earliest_pair(any_time(30), always_taking(3), [agenda("a", [period(0, 50)])])
     else panic("it fits")

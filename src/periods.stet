@@ -13,6 +13,10 @@ pub spec fn Period.overlaps(self, other: Period) -> Bool {
 
 pub fn Period.first_second(self) -> Period { Period { start: @start, end: @start + 1 } }
 
+pub fn Period.shifted(self, seconds: Int) -> Period {
+  Period { start: @start + seconds, end: @end + seconds }
+}
+
 pub fn Period.widened(self, seconds: Size) -> Period {
   Period { start: @start - seconds, end: @end + seconds }
 }

@@ -108,6 +108,15 @@ pub fn find_pair(state: State, spacecraft: Str, wanted: Wanted, now: Int) -> Pai
   pair
 }
 
+// Keeps `earlier`'s sending and overlap, and finds the listening for the round trip that's now
+// supplied. It doesn't ask whether the sending's dish is free.
+pub fn find_listening(state: State, spacecraft: Str, earlier: Pair, now: Int) -> Pair? {
+  sending = earlier.sending
+  round_trip_seconds = try network.round_trip_for(sending.period, state.round_trips(spacecraft))
+  agendas = state.agendas(spacecraft, sending.period.shifted(round_trip_seconds), now)
+  pairing.with_sending(sending, round_trip_seconds, earlier.overlap_seconds, agendas)
+}
+
 // On the same schedule, requests that get the same sending and overlap get the same dishes.
 pub proof fn window_is_ignored(
   state: State,

@@ -299,6 +299,7 @@ test "a request gets the first start, fewest handovers and best dishes, whatever
     }
 
     expect request.pair(state, scale, start, start) == pair
+    expect search.find_listening(state, request.craft.name, pair, now: -100 * scale.step) == pair
     state.confirm_exactly(request.craft.name, "{number}", pair)
     plain.booked.append(slots.map(slot => (request.craft, slot)))
   }
