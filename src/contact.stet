@@ -33,6 +33,18 @@ pub spec fn Contact.is_unfinished(self, now: Int) -> Bool {
   @status is :confirmed and now < @pair.end()
 }
 
+// Whether this differs from `earlier` only in what a refit may change.
+pub fn Contact.is_refit_of(self, earlier: Contact, now: Int) -> Bool {
+  earlier.status is :confirmed
+    and @status is :confirmed
+    and @revision > earlier.revision
+    and @starts == earlier.starts
+    and @pair.sending.period.seconds() == earlier.pair.sending.period.seconds()
+    and @pair.overlap_seconds == earlier.pair.overlap_seconds
+    and not earlier.pair.has_begun_listening(now)
+    and (@pair.sending == earlier.pair.sending or not earlier.pair.has_begun_sending(now))
+}
+
 pub fn Contact.dishes(self) -> Set<DishId> {
   var dishes = Set.of(@pair.listening.map(leg => leg.dish))
   dishes.add(@pair.sending.dish)

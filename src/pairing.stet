@@ -58,6 +58,10 @@ pub spec fn Pair.answers(self, wanted: Wanted, round_trips: [RoundTrip]) -> Bool
 // The second at which the reply ends.
 pub spec fn Pair.end(self) -> Int { @sending.period.end + @round_trip_seconds }
 
+pub fn Pair.has_begun_sending(self, now: Int) -> Bool { @sending.period.start <= now }
+
+pub fn Pair.has_begun_listening(self, now: Int) -> Bool { @listening[0].period.start <= now }
+
 pub spec fn Pair.has_slot(self, slot: Slot) -> Bool { slot == @sending or @listening.has(slot) }
 
 pub spec fn Pair.is_inside(self, range: Period) -> Bool {

@@ -3,6 +3,8 @@
 // A period includes its start but not its end, so two that touch share no second.
 pub data Period { start: Int, end: Int } where start < end
 
+pub fn Period.seconds(self) -> Int { @end - @start }
+
 pub fn Period.has(self, second: Int) -> Bool { @start <= second < @end }
 
 pub fn Period.contains(self, other: Period) -> Bool { @start <= other.start and other.end <= @end }

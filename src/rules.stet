@@ -1,5 +1,6 @@
 // The rules that `State.rules` checks across tables. Each looks only at what a change has touched.
-// A new contact isn't blamed for the bookings around it, which may date from other figures.
+// A new contact isn't blamed for the bookings around it, which may date from other figures, and
+// nor is a sending that a refit has kept.
 import ./agendas { Booking }
 import ./conflicts { ContactId, from_now }
 import ./contact { Contact, Status }
@@ -7,8 +8,8 @@ import ./network { DishId }
 import ./periods { Period }
 import ./state { State }
 
-// A booking only changes along with its contact's status, and then all of that contact's are
-// checked.
+// A booking only changes along with its contact's status or revision, and then all of that
+// contact's are checked.
 pub fn is_whole(before: State, after: State) -> Bool {
   are_contacts_whole = after.contacts.all_changes(before.contacts, ((spacecraft, id), _, later) => {
     contact = later else return false
@@ -19,13 +20,16 @@ pub fn is_whole(before: State, after: State) -> Bool {
 
   are_contacts_whole and after.bookings.all_changes(before.bookings, (_, removed, added) => {
     [removed, added].all(
-      row => row is not some(booking) or status_of(booking, after) != status_of(booking, before)
+      row => row is not some(booking) or version_of(booking, after) != version_of(booking, before)
     )
   })
 }
 
-fn status_of(booking: Booking, state: State) -> Status? {
-  state.contacts.read((booking.spacecraft, booking.contact_id), contact => contact.status)
+fn version_of(booking: Booking, state: State) -> (Status, Size)? {
+  state.contacts.read(
+    (booking.spacecraft, booking.contact_id),
+    contact => (contact.status, contact.revision),
+  )
 }
 
 pub fn is_in_sight(before: State, after: State, now: Int) -> Bool {
@@ -49,13 +53,14 @@ pub fn has_room(before: State, after: State, now: Int) -> Bool {
   })
 }
 
-// Whether each of the contact's bookings on the dish is apart from every other contact's, with time
-// to turn. They all have to be inside `span`.
+// Whether each of the contact's bookings on the dish that's inside `span` is apart from every other
+// contact's, with time to turn. None may end after `span`.
 fn is_clear_of_others(state: State, contact: ContactId, dish: DishId, span: Period) -> Bool {
   turning_seconds = state.turning_seconds(dish)
   var own_end = Int.min_value(), others_end = Int.min_value()
   for booking in state.bookings_during(dish, span.widened(turning_seconds)) {
     if booking.contact_id == contact.id {
+      if booking.period.start < span.start { continue }
       if booking.period.start < others_end { return false }
       own_end = max(own_end, booking.period.end)
     } else {
@@ -82,15 +87,18 @@ pub fn is_on_time(before: State, after: State, now: Int) -> Bool {
   })
 }
 
-// Tests each dish of each newly confirmed contact, given the contact's time from first to last.
+// Tests each dish of each new or refitted contact, given the time from its first new booking to its
+// last.
 fn all_dishes_used(
   before: State,
   after: State,
   rule: fn(ContactId, DishId, Period) -> Bool,
 ) -> Bool {
-  after.contacts.all_changes(before.contacts, ((spacecraft, id), _, later) => {
+  after.contacts.all_changes(before.contacts, ((spacecraft, id), earlier, later) => {
     contact = later else return true
-    span = Period { start: contact.pair.sending.period.start, end: contact.end() }
+    keeps_sending = earlier?.pair.sending == contact.pair.sending
+    first = if keeps_sending { contact.pair.listening[0] } else { contact.pair.sending }
+    span = Period { start: first.period.start, end: contact.end() }
     contact.status is :released
       or contact.dishes().all(dish => rule(ContactId { spacecraft, id }, dish, span))
   })

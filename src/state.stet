@@ -95,23 +95,27 @@ pub State is saved_state.Stored {
     kept_by_planner = tx.keeps_rule("only a spacecraft's planners book for it", by_planner)
     proved require kept_by_planner
 
-    only_released = contacts.all_changes(before.contacts, (_, earlier, later) => {
+    released_or_refitted = contacts.all_changes(before.contacts, (_, earlier, later) => {
       match earlier {
         none => later?.status == :confirmed
         some(contact) => later == some(Contact { ..contact, status: :released })
+          or (is_scheduler and later is some(refitted) and refitted.is_refit_of(contact, now))
       }
     })
 
-    kept_only_released =
-      tx.keeps_rule("a contact is never moved or removed, only released", only_released)
-    proved require kept_only_released
+    kept_released_or_refitted = tx.keeps_rule(
+      "a contact is only ever released, or refitted by the scheduler",
+      released_or_refitted,
+    )
+    proved require kept_released_or_refitted
 
     tx.guard_rule(
       "sending and listening are confirmed or released together",
       rules.is_whole(before, after),
     )
 
-    // A new contact can break each of these, and so can a new figure from the scheduler.
+    // A new or refitted contact can break each of these, and so can a new figure from the
+    // scheduler.
     tx.guard_rule(
       "a dish is booked only while it can see the spacecraft",
       rules.is_in_sight(before, after, now),
@@ -149,6 +153,10 @@ pub fn State.turning_seconds(self, dish: DishId) -> TurningSeconds {
 
 pub fn State.round_trips(self, spacecraft: Str) -> List<RoundTrip> {
   @spacecraft.get(spacecraft)?.round_trips else panic("spacecraft are never removed")
+}
+
+pub fn State.contact(self, spacecraft: Str, id: Str) -> Contact {
+  @contacts.get((spacecraft, id)) else panic("the caller has found the contact")
 }
 
 pub fn State.visible_periods(self, spacecraft: Str, dish: DishId) -> List<Period> {
@@ -375,6 +383,13 @@ pub spec fn State.holds(self, slot: Slot, spacecraft: Str, id: Str) -> Bool {
     and booking.contact_id == id
 }
 
+pub fn State.is_held_by(self, slot: Slot, spacecraft: Str, id: Str) -> Bool {
+  claim result == @holds(slot, spacecraft, id)
+
+  booking = @bookings.get((slot.dish, slot.period.start)) else return false
+  booking.period == slot.period and booking.spacecraft == spacecraft and booking.contact_id == id
+}
+
 // Books the first pair that fits.
 pub fn State.book(edit self, spacecraft: Str, id: Str, wanted: Wanted, now: Int) -> Contact {
   claim if search.find_pair(old self, spacecraft, wanted, now) returns pair {
@@ -406,12 +421,16 @@ pub spec fn State.has_confirmed(
   id: Text,
   contact: Contact,
 ) -> Bool {
-  pair = contact.pair
   before.contacts.row((spacecraft, id)) is none
     and @contacts.row((spacecraft, id)) == some(contact)
     and contact.status is :confirmed
     and @contacts.differs_only_at(before.contacts, (spacecraft, id))
-    and @holds(pair.sending, spacecraft, id)
+    and @has_added(before, spacecraft, id, contact.pair)
+}
+
+// The bookings are those in `before`, and this pair's.
+pub spec fn State.has_added(self, before: State, spacecraft: Text, id: Text, pair: Pair) -> Bool {
+  @holds(pair.sending, spacecraft, id)
     and (every leg in pair.listening { @holds(leg, spacecraft, id) })
     and every dish: DishId, start: Int {
       @bookings.row((dish, start)) == before.bookings.row((dish, start))
@@ -428,8 +447,16 @@ pub fn State.confirm(edit self, spacecraft: Str, id: Str, pair: Pair, starts: Pe
   claim result == Contact { pair, status: :confirmed, starts, revision: 0 }
   claim @has_confirmed(old self, spacecraft, id, result)
 
-  spec before = @bookings
   contact = Contact { pair, status: :confirmed, starts, revision: 0 }
+  @add_bookings(spacecraft, id, contact)
+  @contacts.insert((spacecraft, id), contact)
+  contact
+}
+
+fn State.add_bookings(edit self, spacecraft: Str, id: Str, contact: Contact) {
+  claim @has_added(old self, spacecraft, id, contact.pair)
+
+  spec before = @bookings
   rows = contact.bookings(spacecraft, id)
   for done, (place, booking) in rows {
     invariant every i in 0..done { @bookings.row(rows[i].0) == some(rows[i].1) }
@@ -445,11 +472,30 @@ pub fn State.confirm(edit self, spacecraft: Str, id: Str, pair: Pair, starts: Pe
     added.spacecraft == spacecraft
       and added.contact_id == id
       and added.period.start == key.1
-      and pair.has_slot(Slot { dish: key.0, period: added.period })
+      and contact.pair.has_slot(Slot { dish: key.0, period: added.period })
   }
+}
 
-  @contacts.insert((spacecraft, id), contact)
-  contact
+// Frees those of the slots that the contact still holds. The change can't be saved until the
+// contact has been rebooked.
+pub fn State.give_up(edit self, slots: [Slot], spacecraft: Str, id: Str) {
+  for slot in slots {
+    if @is_held_by(slot, spacecraft, id) { @bookings.remove((slot.dish, slot.period.start)) }
+  }
+}
+
+pub fn State.give_up_all(edit self, spacecraft: Str, id: Str) {
+  pair = @contact(spacecraft, id).pair
+  @give_up(pair.listening + [pair.sending], spacecraft, id)
+}
+
+// Gives the contact this pair in place of whatever it still holds, as its next revision.
+pub fn State.rebook(edit self, spacecraft: Str, id: Str, pair: Pair) {
+  earlier = @contact(spacecraft, id)
+  contact = Contact { ..earlier, pair, revision: earlier.revision + 1 }
+  @give_up_all(spacecraft, id)
+  @add_bookings(spacecraft, id, contact)
+  @contacts.put((spacecraft, id), contact)
 }
 
 // Releasing a contact again does nothing, since its time may be someone else's by then.
@@ -469,7 +515,7 @@ pub fn State.release(edit self, spacecraft: Str, id: Str, now: Int) -> Contact {
   }
 
   spec before = self
-  var contact = @contacts.get((spacecraft, id)) else panic("the caller has found the contact")
+  var contact = @contact(spacecraft, id)
   if contact.status is :released { return contact }
 
   rows = contact.bookings(spacecraft, id)

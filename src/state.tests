@@ -1,4 +1,5 @@
 import ./conflicts
+import ./handover { OverlapSeconds }
 
 // ## The rules
 // These tests break each rule in `State.rules` on purpose. The routes never do, so nothing else
@@ -7,9 +8,9 @@ import ./conflicts
 const madrid = DishId { station: "madrid", name: "dss-63" }
 
 // Returns the name of the rule that stops this user's edit, or "" if it's allowed.
-fn broken_rule(before: State, user_id: Str, make_edit: fn(edit State)) -> Text {
+fn broken_rule(before: State, user_id: Str, make_edit: fn(edit State), now: Int = 0) -> Text {
   role = if user_id == "scheduler" { scheduler_role } else { 0 }
-  var after = copy before, tx = saved_state.fake_tx(user_id, Moment.epoch(), role)
+  var after = copy before, tx = saved_state.fake_tx(user_id, Moment.from_seconds(now), role)
   make_edit(edit after)
   saved_state.run_rules(before, after, edit tx)
   if tx.broken_rule is some(rule) { "{rule.text()}" } else { "" }
@@ -46,10 +47,14 @@ fn juno_network() -> State {
   state
 }
 
-// Returns a pair that sends for 100 seconds, and would fit if nothing else were booked.
-fn pair_at(start: Int) -> Pair {
+// Returns a pair that would fit if nothing else were booked.
+fn pair_at(
+  start: Int,
+  sending_seconds: pairing.SendingSeconds = 100,
+  overlap_seconds: OverlapSeconds = 1,
+) -> Pair {
   starts = Period { start, end: start + 1 }
-  wanted = Wanted { starts, sending_seconds: 100, overlap_seconds: 1 }
+  wanted = Wanted { starts, sending_seconds, overlap_seconds }
   state = juno_network()
   round_trips = state.round_trips("juno")
   pairing.earliest_pair(wanted, round_trips, state.agendas("juno", first_day, 0))
@@ -110,12 +115,60 @@ test "a contact can't be released with half of its bookings" {
   })
 }
 
-test "a contact is never moved or removed" {
-  rule = "a contact is never moved or removed, only released"
+const released_or_refitted = "a contact is only ever released, or refitted by the scheduler"
+
+test "a contact is never removed, and only a refit moves it" {
+  (rule, user) = (released_or_refitted, each("ann", "scheduler"))
   moved = Contact { pair: pair_at(2_000), status: :confirmed, starts: first_day, revision: 0 }
   before = with_one_contact()
-  expect broken_rule(before, "ann", state => state.contacts.put(("juno", "a"), moved)) == rule
-  expect broken_rule(before, "ann", state => state.contacts.remove(("juno", "a"))) == rule
+  expect broken_rule(before, user, state => state.contacts.put(("juno", "a"), moved)) == rule
+  expect broken_rule(before, user, state => state.contacts.remove(("juno", "a"))) == rule
+}
+
+test "only the scheduler refits a contact, and only a confirmed one" {
+  var before = with_one_contact()
+  pair = pair_at(1_000)
+  expect broken_rule(before, "scheduler", state => state.rebook("juno", "a", pair)) == ""
+  expect broken_rule(before, "ann", state => state.rebook("juno", "a", pair))
+    == released_or_refitted
+
+  _ = before.release("juno", "a", now: 0)
+  expect broken_rule(before, "scheduler", state => state.rebook("juno", "a", pair))
+    == released_or_refitted
+}
+
+// Returns the rule that stops a contact from being refitted at the second `now`. It sends from
+// 1,000 and listens from 6,000, and another contact sends from 3,000.
+fn broken_by_refit(pair: Pair, now: Int = 0) -> Text {
+  var before = juno_network()
+  _ = before.confirm("juno", "a", pair_at(1_000), first_day)
+  confirm_at(edit before, "b", 3_000)
+  broken_rule(before, "scheduler", state => state.rebook("juno", "a", pair), now)
+}
+
+test "a refit keeps the contact's length and overlap, and has to be clear of the others" {
+  expect broken_by_refit(pair_at(2_900)) == ""
+  expect broken_by_refit(pair_at(2_901)) == one_at_a_time
+  expect broken_by_refit(pair_at(2_000, sending_seconds: each(99, 101))) == released_or_refitted
+  expect broken_by_refit(pair_at(2_000, overlap_seconds: 2)) == released_or_refitted
+}
+
+test "a refit changes nothing that has begun" {
+  expect broken_by_refit(pair_at(2_000), now: 999) == ""
+  expect broken_by_refit(pair_at(2_000), now: 1_000) == released_or_refitted
+  expect broken_by_refit(pair_at(1_000), now: 5_999) == ""
+  expect broken_by_refit(pair_at(1_000), now: 6_000) == released_or_refitted
+}
+
+test "a refit can't widen the window, or be left half done" {
+  (before, pair) = (with_one_contact(), pair_at(1_000))
+  expect released_or_refitted == broken_rule(before, "scheduler", state => {
+    state.rebook("juno", "a", pair)
+    _ = state.contacts.update(("juno", "a"), contact => { contact.starts = first_day })
+  })
+
+  expect broken_rule(before, "scheduler", state => state.give_up(pair.listening, "juno", "a"))
+    == together
 }
 
 test "a dish is booked only while it can see the spacecraft" {
