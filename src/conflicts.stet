@@ -54,7 +54,7 @@ pub fn out_of_sight(state: State, spacecraft: Str, dish: DishId, range: Period) 
   found.keys()
 }
 
-fn is_during_any(period: Period, passes: [Period]) -> Bool {
+pub fn is_during_any(period: Period, passes: [Period]) -> Bool {
   claim if is_merged(passes) { result == is_inside_any(passes, period.start, period.end) }
 
   pass = passes.get(passes.partition_point(pass => pass.end < period.end))

@@ -1,13 +1,7 @@
 import tasks
-import server/scenarios { hour, Reply, wait }
-import ./scenes { book, Network, put_dish, put_passes, put_round_trips, release, with_network }
-
-fn is_refused_for(reply: Reply, booked: [Reply]) -> Bool {
-  ids = booked.map(contact => {
-    ContactId { spacecraft: contact.text_at("spacecraft"), id: contact.text_at("id") }
-  })
-
-  reply.status() == 409 and reply.json_at("contacts") == json.encode(ids)
+import server/scenarios { hour, wait }
+import ./scenes {
+  book, is_refused_for, Network, put_dish, put_passes, put_round_trips, release, with_network,
 }
 
 test "visibility can't be taken from a contact until it's released" with scenarios {

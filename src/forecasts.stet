@@ -4,10 +4,11 @@ import json { Json }
 import server/http { Request, Response, SignedIn, Staff }
 import server/verbs { Verbs }
 import ./access
-import ./conflicts
+import ./conflicts { ContactId }
 import ./network { DishId, Name, RoundTrip, RoundTripSeconds, Spacecraft, Visibility }
 import ./periods { Period }
-import ./state { database }
+import ./refit { NoPlace, refit_all, Refitted }
+import ./state { database, State }
 import ./times { period_between, Time, timestamp_of }
 
 pub fn add_routes(edit router: http.Router<Text>) {
@@ -21,11 +22,19 @@ pub fn add_routes(edit router: http.Router<Text>) {
 const max_periods = 1_000
 const max_dishes_per_spacecraft = 100
 
+// Deals with the contacts that new figures spoil. Returns none if no refit was asked for.
+fn settle(edit state: State, affected: List<ContactId>, refit: Bool, now: Int) -> List<Refitted>? {
+  if refit { return refit_all(edit state, affected, now) }
+  if not affected.is_empty() { fail NoPlace { contacts: affected } }
+  none
+}
+
 // ## Visibility
 
 data PeriodJson { start: Time, end: Time }
 type PeriodList = List<PeriodJson> where it.size <= max_periods
-data VisibilityJson is Json { periods: PeriodList }
+data VisibilityBody is Json { periods: PeriodList, refit: Bool = false }
+data VisibilityJson is Json { periods: PeriodList, refitted: List<Refitted>? = none }
 
 fn visibility_json(visible: [Period]) -> VisibilityJson {
   VisibilityJson {
@@ -56,7 +65,7 @@ fn save_visibility(
   spacecraft: Name,
   station: Name,
   dish: Name,
-  body: VisibilityJson,
+  body: VisibilityBody,
 ) -> Response {
   visible = periods.merged(body.periods.map(given => period_between(given.start, given.end)))
   database.write(request, caller, (state, tx) => {
@@ -77,9 +86,13 @@ fn save_visibility(
       )
     }
 
-    affected = conflicts.out_of_sight(state, spacecraft, id, conflicts.from_now(tx.now.seconds()))
-    if not affected.is_empty() { return conflicts.refusal(affected) }
-    http.json_of(200, visibility_json(visible))
+    now = tx.now.seconds()
+    affected = conflicts.out_of_sight(state, spacecraft, id, conflicts.from_now(now))
+    refitted = settle(edit state, affected, body.refit, now) catch e {
+      return conflicts.refusal(e.contacts)
+    }
+
+    http.json_of(200, VisibilityJson { ..visibility_json(visible), refitted })
   })
 }
 
@@ -87,7 +100,8 @@ fn save_visibility(
 
 data RoundTripJson { start: Time, end: Time, seconds: RoundTripSeconds }
 type RoundTripList = List<RoundTripJson> where it.size <= max_periods
-data RoundTripsJson is Json { round_trips: RoundTripList }
+data RoundTripsBody is Json { round_trips: RoundTripList, refit: Bool = false }
+data RoundTripsJson is Json { round_trips: RoundTripList, refitted: List<Refitted>? = none }
 
 fn round_trips_json(round_trips: [RoundTrip]) -> RoundTripsJson {
   RoundTripsJson {
@@ -108,7 +122,7 @@ fn save_round_trips(
   caller: Staff<Text>,
   request: Request,
   spacecraft: Name,
-  body: RoundTripsJson,
+  body: RoundTripsBody,
 ) -> Response {
   supplied = body.round_trips.map(given => {
     RoundTrip { period: period_between(given.start, given.end), seconds: given.seconds }
@@ -119,8 +133,12 @@ fn save_round_trips(
   database.write(request, caller, (state, tx) => {
     access.check_sees_spacecraft(state, tx.user_id, tx.role, spacecraft)
     state.spacecraft.put(spacecraft, Spacecraft { round_trips })
-    affected = conflicts.mistimed(state, spacecraft, tx.now.seconds())
-    if not affected.is_empty() { return conflicts.refusal(affected) }
-    http.json_of(200, round_trips_json(round_trips))
+    now = tx.now.seconds()
+    affected = conflicts.mistimed(state, spacecraft, now)
+    refitted = settle(edit state, affected, body.refit, now) catch e {
+      return conflicts.refusal(e.contacts)
+    }
+
+    http.json_of(200, RoundTripsJson { ..round_trips_json(round_trips), refitted })
   })
 }

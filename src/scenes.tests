@@ -2,6 +2,7 @@
 import json
 import time
 import server/scenarios { Reply, TestClient, anonymous, as_user }
+import ./conflicts { ContactId }
 import ./main
 
 pub fn with_server(scene: fn()) {
@@ -53,16 +54,27 @@ pub fn at_second(second: Int) -> Text {
 pub fn at_hour(hour: Int) -> Text { at_second(hour * 3_600) }
 
 // Each pass is the hours at which it starts and ends.
-pub fn put_passes(client: TestClient, spacecraft: Str, dish: Str, passes: [(Int, Int)]) -> Reply {
+pub fn put_passes(
+  client: TestClient,
+  spacecraft: Str,
+  dish: Str,
+  passes: [(Int, Int)],
+  refit: Bool? = none,
+) -> Reply {
   periods = passes.map(((start, end)) => {
     json.object().put("start", at_hour(start)).put("end", at_hour(end)).finish()
   })
 
-  client.put("/spacecraft/{spacecraft}/visibility/{dish}", list_body("periods", periods))
+  client.put("/spacecraft/{spacecraft}/visibility/{dish}", list_body("periods", periods, refit))
 }
 
 // Each round trip is the hours at which it starts and stops applying, and its seconds.
-pub fn put_round_trips(client: TestClient, spacecraft: Str, rows: [(Int, Int, Int)]) -> Reply {
+pub fn put_round_trips(
+  client: TestClient,
+  spacecraft: Str,
+  rows: [(Int, Int, Int)],
+  refit: Bool? = none,
+) -> Reply {
   round_trips = rows.map(((start, end, seconds)) => {
     json.object()
       .put("start", at_hour(start))
@@ -71,10 +83,23 @@ pub fn put_round_trips(client: TestClient, spacecraft: Str, rows: [(Int, Int, In
       .finish()
   })
 
-  client.put("/spacecraft/{spacecraft}/round-trips", list_body("round_trips", round_trips))
+  client.put("/spacecraft/{spacecraft}/round-trips", list_body("round_trips", round_trips, refit))
 }
 
-pub fn list_body(name: Str, items: [Text]) -> Text { "\{\"{name}\":[{items.join(",")}]}" }
+pub fn list_body(name: Str, items: [Text], refit: Bool? = none) -> Text {
+  option = if refit is some(given) { ",\"refit\":{given}" } else { "" }
+  "\{\"{name}\":[{items.join(",")}]{option}}"
+}
+
+pub fn is_refused_for(reply: Reply, booked: [Reply]) -> Bool {
+  ids = booked.map(contact => {
+    ContactId { spacecraft: contact.text_at("spacecraft"), id: contact.text_at("id") }
+  })
+
+  reply.status() == 409
+    and reply.text_at("error") == "contacts_affected"
+    and reply.json_at("contacts") == json.encode(ids)
+}
 
 pub data Network { scheduler: TestClient, ann: TestClient, bo: TestClient }
 

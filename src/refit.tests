@@ -1,0 +1,187 @@
+import json
+import server/scenarios { kill, Reply, start, TestClient }
+import ./scenes {
+  at_hour, Example, example_as_seen_by, is_refused_for, put_dish, put_passes, put_round_trips,
+  release, slot_at, window_of, with_example,
+}
+
+const craft = "new-horizons"
+
+fn refit_round_trip(client: TestClient, seconds: Int) -> Reply {
+  put_round_trips(client, craft, [(0, 24, seconds)], refit: true)
+}
+
+fn refit_passes(scheduler: TestClient, dish: Str, passes: [(Int, Int)]) -> Reply {
+  put_passes(scheduler, craft, dish, passes, refit: true)
+}
+
+fn add_spare(scheduler: TestClient, station: Str, rise: Int, set: Int) {
+  expect put_dish(scheduler, station, "spare", 600).status() == 200
+  expect refit_passes(scheduler, "{station}/spare", [(rise, set)]).json_at("refitted") == "[]"
+}
+
+fn book_hour_at(ann: TestClient, hour: Int) -> Reply {
+  body = json.object()
+    .put("earliest_start", at_hour(hour))
+    .put("sending_seconds", 3_600)
+    .put("overlap_seconds", 300)
+  ann.post("/spacecraft/{craft}/contacts", body.finish())
+}
+
+fn reread(client: TestClient, booked: Reply) -> Reply {
+  client.get("/spacecraft/{booked.text_at("spacecraft")}/contacts/{booked.text_at("id")}")
+}
+
+// Describes the contact's sending and then its listening, as they are now.
+fn slots_of(client: TestClient, booked: Reply) -> List<Text> {
+  shown = reread(client, booked)
+  List.filled_by(1 + shown.int_at("listening.size"), i => {
+    path = if i == 0 { "sending" } else { "listening.{i - 1}" }
+    slot_at(shown, path).replace(" ", "/{shown.text_at("{path}.dish")} ")
+  })
+}
+
+// Each contact is given with whether it has moved.
+fn lists_refitted(reply: Reply, contacts: [(Reply, Bool)]) -> Bool {
+  rows = contacts.map(((booked, moved)) => {
+    json.object()
+      .put("spacecraft", booked.text_at("spacecraft"))
+      .put("id", booked.text_at("id"))
+      .put("moved", moved)
+      .finish()
+  })
+
+  reply.status() == 200 and reply.json_at("refitted") == "[{rows.join(",")}]"
+}
+
+test "only the scheduler can have contacts refitted, and only by asking" with scenarios {
+  with_example((Example { scheduler, ann, booked }) => {
+    expect window_of(booked) == "00:00:00-06:00:00" and booked.int_at("revision") == 0
+    before = example_as_seen_by(ann)
+    refit: Bool? = each(none, false)
+    expect is_refused_for(put_round_trips(scheduler, craft, [(0, 24, 54_001)], refit), [booked])
+    expect is_refused_for(put_passes(scheduler, craft, "madrid/main", [(1, 9)], refit), [booked])
+    expect not put_round_trips(scheduler, craft, [(0, 24, 54_000)], refit).contains("refit")
+    expect not put_passes(scheduler, craft, "madrid/main", [(0, 9)], refit).contains("refit")
+
+    body = `{"refit":"yes","round_trips":[{"start":"2027-03-02T00:00:00Z","end":"2027-03-03T00:00:00Z","seconds":54001}]}`
+    expect scheduler.put("/spacecraft/{craft}/round-trips", body).status() == 400
+    expect refit_round_trip(ann, 54_001).status() == 403
+    expect example_as_seen_by(ann) == before
+  })
+}
+
+test "a longer round trip shifts the listening, once" with scenarios {
+  with_example((Example { scheduler, ann, booked }) => {
+    reply = refit_round_trip(scheduler, 54_001)
+    expect lists_refitted(reply, [(booked, false)])
+      and reply.int_at("round_trips.0.seconds") == 54_001
+    expect slots_of(ann, booked) == [
+      "madrid/main 00:00:00-03:00:00",
+      "goldstone/main 15:00:01-17:00:00",
+      "canberra/main 16:55:00-18:00:01",
+    ]
+    shown = reread(ann, booked)
+    expect shown.int_at("round_trip_seconds") == 54_001 and shown.int_at("revision") == 1
+
+    kill()
+    start([])
+    expect lists_refitted(refit_round_trip(scheduler, 54_001), [])
+    expect reread(ann, booked).body == shown.body
+  })
+}
+
+test "a sending keeps its dish until that loses sight, though another stays free longer"
+    with scenarios {
+  with_example((Example { scheduler, ann, booked }) => {
+    add_spare(scheduler, "madrid", 0, 12)
+    expect refit_round_trip(scheduler, 54_001).status() == 200
+    expect slots_of(ann, booked)[0] == "madrid/main 00:00:00-03:00:00"
+
+    expect lists_refitted(refit_passes(scheduler, "madrid/main", []), [(booked, false)])
+    expect slots_of(ann, booked) == [
+      "madrid/spare 00:00:00-03:00:00",
+      "goldstone/main 15:00:01-17:00:00",
+      "canberra/main 16:55:00-18:00:01",
+    ]
+    expect reread(ann, booked).int_at("revision") == 2
+  })
+}
+
+fn count_bookings(client: TestClient) -> List<Int> {
+  ["madrid", "goldstone", "canberra"].map(
+    station => client.get("/stations/{station}/schedule").int_at("bookings.size")
+  )
+}
+
+test "a contact moves inside its window, and its release frees the new time" with scenarios {
+  with_example((Example { scheduler, ann, booked }) => {
+    expect lists_refitted(refit_passes(scheduler, "madrid/main", [(1, 9)]), [(booked, true)])
+    expect slots_of(ann, booked)
+      == ["madrid/main 01:00:00-04:00:00", "canberra/main 16:00:00-19:00:00"]
+    expect window_of(reread(ann, booked)) == "00:00:00-06:00:00"
+    expect count_bookings(ann) == [1, 0, 1]
+
+    expect release(ann, booked).status() == 200
+    expect count_bookings(ann) == [0, 0, 0]
+  })
+}
+
+test "a reply can shift into time that another spoiled contact had" with scenarios {
+  with_example((Example { scheduler, ann, booked }) => {
+    second = book_hour_at(ann, 3)
+    expect slots_of(ann, second)[1] == "canberra/main 18:00:00-19:00:00"
+    expect lists_refitted(refit_round_trip(scheduler, 54_060), [(booked, false), (second, false)])
+    expect slots_of(ann, booked) == [
+      "madrid/main 00:00:00-03:00:00",
+      "goldstone/main 15:01:00-17:00:00",
+      "canberra/main 16:55:00-18:01:00",
+    ]
+    expect slots_of(ann, second)
+      == ["madrid/main 03:00:00-04:00:00", "canberra/main 18:01:00-19:01:00"]
+  })
+}
+
+test "a contact that isn't spoiled stays as it is, and the other goes round it" with scenarios {
+  with_example((Example { scheduler, ann, booked }) => {
+    second = book_hour_at(ann, 4)
+    expect lists_refitted(refit_passes(scheduler, "madrid/main", [(2, 9)]), [(booked, true)])
+    expect slots_of(ann, booked)
+      == ["madrid/main 05:00:00-08:00:00", "canberra/main 20:00:00-23:00:00"]
+    expect ann.get("/spacecraft/{craft}/contacts").json_at("contacts.0") == second.body
+  })
+}
+
+test "if one contact finds no place, only it is named, and nothing changes" with scenarios {
+  with_example((Example { scheduler, ann, booked }) => {
+    second = book_hour_at(ann, 4)
+    before = example_as_seen_by(ann)
+    expect is_refused_for(refit_madrid_from_half_past_four(scheduler), [second])
+    expect example_as_seen_by(ann) == before
+
+    expect release(scheduler, second).status() == 200
+    expect lists_refitted(refit_madrid_from_half_past_four(scheduler), [(booked, true)])
+    expect slots_of(ann, booked)
+      == ["madrid/main 04:30:00-07:30:00", "canberra/main 19:30:00-22:30:00"]
+  })
+}
+
+fn refit_madrid_from_half_past_four(scheduler: TestClient) -> Reply {
+  body = `{"periods":[{"start":"2027-03-02T04:30:00Z","end":"2027-03-02T09:00:00Z"}],"refit":true}`
+  scheduler.put("/spacecraft/{craft}/visibility/madrid/main", body)
+}
+
+test "a contact that can keep its start goes before an older one that has to move" with scenarios {
+  with_example((Example { scheduler, ann, booked }) => {
+    second = book_hour_at(ann, 4)
+    add_spare(scheduler, "madrid", 3, 9)
+    expect lists_refitted(refit_passes(scheduler, "madrid/main", []), [
+      (booked, true),
+      (second, false),
+    ])
+    expect slots_of(ann, second)
+      == ["madrid/spare 04:00:00-05:00:00", "canberra/main 19:00:00-20:00:00"]
+    expect slots_of(ann, booked)
+      == ["madrid/spare 05:00:00-08:00:00", "canberra/main 20:00:00-23:00:00"]
+  })
+}
