@@ -1,7 +1,7 @@
 // test/before_refits is what the last build without refits saved for the example in README.md.
 import server/scenarios { kill, start, TestClient }
 import ./main
-import ./scenes { log_in, release, slot_at, window_of }
+import ./scenes { is_refused_for, log_in, release, slot_at, window_of }
 
 const old_head: [u8] = embed "../test/before_refits/state.0"
 const old_journal: [u8] = embed "../test/before_refits/state.1"
@@ -26,5 +26,24 @@ test "a contact from before refits counts as having asked for exactly its start"
     start([])
     expect scheduler.get("/spacecraft/new-horizons/contacts/{old_id}").body == released.body
     expect scheduler.get("/stations/madrid/schedule").int_at("bookings.size") == 0
+  })
+}
+
+test "a contact from before refits can be refitted, but not moved" with scenarios {
+  with_old_data(scheduler => {
+    shown = scheduler.get("/spacecraft/new-horizons/contacts/{old_id}")
+    later =
+      `{"refit":true,"periods":[{"start":"2035-01-01T01:00:00Z","end":"2035-01-01T09:00:00Z"}]}`
+    expect is_refused_for(scheduler.put("/spacecraft/new-horizons/visibility/madrid/main", later), [
+      shown,
+    ])
+
+    farther = `{"refit":true,"round_trips":[{"start":"2035-01-01T00:00:00Z","end":"2035-01-02T00:00:00Z","seconds":54001}]}`
+    expect scheduler.put("/spacecraft/new-horizons/round-trips", farther).status() == 200
+    kill()
+    start([])
+    refitted = scheduler.get("/spacecraft/new-horizons/contacts/{old_id}")
+    expect slot_at(refitted, "listening.0") == "goldstone 15:00:01-17:00:00"
+    expect window_of(refitted) == "00:00:00-00:00:00" and refitted.int_at("revision") == 1
   })
 }
