@@ -66,6 +66,8 @@ pub type State {
 
 pub State is store.Tables
 
+pub fn State.new() -> State { State {} }
+
 pub proof fn new_state_is_valid() { claim is_valid(State {}) }
 
 pub const database = saved_state.Database<State>.new()
