@@ -89,12 +89,7 @@ fn keep_sending(edit state: State, spacecraft: Str, id: Str, now: Int) -> Bool {
     return false
   }
 
-  // A dish may send and listen at once for one contact, so the search mustn't see the sending.
-  var without_sending = copy state
-
-  // allow(lost-edit): the copy is only for the search
-  without_sending.give_up_all(spacecraft, id)
-  pair = search.find_listening(without_sending, spacecraft, earlier, now) else {
+  pair = state.find_listening(spacecraft, earlier, now) else {
     if not earlier.has_begun_sending(now) { state.give_up([earlier.sending], spacecraft, id) }
     return false
   }

@@ -486,16 +486,23 @@ pub fn State.give_up(edit self, slots: [Slot], spacecraft: Str, id: Str) {
   }
 }
 
-pub fn State.give_up_all(edit self, spacecraft: Str, id: Str) {
-  pair = @contact(spacecraft, id).pair
-  @give_up(pair.listening + [pair.sending], spacecraft, id)
+// Finds the listening for a sending that's booked, and leaves the rows as they were. A dish may
+// send and listen at once for one contact, so the sending is taken out of the search's way. Doing
+// that in a copy of the state makes a large refit several times slower.
+pub fn State.find_listening(edit self, spacecraft: Str, earlier: Pair, now: Int) -> Pair? {
+  place = (earlier.sending.dish, earlier.sending.period.start)
+  sending = @bookings.get(place) else panic("the caller has found the sending")
+  @bookings.remove(place)
+  found = search.find_listening(self, spacecraft, earlier, now)
+  @bookings.insert(place, sending)
+  found
 }
 
 // Gives the contact this pair in place of whatever it still holds, as its next revision.
 pub fn State.rebook(edit self, spacecraft: Str, id: Str, pair: Pair) {
   earlier = @contact(spacecraft, id)
   contact = Contact { ..earlier, pair, revision: earlier.revision + 1 }
-  @give_up_all(spacecraft, id)
+  @give_up(earlier.pair.listening + [earlier.pair.sending], spacecraft, id)
   @add_bookings(spacecraft, id, contact)
   @contacts.put((spacecraft, id), contact)
 }

@@ -60,6 +60,11 @@ def put_visibility(name, dish, periods, status=200, station="array"):
     return call("visibility", "PUT", path, {"periods": periods}, status)
 
 
+def refit(label, name, round_trips):
+    body = {"round_trips": round_trips, "refit": True}
+    return call(label, "PUT", f"/spacecraft/{name}/round-trips", body)["refitted"]
+
+
 def book(label, name, first, last, seconds, status=201):
     body = {"earliest_start": at(first), "latest_start": at(last), "sending_seconds": seconds}
     return call(label, "POST", f"/spacecraft/{name}/contacts", body | {"overlap_seconds": 1}, status)
@@ -88,11 +93,14 @@ def hand_over_all_day():
     first = 40 * DAY
     add_spacecraft("relay", [period(first, first + DAY) | {"seconds": 30 * DAY}])
     for dish in range(DISHES):
-        starts = [first + 30 * DAY + i * DISHES + dish for i in range(PERIODS - 1)]
+        starts = [first + 30 * DAY + i * DISHES + dish - 1 for i in range(PERIODS - 1)]
         passes = [period(start, start + 2) for start in starts]
         put_visibility("relay", dish, passes + [period(first, first + DAY)])
     contact = book("handovers", "relay", first, first, DAY)
     assert len(contact["listening"]) == DAY - 1
+    assert count_bookings() == DAY
+    nearer = [period(first, first + DAY) | {"seconds": 30 * DAY - 1}]
+    assert len(refit("refit handovers", "relay", nearer)) == 1
     assert count_bookings() == DAY
     call("release", "POST", f"/spacecraft/relay/contacts/{contact['id']}/release")
 
@@ -105,6 +113,8 @@ def book_beside_other_missions():
     for dish in dishes:
         call("dish", "PUT", f"/stations/{station}/dishes/{dish}", {"turning_seconds": 0})
         put_visibility("late", dish, [period(first, first + 31 * DAY)], station=station)
+    for _ in range(1000):  # These are for refit_too_much, and are quicker to book now.
+        book("booking", "late", first + HOUR, first + DAY, 10)
 
     for mission in range(5):
         name, start = str(mission).rjust(64, "m"), first + (2 * mission + 1) * DAY
@@ -117,6 +127,21 @@ def book_beside_other_missions():
 
     contact = book("beside others", "late", first, first, 10)
     assert contact["listening"][0]["start"] == at(first + 30 * DAY)
+
+
+def refit_too_much():
+    """Moving 1,000 contacts would read those handovers for minutes, so the refit is stopped."""
+    first, path = 120 * DAY, "/spacecraft/late/round-trips"
+
+    def stored():
+        return [call("contacts", "GET", it) for it in [path, "/spacecraft/late/contacts?limit=1000"]]
+
+    before = stored()
+    kept = [period(first, first + 10), period(first + 12 * HOUR, first + DAY)]
+    body = {"round_trips": [it | {"seconds": 30 * DAY} for it in kept], "refit": True}
+    assert call("too much", "PUT", path, body, 422)["error"] == "over_cpu"
+    assert stored() == before
+    book("beside others", "late", first + HOUR, first + DAY, 10)
 
 
 def fill_one_dish():
@@ -137,6 +162,8 @@ def fill_one_dish():
     trips = [period(i, i + 1) | {"seconds": 1 + i} for i in range(PERIODS - 1)]
     trips.append(period(first, first + span) | {"seconds": 100})
     call("round trips", "PUT", "/spacecraft/busy/round-trips", {"round_trips": trips})
+    trips[-1]["seconds"] = 99
+    assert len(refit("refit all", "busy", trips)) == CONTACTS
     call("dish", "PUT", "/stations/array/dishes/0", {"turning_seconds": DAY})
     page = call("contacts", "GET", "/spacecraft/busy/contacts?limit=1000")
     assert len(page["contacts"]) == 1000
@@ -156,6 +183,7 @@ try:
     server = start_server()
     assert count_bookings() == 2 * CONTACTS
     book_beside_other_missions()
+    refit_too_much()
     server.terminate()
     assert server.wait(20) == 0, "the server didn't stop cleanly"
 finally:
