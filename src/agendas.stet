@@ -15,6 +15,20 @@ pub spec fn Booking.leaves(self, second: Int, spacecraft: Str, turning_seconds: 
   second < @period.start - turn or second >= @period.end + turn
 }
 
+pub spec fn Booking.leaves_all(
+  self,
+  period: Period,
+  spacecraft: Str,
+  turning_seconds: Int,
+) -> Bool {
+  turn = if @spacecraft == spacecraft { 0 } else { turning_seconds }
+  period.end <= @period.start - turn or period.start >= @period.end + turn
+}
+
+pub spec fn Booking.is_for(self, spacecraft: Str, id: Str) -> Bool {
+  @spacecraft == spacecraft and @contact_id == id
+}
+
 pub spec fn Booking.is_past_part_of(self, whole: Booking, now: Int) -> Bool {
   @spacecraft == whole.spacecraft
     and @period.start == whole.period.start

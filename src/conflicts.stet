@@ -6,7 +6,7 @@ import ./agendas { Booking }
 import ./network { Dish, DishId }
 import ./periods { is_inside_any, is_merged, Period }
 import ./state { State }
-import ./valid { is_searchable }
+import ./valid { is_searchable, is_valid }
 
 pub data ContactId { spacecraft: Text, id: Text }
 pub ContactId is Json
@@ -17,6 +17,12 @@ pub fn from_now(now: Int) -> Period { Period { start: now, end: 1 << 60 } }
 spec fn is_in_sight(booking: Booking, dish: DishId, state: State) -> Bool {
   state.visibility.row((booking.spacecraft, dish)) is some(visible)
     and is_inside_any(visible.periods, booking.period.start, booking.period.end)
+}
+
+pub spec fn is_spoiled(contact: ContactId, state: State, now: Int) -> Bool {
+  state.contacts.row((contact.spacecraft, contact.id)) is some(found)
+    and found.status is :confirmed
+    and valid.is_spoiled(found.pair, contact.spacecraft, state, now)
 }
 
 // The contacts that have the dish during `range`, and when it can't see their spacecraft.
@@ -31,6 +37,10 @@ pub fn out_of_sight(state: State, spacecraft: Str, dish: DishId, range: Period) 
           and contact == contact_of(booking)
       }
     }
+  }
+
+  claim if is_valid(state) {
+    every contact in result { is_spoiled(contact, state, range.start) }
   }
 
   visible = state.visible_periods(spacecraft, dish)
@@ -144,7 +154,9 @@ pub fn mistimed(state: State, spacecraft: Str, now: Int) -> List<ContactId> {
     result.has(ContactId { spacecraft, id }) == is_mistimed(state, spacecraft, id, now)
   }
 
-  claim every contact in result { contact.spacecraft == spacecraft }
+  claim every contact in result {
+    contact.spacecraft == spacecraft and is_spoiled(contact, state, now)
+  }
 
   supplied = state.round_trips(spacecraft)
   keys = state.contacts

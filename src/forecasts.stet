@@ -10,6 +10,7 @@ import ./periods { Period }
 import ./refit { NoPlace, refit_all, Refitted }
 import ./state { database, State }
 import ./times { period_between, Time, timestamp_of }
+import ./valid { is_valid }
 
 pub fn add_routes(edit router: http.Router<Text>) {
   router.read("GET /spacecraft/:spacecraft/visibility/:station/:dish", show_visibility)
@@ -69,6 +70,7 @@ fn save_visibility(
 ) -> Response {
   visible = periods.merged(body.periods.map(given => period_between(given.start, given.end)))
   database.write(request, caller, (state, tx) => {
+    spec before = state
     access.check_sees_spacecraft(state, tx.user_id, tx.role, spacecraft)
     id = DishId { station, name: dish }
     if not state.dishes.has(id) { fail error.not_found("There's no such dish.") }
@@ -86,6 +88,7 @@ fn save_visibility(
       )
     }
 
+    prove if is_valid(before) { is_valid(state) }
     now = tx.now.seconds()
     affected = conflicts.out_of_sight(state, spacecraft, id, conflicts.from_now(now))
     refitted = settle(edit state, affected, body.refit, now) catch e {
@@ -131,8 +134,10 @@ fn save_round_trips(
   round_trips = network.tidy_round_trips(supplied)
     else fail error.bad_request("The periods of two round trips overlap.")
   database.write(request, caller, (state, tx) => {
+    spec before = state
     access.check_sees_spacecraft(state, tx.user_id, tx.role, spacecraft)
     state.spacecraft.put(spacecraft, Spacecraft { round_trips })
+    prove if is_valid(before) { is_valid(state) }
     now = tx.now.seconds()
     affected = conflicts.mistimed(state, spacecraft, now)
     refitted = settle(edit state, affected, body.refit, now) catch e {

@@ -42,6 +42,18 @@ pub spec fn is_in_order(round_trips: [RoundTrip]) -> Bool {
 
 // Returns the round trip that's supplied for all of `sending`, if there is one.
 pub fn round_trip_for(sending: Period, round_trips: [RoundTrip]) -> RoundTripSeconds? {
+  claim if result is some(seconds) {
+    any supplied in round_trips {
+      supplied.period.contains(sending) and supplied.seconds == seconds
+    }
+  }
+
+  claim every supplied in round_trips {
+    if is_in_order(round_trips) and supplied.period.contains(sending) {
+      result == some(supplied.seconds)
+    }
+  }
+
   round_trips.first_where(supplied => supplied.period.contains(sending))?.seconds
 }
 

@@ -170,6 +170,16 @@ pub fn earliest_pair(wanted: Wanted, round_trips: [RoundTrip], agendas: [Agenda]
   found
 }
 
+spec fn Pair.is_for(self, sending: Slot, round_trip_seconds: Int, overlap_seconds: Int) -> Bool {
+  @sending == sending
+    and @round_trip_seconds == round_trip_seconds
+    and @overlap_seconds == overlap_seconds
+}
+
+pub spec fn Pair.can_listen(self, agendas: [Agenda]) -> Bool {
+  every leg in @listening { is_available(leg, agendas) }
+}
+
 // Returns a pair with this very sending, or none if its reply can't be heard.
 pub fn with_sending(
   sending: Slot,
@@ -177,8 +187,32 @@ pub fn with_sending(
   overlap_seconds: OverlapSeconds,
   agendas: [Agenda],
 ) -> Pair? {
+  claim if result is some(pair) {
+    pair.is_for(sending, round_trip_seconds, overlap_seconds) and every leg in pair.listening {
+      is_available(leg, agendas)
+        and has_best_dish(leg, agendas)
+        and (leg.period.end == pair.end() or is_longest(leg, agendas))
+    }
+  }
+
+  claim every other: Pair {
+    if other.is_for(sending, round_trip_seconds, overlap_seconds) and other.can_listen(agendas) {
+      result is some(pair) and pair.listening.size <= other.listening.size
+    }
+  }
+
   reply = sending.period.shifted(round_trip_seconds)
-  listening = try handover.relay(best_openings(agendas, reply), reply, overlap_seconds)
+  openings = best_openings(agendas, reply)
+  prove every other: Pair {
+    if other.is_for(sending, round_trip_seconds, overlap_seconds) and other.can_listen(agendas) {
+      are_spanned(other.listening, openings)
+        and can_hear(openings, reply.start, reply.end, overlap_seconds)
+    }
+  } by {
+    handover.relay_is_heard(other.listening, openings, reply.start, reply.end, overlap_seconds)
+  }
+
+  listening = try handover.relay(openings, reply, overlap_seconds)
   Pair { sending, listening, round_trip_seconds, overlap_seconds }
 }
 

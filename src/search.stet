@@ -108,12 +108,47 @@ pub fn find_pair(state: State, spacecraft: Str, wanted: Wanted, now: Int) -> Pai
   pair
 }
 
+// The pair has `earlier`'s sending and overlap, and the stored round trip, and listens on free
+// dishes.
+spec fn can_replace(pair: Pair, earlier: Pair, state: State, spacecraft: Str, now: Int) -> Bool {
+  pair.sending == earlier.sending
+    and pair.overlap_seconds == earlier.overlap_seconds
+    and state.spacecraft.row(spacecraft) is some(found)
+    and pair.has_round_trip_from(found.round_trips)
+    and every leg in pair.listening { is_available(leg, state, spacecraft, now) }
+}
+
 // Keeps `earlier`'s sending and overlap, and finds the listening for the round trip that's now
 // supplied. It doesn't ask whether the sending's dish is free.
 pub fn find_listening(state: State, spacecraft: Str, earlier: Pair, now: Int) -> Pair? {
+  claim if result is some(pair) {
+    pair.sending == earlier.sending and pair.overlap_seconds == earlier.overlap_seconds
+  }
+
+  claim if is_searchable(state) and result is some(pair) {
+    can_replace(pair, earlier, state, spacecraft, now)
+      and hands_over_late(pair, state, spacecraft, now)
+      and every leg in pair.listening { has_best_dish(leg, state, spacecraft, now) }
+  }
+
+  // A reply that can be heard is never lost, and has the fewest handovers that it could.
+  claim every other: Pair {
+    if is_searchable(state) and can_replace(other, earlier, state, spacecraft, now) {
+      result is some(pair) and pair.listening.size <= other.listening.size
+    }
+  }
+
   sending = earlier.sending
   round_trip_seconds = try network.round_trip_for(sending.period, state.round_trips(spacecraft))
-  agendas = state.agendas(spacecraft, sending.period.shifted(round_trip_seconds), now)
+  reply = sending.period.shifted(round_trip_seconds)
+  agendas = state.agendas(spacecraft, reply, now)
+  proof if is_searchable(state) { agendas_serve(agendas, reply, state, spacecraft, now) }
+  prove every other: Pair {
+    if is_searchable(state) and can_replace(other, earlier, state, spacecraft, now) {
+      other.round_trip_seconds == round_trip_seconds and other.can_listen(agendas)
+    }
+  }
+
   pairing.with_sending(sending, round_trip_seconds, earlier.overlap_seconds, agendas)
 }
 

@@ -7,12 +7,12 @@ import ./agendas { Agenda, Booking, Slot }
 import ./contact { BookingKey, Contact }
 import ./network { Dish, DishId, Planner, RoundTrip, Spacecraft, TurningSeconds, Visibility }
 import ./pairing { max_sending_seconds, Pair, Wanted }
-import ./periods { includes, is_merged, Period }
+import ./periods { includes, is_inside_any, is_merged, Period }
 import ./rules
 import ./search
 import ./valid {
   are_bookings_findable, books_only_free_time, forgets_no_use, invents_no_use, is_searchable,
-  is_valid, uses_supplied_round_trips,
+  is_valid, keeps_what_has_begun, refits_only_spoiled, uses_supplied_round_trips,
 }
 
 pub const scheduler_role = 1
@@ -105,12 +105,10 @@ pub State is saved_state.Stored {
       }
     })
 
-    kept_released_or_refitted = tx.keeps_rule(
+    tx.guard_rule(
       "a contact is only ever released, or refitted by the scheduler",
       released_or_refitted,
     )
-    proved require kept_released_or_refitted
-
     tx.guard_rule(
       "sending and listening are confirmed or released together",
       rules.is_whole(before, after),
@@ -134,8 +132,11 @@ pub State is saved_state.Stored {
     // Only the tests that break a rule on purpose skip these proofs (see package.stet).
     if not tx.skips_proof {
       proved require if is_valid(before) { is_valid(after) }
+      proved require if is_valid(before) { released_or_refitted }
       proved require if is_valid(before) { books_only_free_time(before, after, now) }
       proved require if is_valid(before) { uses_supplied_round_trips(before, after) }
+      proved require if is_valid(before) { refits_only_spoiled(before, after, now) }
+      proved require if is_valid(before) { keeps_what_has_begun(before, after, now) }
       proved require if is_valid(before) { forgets_no_use(before, after, now) }
       proved require if is_valid(before) { invents_no_use(before, after, now) }
     }
@@ -296,6 +297,32 @@ pub spec fn State.is_free_during(
   end: Int,
 ) -> Bool {
   every second in start..end { @is_free(spacecraft, dish, now, second) }
+}
+
+pub spec fn State.sees(self, spacecraft: Str, slot: Slot) -> Bool {
+  @visibility.row((spacecraft, slot.dish)) is some(visible)
+    and is_inside_any(visible.periods, slot.period.start, slot.period.end)
+}
+
+// The slot is in sight, and its dish has time to turn from now, and to and from each booking but
+// this contact's own.
+pub spec fn State.has_room_for(self, slot: Slot, spacecraft: Str, id: Str, now: Int) -> Bool {
+  @sees(spacecraft, slot)
+    and @dishes.row(slot.dish) is some(Dish { turning_seconds })
+    and slot.period.start > now + turning_seconds
+    and every start: Int {
+      if @bookings.row((slot.dish, start)) is some(other) {
+        other.is_for(spacecraft, id) or other.leaves_all(slot.period, spacecraft, turning_seconds)
+      }
+    }
+}
+
+// The contact could have the pair, whose sending it may hold already.
+pub spec fn State.can_take(self, pair: Pair, spacecraft: Str, id: Str, now: Int) -> Bool {
+  (@holds(pair.sending, spacecraft, id) or @has_room_for(pair.sending, spacecraft, id, now))
+    and (every leg in pair.listening { @has_room_for(leg, spacecraft, id, now) })
+    and @spacecraft.row(spacecraft) is some(found)
+    and pair.has_round_trip_from(found.round_trips)
 }
 
 // From any second in `range`, the agenda has its dish free for just as long as the store does.
@@ -478,10 +505,35 @@ fn State.add_bookings(edit self, spacecraft: Str, id: Str, contact: Contact) {
   }
 }
 
+// The bookings are those in `before`, less any of these slots that the contact held.
+pub spec fn State.has_given_up(
+  self,
+  before: State,
+  slots: [Slot],
+  spacecraft: Text,
+  id: Text,
+) -> Bool {
+  every dish: DishId, start: Int {
+    if before.bookings.row((dish, start)) is some(booking)
+        and booking.is_for(spacecraft, id)
+        and booking.period.start == start
+        and slots.has(Slot { dish, period: booking.period }) {
+      @bookings.row((dish, start)) is none
+    } else {
+      @bookings.row((dish, start)) == before.bookings.row((dish, start))
+    }
+  }
+}
+
 // Frees those of the slots that the contact still holds. The change can't be saved until the
 // contact has been rebooked.
 pub fn State.give_up(edit self, slots: [Slot], spacecraft: Str, id: Str) {
-  for slot in slots {
+  claim @has_given_up(old self, slots, spacecraft, id)
+
+  spec before = self
+  for done, slot in slots {
+    invariant @has_given_up(before, slots[..done], spacecraft, id)
+
     if @is_held_by(slot, spacecraft, id) { @bookings.remove((slot.dish, slot.period.start)) }
   }
 }
@@ -490,16 +542,68 @@ pub fn State.give_up(edit self, slots: [Slot], spacecraft: Str, id: Str) {
 // send and listen at once for one contact, so the sending is taken out of the search's way. Doing
 // that in a copy of the state makes a large refit several times slower.
 pub fn State.find_listening(edit self, spacecraft: Str, earlier: Pair, now: Int) -> Pair? {
+  claim every key: BookingKey { @bookings.row(key) == (old @bookings).row(key) }
+  claim if result is some(pair) {
+    pair.sending == earlier.sending and pair.overlap_seconds == earlier.overlap_seconds
+  }
+
+  claim every id: Text {
+    if is_searchable(old self)
+        and (old self).holds(earlier.sending, spacecraft, id)
+        and result is some(pair) {
+      @can_take(pair, spacecraft, id, now)
+    }
+  }
+
   place = (earlier.sending.dish, earlier.sending.period.start)
   sending = @bookings.get(place) else panic("the caller has found the sending")
   @bookings.remove(place)
   found = search.find_listening(self, spacecraft, earlier, now)
+  proof if is_searchable(self) {
+    valid.free_slots_have_room(self, spacecraft, sending.contact_id, now)
+  }
+
   @bookings.insert(place, sending)
   found
 }
 
+// The contact's next revision has just this pair's bookings, and the others are as in `before`.
+pub spec fn State.has_rebooked(
+  self,
+  before: State,
+  spacecraft: Text,
+  id: Text,
+  pair: Pair,
+) -> Bool {
+  before.contacts.row((spacecraft, id)) is some(earlier)
+    and @contacts.row((spacecraft, id)) is some(later)
+    and later.pair == pair
+    and later.status == earlier.status
+    and later.starts == earlier.starts
+    and later.revision == earlier.revision + 1
+    and @contacts.differs_only_at(before.contacts, (spacecraft, id))
+    and @holds(pair.sending, spacecraft, id)
+    and (every leg in pair.listening { @holds(leg, spacecraft, id) })
+    and (every dish: DishId, start: Int {
+      if before.bookings.row((dish, start)) is some(other) and not other.is_for(spacecraft, id) {
+        @bookings.row((dish, start)) == some(other)
+      }
+    })
+    and every dish: DishId, start: Int {
+      if @bookings.row((dish, start)) is some(booking) {
+        if booking.is_for(spacecraft, id) {
+          booking.period.start == start and pair.has_slot(Slot { dish, period: booking.period })
+        } else {
+          before.bookings.row((dish, start)) == some(booking)
+        }
+      }
+    }
+}
+
 // Gives the contact this pair in place of whatever it still holds, as its next revision.
 pub fn State.rebook(edit self, spacecraft: Str, id: Str, pair: Pair) {
+  claim if valid.is_sound(old self) { @has_rebooked(old self, spacecraft, id, pair) }
+
   earlier = @contact(spacecraft, id)
   contact = Contact { ..earlier, pair, revision: earlier.revision + 1 }
   @give_up(earlier.pair.listening + [earlier.pair.sending], spacecraft, id)

@@ -2,7 +2,7 @@
 // `State.rules` has it proved that every change keeps it so.
 part proofs/valid
 
-import ./agendas { Slot }
+import ./agendas { Booking, Slot }
 import ./contact { Contact }
 import ./network { DishId, is_in_order }
 import ./pairing { max_sending_seconds, Pair, Wanted }
@@ -33,7 +33,7 @@ pub spec fn is_searchable(state: State) -> Bool {
 }
 
 // No dish is promised to two contacts for the same second.
-spec fn are_dishes_unshared(state: State) -> Bool {
+pub spec fn are_dishes_unshared(state: State) -> Bool {
   every dish: DishId, start: Int, other_start: Int {
     if state.bookings.row((dish, start)) is some(booking)
         and state.bookings.row((dish, other_start)) is some(other)
@@ -44,17 +44,15 @@ spec fn are_dishes_unshared(state: State) -> Bool {
 }
 
 // A confirmed contact holds its sending and all of its listening.
-spec fn are_contacts_whole(state: State) -> Bool {
-  every spacecraft: Text, id: Text {
-    if state.contacts.row((spacecraft, id)) is some(Contact { pair, status: :confirmed, .. }) {
-      state.holds(pair.sending, spacecraft, id)
-        and every leg in pair.listening { state.holds(leg, spacecraft, id) }
-    }
+pub spec fn is_whole(state: State, spacecraft: Text, id: Text) -> Bool {
+  if state.contacts.row((spacecraft, id)) is some(Contact { pair, status: :confirmed, .. }) {
+    state.holds(pair.sending, spacecraft, id)
+      and every leg in pair.listening { state.holds(leg, spacecraft, id) }
   }
 }
 
 // Nothing else is booked, so neither a released contact nor the wait for a reply holds a dish.
-spec fn are_bookings_needed(state: State) -> Bool {
+pub spec fn are_bookings_needed(state: State) -> Bool {
   every dish: DishId, start: Int {
     if state.bookings.row((dish, start)) is some(booking) {
       state.contacts.row((booking.spacecraft, booking.contact_id))
@@ -64,30 +62,67 @@ spec fn are_bookings_needed(state: State) -> Bool {
   }
 }
 
-pub spec fn is_valid(state: State) -> Bool {
-  is_searchable(state)
-    and are_dishes_unshared(state)
-    and are_contacts_whole(state)
-    and are_bookings_needed(state)
+// This much is true even in the middle of a refit, when contacts have given up their bookings.
+pub spec fn is_sound(state: State) -> Bool {
+  is_searchable(state) and are_dishes_unshared(state) and are_bookings_needed(state)
 }
 
-// Each booking that a change adds or alters is in sight, and had its dish free, with time to turn.
+pub spec fn is_valid(state: State) -> Bool {
+  is_sound(state) and every spacecraft: Text, id: Text { is_whole(state, spacecraft, id) }
+}
+
+// Each slot that a change gives to a contact is in sight, and clear of the others with time to
+// turn.
 pub spec fn books_only_free_time(before: State, after: State, now: Int) -> Bool {
   every dish: DishId, start: Int {
-    if after.bookings.row((dish, start)) is some(booking)
-        and before.bookings.row((dish, start)) != some(booking) {
-      before.is_free_during(booking.spacecraft, dish, now, booking.period.start, booking.period.end)
+    if after.bookings.row((dish, start)) is some(Booking { period, spacecraft, contact_id, .. }) {
+      before.holds(Slot { dish, period }, spacecraft, contact_id)
+        or after.has_room_for(Slot { dish, period }, spacecraft, contact_id, now)
     }
   }
 }
 
-// Each contact that a change adds has the round trip that's supplied for all of its sending.
+// Each contact that a change adds or refits has the round trip that's supplied for all of its
+// sending.
 pub spec fn uses_supplied_round_trips(before: State, after: State) -> Bool {
   every spacecraft: Text, id: Text {
     if after.contacts.row((spacecraft, id)) is some(contact)
-        and before.contacts.row((spacecraft, id)) is none {
-      before.spacecraft.row(spacecraft) is some(found)
+        and contact.status is :confirmed
+        and before.contacts.row((spacecraft, id)) != some(contact) {
+      after.spacecraft.row(spacecraft) is some(found)
         and contact.pair.has_round_trip_from(found.round_trips)
+    }
+  }
+}
+
+// The figures in `state` rule out a part of the pair that isn't over.
+pub spec fn is_spoiled(pair: Pair, spacecraft: Text, state: State, now: Int) -> Bool {
+  (now < pair.end()
+      and state.spacecraft.row(spacecraft) is some(found)
+      and not pair.has_round_trip_from(found.round_trips))
+    or (now < pair.sending.period.end and not state.sees(spacecraft, pair.sending))
+    or any leg in pair.listening { now < leg.period.end and not state.sees(spacecraft, leg) }
+}
+
+pub spec fn refits_only_spoiled(before: State, after: State, now: Int) -> Bool {
+  every spacecraft: Text, id: Text {
+    if before.contacts.row((spacecraft, id)) is some(earlier)
+        and after.contacts.row((spacecraft, id)) is some(later) {
+      later == earlier
+        or later.status is :released
+        or is_spoiled(earlier.pair, spacecraft, after, now)
+    }
+  }
+}
+
+// Only the release of its contact takes away or alters a booking that has begun.
+pub spec fn keeps_what_has_begun(before: State, after: State, now: Int) -> Bool {
+  every dish: DishId, start: Int {
+    if start <= now
+        and before.bookings.row((dish, start))
+          is some(Booking { period, spacecraft, contact_id, .. }) {
+      after.holds(Slot { dish, period }, spacecraft, contact_id)
+        or after.contacts.row((spacecraft, contact_id))?.status == :released
     }
   }
 }

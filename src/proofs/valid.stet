@@ -1,4 +1,4 @@
-// The lemma which shows that a booking keeps the rows valid.
+// The lemmas which show that a booking keeps the rows valid.
 part of valid
 
 pub proof fn booking_keeps_valid(
@@ -12,12 +12,14 @@ pub proof fn booking_keeps_valid(
 ) {
   require is_valid(before), search.fits(contact.pair, wanted, before, spacecraft, now)
   require after.has_confirmed(before, spacecraft, id, contact)
-  require identical(after.spacecraft, before.spacecraft),
+  require identical(after.dishes, before.dishes),
+    identical(after.spacecraft, before.spacecraft),
     identical(after.visibility, before.visibility)
   claim is_valid(after)
     and books_only_free_time(before, after, now)
     and uses_supplied_round_trips(before, after)
 
+  free_slots_have_room(before, spacecraft, id, now)
   prove books_only_free_time(before, after, now)
   prove are_bookings_findable(after)
   prove every dish: DishId, start: Int, other_start: Int {
@@ -34,4 +36,37 @@ pub proof fn booking_keeps_valid(
   }
 
   prove are_dishes_unshared(after)
+}
+
+pub proof fn free_slots_have_room(state: State, spacecraft: Text, id: Text, now: Int) {
+  require is_searchable(state)
+  claim every slot: Slot {
+    if search.is_available(slot, state, spacecraft, now) {
+      state.has_room_for(slot, spacecraft, id, now)
+    }
+  } by {
+    free_slot_has_room(slot, state, spacecraft, id, now)
+  }
+}
+
+proof fn free_slot_has_room(slot: Slot, state: State, spacecraft: Text, id: Text, now: Int) {
+  require is_searchable(state), search.is_available(slot, state, spacecraft, now)
+  claim state.has_room_for(slot, spacecraft, id, now)
+
+  Slot { dish, period } = slot
+  prove state.is_free(spacecraft, dish, now, period.start)
+  if state.visibility.row((spacecraft, dish)) is some(visible) {
+    periods.run_is_in_one(visible.periods, period.start, period.end)
+  }
+
+  if state.dishes.row(dish) is some(found) {
+    prove every start: Int {
+      if state.bookings.row((dish, start)) is some(other) {
+        other.leaves_all(period, spacecraft, found.turning_seconds)
+      }
+    } by {
+      // Of the slot's seconds, this one is nearest to the other booking's start.
+      prove state.is_free(spacecraft, dish, now, max(period.start, min(start, period.end - 1)))
+    }
+  }
 }
