@@ -36,6 +36,33 @@ Madrid sends from 00:00 to 03:00. Goldstone listens from 15:00 to 17:00, and Can
 
 Released contacts and accounts are kept for ever, with no quota, and anyone who can reach the service can sign up. So run it inside the network's own walls.
 
+## Refitting contacts to new figures
+
+Visibility or round trips that would spoil confirmed contacts are refused, unless the body has `"refit": true`. Those contacts then give up their listening, and their sending too if it's out of sight or no longer has one round trip. They look for places in three rounds, each in the order of booking:
+
+1. A contact that still has its sending keeps it, and gets new listening. If there's none, it gives up the sending.
+2. It gets what a new request would for exactly the start that it had.
+3. It gets what a new request would from its `earliest_start` to its `latest_start`.
+
+What has begun is never changed, so only round 1 can save a contact whose sending has begun, and nothing can once its listening has. If all find a place, the reply has `refitted: [{spacecraft, id, moved}]`, where `moved` says that the sending's time changed, and each contact's `revision` goes up by one. Otherwise it's 409 `contacts_affected`, which names those that found none, and nothing changes.
+
+**The limit.** A refit is one change, and other writes wait for it. It gets 10 seconds of CPU time, after which the reply is 422 `over_cpu`. Like any change, it also has to fit in `STET_MEMORY` and write at most 64 MiB. Past any of these, nothing changes, so send the new figures for a few days at a time. On a dozen busy dishes, 1,000 contacts take 0.1 to 0.3 seconds, or up to a second if each has to search a 31-day window, and 10,000 on one dish take about 3 seconds if they keep their sending. The time grows with the bookings in each contact's window, so several thousand that all have to move may be too many.
+
+**Older data** opens as it is. Its contacts have revision 0, and count as having asked for exactly their start. Take a backup first if you may want to go back, since a build without refits refuses the data afterward.
+
+### Taking a failed dish out of service
+
+Empty its visibility, with a refit. To go on from the example, a spare takes over Madrid's sending:
+
+```sh
+put stations/madrid/dishes/spare '{"turning_seconds":600}'
+put spacecraft/new-horizons/visibility/madrid/spare \
+  '{"periods":[{"start":"2035-01-01T00:00:00Z","end":"2035-01-01T12:00:00Z"}]}'
+put spacecraft/new-horizons/visibility/madrid/main '{"periods":[],"refit":true}'
+```
+
+If that gets 409, release the contacts that it names and send it again. Do this for every spacecraft that the dish sees, even one with nothing booked, and start with the most urgent, which gets first pick of the other dishes. When the dish is mended, supply its visibility again. No contact moves back.
+
 ## If the scheduler's password has leaked
 
 1. **Change it.** Log in, and send `POST /password` with `{old_password, new_password}`. That ends the old password and every earlier token. Restarting with another `SCHEDULER_PASSWORD` does nothing, since it's only used to make the account.
@@ -57,11 +84,11 @@ Released contacts and accounts are kept for ever, with no quota, and anyone who 
 | `PUT /stations/:station/dishes/:dish` | scheduler | `{turning_seconds}` adds or changes a dish |
 | `PUT /spacecraft/:spacecraft` | scheduler | adds a spacecraft |
 | `PUT`, `DELETE /spacecraft/:spacecraft/planners/:name` | scheduler | adds or dismisses a planner |
-| `PUT /spacecraft/:spacecraft/visibility/:station/:dish` | scheduler | `{periods: [{start, end}]}` replaces the list |
-| `PUT /spacecraft/:spacecraft/round-trips` | scheduler | `{round_trips: [{start, end, seconds}]}` replaces the list. A signal sent in that period is back `seconds` later |
+| `PUT /spacecraft/:spacecraft/visibility/:station/:dish` | scheduler | `{periods: [{start, end}], refit}` replaces the list. `refit` is false if it's left out |
+| `PUT /spacecraft/:spacecraft/round-trips` | scheduler | `{round_trips: [{start, end, seconds}], refit}` replaces the list. A signal sent in that period is back `seconds` later |
 | `POST /spacecraft/:spacecraft/contacts` | its planners | `{earliest_start, latest_start, sending_seconds, overlap_seconds}` books a contact. With no `latest_start` the time is exact, and the overlap is 60 if it's left out |
 | `POST /spacecraft/:spacecraft/contacts/:id/release` | its planners, scheduler | releases the sending and the listening |
-| `GET /spacecraft/:spacecraft`, and its `/visibility/:station/:dish`, `/round-trips`, `/contacts` and `/contacts/:id` | its planners, scheduler | what's stored. The most recently booked contact comes first |
+| `GET /spacecraft/:spacecraft`, and its `/visibility/:station/:dish`, `/round-trips`, `/contacts` and `/contacts/:id` | its planners, scheduler | what's stored. A contact shows its `revision`, and the `earliest_start` and `latest_start` that were asked for. The most recently booked comes first |
 | `GET /stations/:station/schedule?from=&until=` | any planner, scheduler | every mission's bookings there, in order. `from` is now if it's left out |
 | `GET /dishes` | any planner, scheduler | the network's dishes |
 | `GET /healthz` | anyone | whether it's up |
@@ -81,10 +108,11 @@ NOTES.md has the smaller rules, such as which dish is chosen.
 **Proved of every route,** whatever the clock says (src/state.stet and src/valid.stet):
 - A contact's listening runs from the start of its sending to the end, both shifted by exactly its round trip, with exactly its overlap at each handover.
 - No two contacts ever hold a dish for the same second.
-- When a booking is made, its dish can see the spacecraft throughout, and has time to turn from now and to and from each booking for another spacecraft. The contact's round trip is the one that's supplied for all of its sending.
+- When a booking is made, for a request or by a refit, its dish can see the spacecraft throughout, and has time to turn from now and to and from each booking for another spacecraft. The contact's round trip is the one that's supplied for all of its sending.
 - A confirmed contact holds its sending and all of its listening, and nothing else is booked. So neither a released contact nor the wait for a reply holds a dish.
 - When a contact is released after it has begun, each dish is remembered to have been in use up to then, and no use is remembered that didn't happen.
-- Only the scheduler changes dishes, spacecraft, forecasts and planners. Only a spacecraft's planners book for it, and only they or the scheduler release. A contact is never moved or removed.
+- Only the scheduler changes dishes, spacecraft, forecasts and planners. Only a spacecraft's planners book for it, and only they or the scheduler release.
+- A contact is never removed. Apart from release, only the scheduler changes it, and only if the figures spoil it. It then has a higher revision, and keeps its window, its length, its overlap and every booking that has begun.
 
 No route calls the library's function that shuts an account out, which is also proved (src/main.stet). The limits in package.stet keep any code from letting one back in or removing it.
 
@@ -94,6 +122,8 @@ No route calls the library's function that shuts an account out, which is also p
 - The sending and each listening period get the dish that stays free longest from their own start, and in a tie, the first by station and then by dish.
 - On the same schedule, two requests that get the same sending period, with the same overlap, get the same dishes.
 
+**Proved of a refit** (src/refit.stet and src/search.stet): one that fails leaves every contact and booking as it was. The search for a kept sending's listening finds it whenever there is any, with the fewest handovers and the dishes that stay free longest.
+
 **Proved of the checks on new figures** (src/conflicts.stet): they name just the contacts that would be out of sight in the time that they're asked about, and just the unfinished ones whose round trip would be wrong. If they name none for a turning time, it fits between each booking that hasn't begun and the dish's last use for another spacecraft, even by a contact that has since been released. Merging visibility periods or round trips changes no second's figure.
 
 **Where the proofs stop:**
@@ -102,6 +132,6 @@ No route calls the library's function that shuts an account out, which is also p
 - Most rest on src/valid.stet, which is proved of a new server and kept by every change. Nothing checks it of rows that are read from the disk, though the store won't start from a damaged journal.
 - That the routes go on to accept a valid request, and refuse figures that would spoil a contact, isn't proved.
 
-**Checked on every change,** which is refused if it fails: a contact has all of its bookings or none. A new contact is in sight, clear of the others with time to turn, and has the right round trip. New figures leave that true of what's still to come. These guards are only tested, apart from the proved checks above that they call.
+**Checked on every change,** which is refused if it fails: a contact has all of its bookings or none. It starts inside its window. A new or refitted contact has the right round trip, and its new bookings are in sight and clear of the others, with time to turn. New figures leave that true of what's still to come. These guards are only tested, apart from the proved checks above that they call.
 
-**Only tested:** that a request which fits gets past the routes and the guards, even with the clock set back; that a turning time which fits is accepted, and that releasing the contacts which are named for one that doesn't is enough; that a contact can't be released once it's over; the schedules, the JSON and the scheduler's refusals (against a plain model); who may read what, and that a planner learns nothing of a mission that has no bookings; that a new password or `SHUT_OUT` ends an account's old access and changes nothing else; and races, crashes and disk faults. The search is also tested against a count of every step, with bookings of up to a day. test/largest.py runs the built server at the limits above, and test/leak.py takes back a password on it.
+**Only tested:** that a request which fits gets past the routes and the guards, even with the clock set back; that a turning time which fits is accepted, and that releasing the contacts which are named for one that doesn't is enough; that a contact can't be released once it's over; that a refit happens only when it's asked for, and is saved together with its figures; its rounds, their order and its reply (against a plain model); that older data opens; the schedules, the JSON and the scheduler's refusals (against a plain model); who may read what, and that a planner learns nothing of a mission that has no bookings; that a new password or `SHUT_OUT` ends an account's old access and changes nothing else; and races, crashes and disk faults. The search is also tested against a count of every step, with bookings of up to a day. test/largest.py runs the built server at the limits above, test/refit.py times refits, and test/leak.py takes back a password on it.
