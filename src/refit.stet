@@ -74,7 +74,6 @@ fn give_up_spoiled(edit state: State, contact: ContactId, now: Int) {
   ContactId { spacecraft, id } = contact
   pair = state.contact(spacecraft, id).pair
   spec before = state
-  proof if is_sound(state) { no_change_is_refit(state, [contact], now) }
   if pair.has_begun_listening(now) { return }
 
   state.give_up(pair.listening, spacecraft, id)

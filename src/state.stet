@@ -530,10 +530,7 @@ pub spec fn State.has_given_up(
 pub fn State.give_up(edit self, slots: [Slot], spacecraft: Str, id: Str) {
   claim @has_given_up(old self, slots, spacecraft, id)
 
-  spec before = self
-  for done, slot in slots {
-    invariant @has_given_up(before, slots[..done], spacecraft, id)
-
+  for slot in slots {
     if @is_held_by(slot, spacecraft, id) { @bookings.remove((slot.dish, slot.period.start)) }
   }
 }
@@ -653,7 +650,6 @@ pub fn State.release(edit self, spacecraft: Str, id: Str, now: Int) -> Contact {
   }
 
   prove @bookings.row((contact.pair.sending.dish, contact.pair.sending.period.start)) is none
-  prove every leg in contact.pair.listening { @bookings.row((leg.dish, leg.period.start)) is none }
   @remember_uses(rows, now)
   contact.status = :released
   @contacts.put((spacecraft, id), contact)

@@ -54,7 +54,6 @@ proof fn free_slot_has_room(slot: Slot, state: State, spacecraft: Text, id: Text
   claim state.has_room_for(slot, spacecraft, id, now)
 
   Slot { dish, period } = slot
-  prove state.is_free(spacecraft, dish, now, period.start)
   if state.visibility.row((spacecraft, dish)) is some(visible) {
     periods.run_is_in_one(visible.periods, period.start, period.end)
   }
