@@ -46,9 +46,9 @@ Visibility or round trips that would spoil confirmed contacts are refused, unles
 
 What has begun is never changed, so only round 1 can save a contact whose sending has begun, and nothing can once its listening has. If all find a place, the reply has `refitted: [{spacecraft, id, moved}]`, where `moved` says that the sending's time changed, and each contact's `revision` goes up by one. Otherwise it's 409 `contacts_affected`, which names those that found none, and nothing changes.
 
-**The limit.** A refit is one change, and other writes wait for it. It gets 10 seconds of CPU time, after which the reply is 422 `over_cpu`. Like any change, it also has to fit in `STET_MEMORY` and write at most 64 MiB. Past any of these, nothing changes, so send the new figures for a few days at a time. On a dozen busy dishes, 1,000 contacts take 0.1 to 0.3 seconds, or up to a second if each has to search a 31-day window, and 10,000 on one dish take about 3 seconds if they keep their sending. The time grows with the bookings in each contact's window, so several thousand that all have to move may be too many.
+**The limit.** A refit is one change, and other writes wait for it. It gets 10 seconds of CPU time, after which the reply is 422 `over_cpu`. Like any change, it also has to fit in `STET_MEMORY` and write at most 64 MiB. Past any of these, nothing changes, so change the list a few days at a time, and break it where no sending is under way. On a dozen busy dishes, 1,000 contacts take 0.1 to 0.3 seconds, or up to a second if each has to search a 31-day window, and 10,000 on one dish take about 3 seconds if they keep their sending. The time grows with the bookings in each contact's window, so several thousand that all have to move may be too many.
 
-**Older data** opens as it is. Its contacts have revision 0, and count as having asked for exactly their start. Take a backup first if you may want to go back, since a build without refits refuses the data afterward.
+**Older data** opens as it is. Its contacts have revision 0, and count as having asked for exactly their start. Take a backup first if you may want to go back, since a build without refits refuses the data once this one has saved a contact.
 
 ### Taking a failed dish out of service
 
