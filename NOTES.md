@@ -7,16 +7,17 @@ None.
 1. Listening covers my whole reply, shifted by exactly the supplied round trip, and dishes overlap at each handover.
 2. A dish is booked only while it can see the spacecraft.
 3. No dish is promised to two contacts at once, and it always has time to turn between spacecraft.
-4. My sending and listening are confirmed together and released together, even through a crash.
+4. My sending and listening are confirmed together, shortened together and released together, even through a crash.
 5. The time between sending and listening stays available: a request that fits is never refused for lack of a dish.
-6. Only the scheduler changes the network's figures. Only my spacecraft's planners book for it, and only they or the scheduler release its contacts.
-7. Of the dishes that could serve, I get the one that stays free longest. A sending that a refit keeps isn't chosen again.
+6. Only the scheduler changes the network's figures. Only my spacecraft's planners book for it or shorten its contacts, and only they or the scheduler release them.
+7. Of the dishes that could serve, I get the one that stays free longest. A sending that a refit keeps isn't chosen again, and nor is any dish when I shorten a contact.
 8. On the same schedule, two requests that get the same sending time, with the same overlap, get the same dishes, however wide their windows were.
 9. Once I've changed my password, neither the old one nor any earlier token gets anyone in, even after a crash.
 10. An account that's shut out can do nothing, and only whoever starts the server can shut one out.
 11. Neither changing a password nor shutting an account out changes a contact, a figure or anyone else's access.
-12. Apart from release, my contact changes only when the scheduler asks for a refit to figures that spoil it. It then still starts inside the window that I asked for, with my length and overlap, and nothing that has begun is changed.
+12. Apart from release and shortening, my contact changes only when the scheduler asks for a refit to figures that spoil it. It then still starts inside the window that I asked for, with my latest length and my overlap, and nothing that has begun is changed.
 13. New figures and all of their refits are saved together or not at all, even through a crash.
+14. Shortening moves nothing. The time that I give up is free for others at once, and no other contact changes.
 
 ## Other rules
 - A request needs no approval. If it fits, it's confirmed at once: first come, first served.
@@ -30,12 +31,16 @@ None.
 - Among dishes that stay free until the same second, the first by station name is chosen, and then by dish name. Names are compared byte by byte, so `dss-10` comes before `dss-9`.
 - Sending is never handed over, so one dish has to see all of it.
 - A contact can be released until its reply has ended, and that takes all of it off the schedules, even a part that's past. Releasing it again changes nothing.
+- A shortening can't take back a second of sending that has begun, since its reply has to be heard (rule 1). At 00:30:00, a sending from 00:00 can be cut to 1,801 seconds but not to 1,800, and one that has ended can't be cut at all.
+- Asking for the length that a confirmed contact already has gets 200 even once it's over, so a late retry is safe too.
+- A shortening drops a listening dish if the one before it hears the reply to its new end, even if their overlap has begun. All of its booking then leaves the schedule, and counts as a released one does toward the dish's last use.
+- A shortening books nothing, so it's allowed even if today's figures wouldn't allow the contact.
 - New figures that would spoil a confirmed contact are refused, and the reply names the contacts. The scheduler releases those and sends the figures again, or asks for a refit. A refit never releases a contact.
 - A booking has begun from its first second. A sending that's under way is in sight only if the new visibility covers all of it, even the part that's past.
 - A refit chooses all of a contact's listening afresh, so each dish needs its time to turn from now, even one that had the same period before.
 - A contact that finds no place still holds whatever it couldn't give up while the others look for theirs.
 - A refit adds no contact, so it's allowed when a spacecraft has all 10,000.
-- A booking that's retried with its `idempotency-key` gets the first reply, even if the contact has been refitted since.
+- A booking that's retried with its `idempotency-key` gets the first reply, even if the contact has been refitted or shortened since.
 - New visibility has to cover each booking that hasn't ended. New round trips have to keep the figure for each contact whose reply hasn't ended. A turning time has to fit between each booking that hasn't begun and the dish's use before it.
 - A longer turning time needn't fit between now and an idle dish's next booking. A dish turns toward its next booking as soon as it's idle.
 - A contact that's released after it has begun still counts as its dishes' last use, up to the release, so a dish has to turn from it, and needn't turn to its spacecraft again. If the clock is set back to before that use, it doesn't count.
