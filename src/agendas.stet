@@ -7,6 +7,15 @@ pub type Activity = sending | listening
 // A period on one dish.
 pub data Slot { dish: DishId, period: Period }
 
+pub fn Slot.until(self, end: Int) -> Slot {
+  Slot { dish: @dish, period: Period { start: @period.start, end } }
+}
+
+// Whether this is `whole`, or what's left once its end is cut off.
+pub fn Slot.is_start_of(self, whole: Slot) -> Bool {
+  @dish == whole.dish and @period.start == whole.period.start and @period.end <= whole.period.end
+}
+
 pub data Booking { period: Period, activity: Activity, spacecraft: Text, contact_id: Text }
 
 // The booking leaves this second to `spacecraft`, on a dish that takes `turning_seconds` to turn.

@@ -198,6 +198,13 @@ pub fn relay(openings: [Slot], reply: Period, overlap: OverlapSeconds) -> List<S
   legs
 }
 
+// Returns the legs for a reply that now stops at `end`. The first leg that lasts until then is the
+// last that's needed, even if the next would have begun to overlap it.
+pub fn cut_back(legs: [Slot], end: Int) -> List<Slot> {
+  last = legs.find_where(leg => end <= leg.period.end) else panic("a reply is never lengthened")
+  legs[..last] + [legs[last].until(end)]
+}
+
 // Whatever a relay hears, the openings that span its legs can hear.
 pub proof fn relay_is_heard(legs: [Slot], openings: [Slot], start: Int, end: Int, overlap: Int) {
   require is_relay(legs, start, end, overlap), are_spanned(legs, openings)

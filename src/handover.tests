@@ -34,6 +34,16 @@ test "no part of the reply may go unheard" {
   expect legs_for([slot("a", 0, 19)], 10, 20, 5) is none
 }
 
+test "a reply that's cut back keeps a dish only if the one before it stops too soon" {
+  legs = [slot("a", 10, 50), slot("b", 45, 100), slot("a", 95, 150)]
+  expect cut_back(legs, 101) == [slot("a", 10, 50), slot("b", 45, 100), slot("a", 95, 101)]
+  for end in [100, 96, 95, 51] {
+    expect cut_back(legs, end) == [slot("a", 10, 50), slot("b", 45, end)]
+  }
+
+  for end in [50, 46, 45, 11] { expect cut_back(legs, end) == [slot("a", 10, end)] }
+}
+
 type Small = Int where 1 <= it <= 12
 
 test "a reply can be relayed just when it's inside a stretch" (
@@ -46,4 +56,20 @@ test "a reply can be relayed just when it's inside a stretch" (
   reply = Period { start, end: start + length }
   expect (relay(openings, reply, overlap) is not none)
     == unbroken_stretches(openings, overlap).any(stretch => stretch.contains(reply))
+}
+
+test "cutting a relay back gives the relay for the shorter reply" (
+  lengths: [Small; 6],
+  overlap: Small,
+) {
+  var openings = List<Slot>(), start = 0
+  for i, length in lengths {
+    openings.push(slot("{i}", start, start + length + overlap))
+    start += length
+  }
+
+  legs = legs_for(openings, 0, start + overlap, overlap) else panic("each overlaps the next")
+  for end in 1..=start + overlap {
+    expect legs_for(openings, 0, end, overlap) == some(cut_back(legs, end))
+  }
 }

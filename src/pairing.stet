@@ -75,6 +75,26 @@ pub spec fn Pair.is_as_good_as(self, other: Pair) -> Bool {
       and @listening.size <= other.listening.size)
 }
 
+// Whether this is `earlier` with its end cut off, so that it needs no time which that didn't.
+pub fn Pair.is_cut_from(self, earlier: Pair) -> Bool {
+  @sending.is_start_of(earlier.sending)
+    and @sending.period.end < earlier.sending.period.end
+    and @round_trip_seconds == earlier.round_trip_seconds
+    and @overlap_seconds == earlier.overlap_seconds
+    and @listening.size <= earlier.listening.size
+    and every i in 0..@listening.size { @listening[i].is_start_of(earlier.listening[i]) }
+}
+
+pub fn Pair.shortened(self, sending_seconds: SendingSeconds) -> Pair {
+  require sending_seconds < @sending.period.seconds()
+  claim result.is_cut_from(self)
+  claim result.sending.period.end == @sending.period.start + sending_seconds
+
+  end = @sending.period.start + sending_seconds
+  listening = handover.cut_back(@listening, end + @round_trip_seconds)
+  Pair { ..self, sending: @sending.until(end), listening }
+}
+
 // Returns a period that includes every second which a pair for this request could use.
 pub fn Wanted.horizon(self, round_trips: [RoundTrip]) -> Period {
   claim every pair: Pair {
