@@ -7,7 +7,7 @@ import ./periods { Period }
 
 pub type Status = confirmed | released
 
-// `starts` is the window that the planner asked for, and `revision` counts the refits.
+// `starts` is the window that the planner asked for, and `revision` counts refits and shortenings.
 pub data Contact { pair: Pair, status: Status, starts: Period, revision: Size }
   where starts.has(pair.sending.period.start)
 
@@ -43,6 +43,16 @@ pub fn Contact.is_refit_of(self, earlier: Contact, now: Int) -> Bool {
     and @pair.overlap_seconds == earlier.pair.overlap_seconds
     and not earlier.pair.has_begun_listening(now)
     and (@pair.sending == earlier.pair.sending or not earlier.pair.has_begun_sending(now))
+}
+
+// Whether this is `earlier` with its end cut off, and still has every second that has been sent.
+pub fn Contact.is_shortening_of(self, earlier: Contact, now: Int) -> Bool {
+  earlier.status is :confirmed
+    and @status is :confirmed
+    and @revision == earlier.revision + 1
+    and @starts == earlier.starts
+    and @pair.is_cut_from(earlier.pair)
+    and now < @pair.sending.period.end
 }
 
 pub fn Contact.dishes(self) -> Set<DishId> {

@@ -1,6 +1,6 @@
 // The rules that `State.rules` checks across tables. Each looks only at what a change has touched.
 // A new contact isn't blamed for the bookings around it, which may date from other figures, and
-// nor is a sending that a refit has kept.
+// nor is a sending that a refit has kept, or what's left of a shortened contact.
 import ./agendas { Booking }
 import ./conflicts { ContactId, from_now }
 import ./contact { Contact, Status }
@@ -76,15 +76,20 @@ fn is_clear_of_others(state: State, contact: ContactId, dish: DishId, span: Peri
 pub fn is_on_time(before: State, after: State, now: Int) -> Bool {
   do_new_contacts_agree = after.contacts.all_changes(
     before.contacts,
-    ((spacecraft, _), _, later) => {
+    ((spacecraft, _), earlier, later) => {
       contact = later else return true
-      contact.status is :released or contact.pair.agrees_with(after.round_trips(spacecraft))
+      books_nothing(earlier, contact) or contact.pair.agrees_with(after.round_trips(spacecraft))
     },
   )
 
   do_new_contacts_agree and after.spacecraft.all_changes(before.spacecraft, (spacecraft, _, _) => {
     conflicts.mistimed(after, spacecraft, now).is_empty()
   })
+}
+
+// Whether the contact has been released or shortened.
+fn books_nothing(earlier: read Contact?, later: Contact) -> Bool {
+  later.status is :released or (earlier is some(longer) and later.pair.is_cut_from(longer.pair))
 }
 
 // Tests each dish of each new or refitted contact, given the time from its first new booking to its
@@ -99,7 +104,7 @@ fn all_dishes_used(
     keeps_sending = earlier?.pair.sending == contact.pair.sending
     first = if keeps_sending { contact.pair.listening[0] } else { contact.pair.sending }
     span = Period { start: first.period.start, end: contact.end() }
-    contact.status is :released
+    books_nothing(earlier, contact)
       or contact.dishes().all(dish => rule(ContactId { spacecraft, id }, dish, span))
   })
 }

@@ -97,17 +97,20 @@ pub State is saved_state.Stored {
     kept_by_planner = tx.keeps_rule("only a spacecraft's planners book for it", by_planner)
     proved require kept_by_planner
 
-    released_or_refitted = contacts.all_changes(before.contacts, (_, earlier, later) => {
+    is_allowed_change = contacts.all_changes(before.contacts, ((name, _), earlier, later) => {
       match earlier {
         none => later?.status == :confirmed
         some(contact) => later == some(Contact { ..contact, status: :released })
           or (is_scheduler and later is some(refitted) and refitted.is_refit_of(contact, now))
+          or (before.planners.has((name, tx.user_id))
+            and later is some(shorter)
+            and shorter.is_shortening_of(contact, now))
       }
     })
 
     tx.guard_rule(
-      "a contact is only ever released, or refitted by the scheduler",
-      released_or_refitted,
+      "a contact is only ever released, refitted by the scheduler or shortened by a planner",
+      is_allowed_change,
     )
     tx.guard_rule(
       "sending and listening are confirmed or released together",
@@ -132,7 +135,7 @@ pub State is saved_state.Stored {
     // Only the tests that break a rule on purpose skip these proofs (see package.stet).
     if not tx.skips_proof {
       proved require if is_valid(before) { is_valid(after) }
-      proved require if is_valid(before) { released_or_refitted }
+      proved require if is_valid(before) { is_allowed_change }
       proved require if is_valid(before) { books_only_free_time(before, after, now) }
       proved require if is_valid(before) { uses_supplied_round_trips(before, after) }
       proved require if is_valid(before) { refits_only_spoiled(before, after, now) }

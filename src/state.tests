@@ -115,10 +115,11 @@ test "a contact can't be released with half of its bookings" {
   })
 }
 
-const released_or_refitted = "a contact is only ever released, or refitted by the scheduler"
+const allowed_changes =
+  "a contact is only ever released, refitted by the scheduler or shortened by a planner"
 
 test "a contact is never removed, and only a refit moves it" {
-  (rule, user) = (released_or_refitted, each("ann", "scheduler"))
+  (rule, user) = (allowed_changes, each("ann", "scheduler"))
   moved = Contact { pair: pair_at(2_000), status: :confirmed, starts: first_day, revision: 0 }
   before = with_one_contact()
   expect broken_rule(before, user, state => state.contacts.put(("juno", "a"), moved)) == rule
@@ -129,12 +130,11 @@ test "only the scheduler refits a contact, and only a confirmed one" {
   var before = with_one_contact()
   pair = pair_at(1_000)
   expect broken_rule(before, "scheduler", state => state.rebook("juno", "a", pair)) == ""
-  expect broken_rule(before, "ann", state => state.rebook("juno", "a", pair))
-    == released_or_refitted
+  expect broken_rule(before, "ann", state => state.rebook("juno", "a", pair)) == allowed_changes
 
   _ = before.release("juno", "a", now: 0)
   expect broken_rule(before, "scheduler", state => state.rebook("juno", "a", pair))
-    == released_or_refitted
+    == allowed_changes
 }
 
 // Returns the rule that stops a contact from being refitted at the second `now`. It sends from
@@ -149,26 +149,91 @@ fn broken_by_refit(pair: Pair, now: Int = 0) -> Text {
 test "a refit keeps the contact's length and overlap, and has to be clear of the others" {
   expect broken_by_refit(pair_at(2_900)) == ""
   expect broken_by_refit(pair_at(2_901)) == one_at_a_time
-  expect broken_by_refit(pair_at(2_000, sending_seconds: each(99, 101))) == released_or_refitted
-  expect broken_by_refit(pair_at(2_000, overlap_seconds: 2)) == released_or_refitted
+  expect broken_by_refit(pair_at(2_000, sending_seconds: each(99, 101))) == allowed_changes
+  expect broken_by_refit(pair_at(2_000, overlap_seconds: 2)) == allowed_changes
 }
 
 test "a refit changes nothing that has begun" {
   expect broken_by_refit(pair_at(2_000), now: 999) == ""
-  expect broken_by_refit(pair_at(2_000), now: 1_000) == released_or_refitted
+  expect broken_by_refit(pair_at(2_000), now: 1_000) == allowed_changes
   expect broken_by_refit(pair_at(1_000), now: 5_999) == ""
-  expect broken_by_refit(pair_at(1_000), now: 6_000) == released_or_refitted
+  expect broken_by_refit(pair_at(1_000), now: 6_000) == allowed_changes
 }
 
 test "a refit can't widen the window, or be left half done" {
   (before, pair) = (with_one_contact(), pair_at(1_000))
-  expect released_or_refitted == broken_rule(before, "scheduler", state => {
+  expect allowed_changes == broken_rule(before, "scheduler", state => {
     state.rebook("juno", "a", pair)
     _ = state.contacts.update(("juno", "a"), contact => { contact.starts = first_day })
   })
 
   expect broken_rule(before, "scheduler", state => state.give_up(pair.listening, "juno", "a"))
     == together
+}
+
+test "only the spacecraft's planners shorten a contact, and only a confirmed one" {
+  var before = with_one_contact()
+  pair = pair_at(1_000, sending_seconds: 50)
+  expect broken_rule(before, "ann", state => state.rebook("juno", "a", pair)) == ""
+  expect broken_rule(before, "scheduler", state => state.rebook("juno", "a", pair))
+    == allowed_changes
+  expect broken_rule(before, "bo", state => state.rebook("juno", "a", pair))
+    == "only a spacecraft's planners book for it"
+
+  _ = before.release("juno", "a", now: 0)
+  expect broken_rule(before, "ann", state => state.rebook("juno", "a", pair)) == allowed_changes
+}
+
+const spare = DishId { station: "madrid", name: "spare" }
+
+// Returns the rule that stops Ann from swapping a sending from 1,000 to 1,100 for this pair.
+fn broken_by_shortening(pair: Pair, now: Int = 0) -> Text {
+  var before = juno_network()
+  _ = before.confirm("juno", "a", pair_at(1_000), first_day)
+  before.dishes.put(spare, Dish { turning_seconds: 60 })
+  broken_rule(before, "ann", state => state.rebook("juno", "a", pair), now)
+}
+
+test "a shortening keeps the start, the overlap and each second that has been sent" {
+  expect broken_by_shortening(pair_at(1_000, sending_seconds: 50), now: 1_049) == ""
+  expect broken_by_shortening(pair_at(1_000, sending_seconds: 50), now: 1_050) == allowed_changes
+  expect broken_by_shortening(pair_at(1_000, sending_seconds: 101)) == allowed_changes
+  expect broken_by_shortening(pair_at(1_001, sending_seconds: 50)) == allowed_changes
+  expect broken_by_shortening(pair_at(1_000, sending_seconds: 50, overlap_seconds: 2))
+    == allowed_changes
+}
+
+test "a shortening keeps its dishes" {
+  (sender, listener) = (each(madrid, spare), each(madrid, spare))
+  sending = Slot { dish: sender, period: Period { start: 1_000, end: 1_050 } }
+  agenda = Agenda { ..juno_network().agenda("juno", madrid, first_day, 0), dish: listener }
+  pair = pairing.with_sending(sending, 5_000, 1, [agenda]) else panic("it fits")
+  expect broken_by_shortening(pair)
+    == if sender == madrid and listener == madrid { "" } else { allowed_changes }
+}
+
+test "a shortening can't widen the window, or be left half done" {
+  (before, pair) = (with_one_contact(), pair_at(1_000, sending_seconds: 50))
+  expect allowed_changes == broken_rule(before, "ann", state => {
+    state.rebook("juno", "a", pair)
+    _ = state.contacts.update(("juno", "a"), contact => { contact.starts = first_day })
+  })
+
+  half = (madrid, each(1_000, 6_000))
+  expect together == broken_rule(before, "ann", state => {
+    state.rebook("juno", "a", pair)
+    state.bookings.put(half, before.bookings.get(half) else panic("it was booked"))
+  })
+}
+
+test "a shortening isn't judged by figures that are newer than its contact" {
+  var before = with_one_contact()
+  before.spacecraft.put("juno", Spacecraft {})
+  before.visibility.remove(("juno", madrid))
+  before.confirm_exactly("lucy", "b", pair_at(840))
+  before.dishes.put(madrid, Dish { turning_seconds: 600 })
+  pair = pair_at(1_000, sending_seconds: 50)
+  expect broken_rule(before, "ann", state => state.rebook("juno", "a", pair)) == ""
 }
 
 test "a dish is booked only while it can see the spacecraft" {
