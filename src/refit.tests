@@ -3,7 +3,8 @@ import tasks
 import server/scenarios { kill, Reply, start, TestClient, wait }
 import ./scenes {
   at_hour, book, midnight, Network, with_network, Example, example_as_seen_by, is_refused_for,
-  put_dish, put_passes, put_round_trips, release, slot_at, window_of, with_example,
+  put_dish, put_passes, put_round_trips, release, slot_at, window_of, with_example, book_hour_at,
+  count_bookings, reread, slots_of, wait_until,
 }
 
 const craft = "new-horizons"
@@ -19,27 +20,6 @@ fn refit_passes(scheduler: TestClient, dish: Str, passes: [(Int, Int)]) -> Reply
 fn add_spare(scheduler: TestClient, station: Str, rise: Int, set: Int) {
   expect put_dish(scheduler, station, "spare", 600).status() == 200
   expect refit_passes(scheduler, "{station}/spare", [(rise, set)]).json_at("refitted") == "[]"
-}
-
-fn book_hour_at(ann: TestClient, hour: Int) -> Reply {
-  body = json.object()
-    .put("earliest_start", at_hour(hour))
-    .put("sending_seconds", 3_600)
-    .put("overlap_seconds", 300)
-  ann.post("/spacecraft/{craft}/contacts", body.finish())
-}
-
-fn reread(client: TestClient, booked: Reply) -> Reply {
-  client.get("/spacecraft/{booked.text_at("spacecraft")}/contacts/{booked.text_at("id")}")
-}
-
-// Describes the contact's sending and then its listening, as they are now.
-fn slots_of(client: TestClient, booked: Reply) -> List<Text> {
-  shown = reread(client, booked)
-  List.filled_by(1 + shown.int_at("listening.size"), i => {
-    path = if i == 0 { "sending" } else { "listening.{i - 1}" }
-    slot_at(shown, path).replace(" ", "/{shown.text_at("{path}.dish")} ")
-  })
 }
 
 // Each contact is given with whether it has moved.
@@ -107,12 +87,6 @@ test "a sending keeps its dish until that loses sight, though another stays free
     ]
     expect reread(ann, booked).int_at("revision") == 2
   })
-}
-
-fn count_bookings(client: TestClient) -> List<Int> {
-  ["madrid", "goldstone", "canberra"].map(
-    station => client.get("/stations/{station}/schedule").int_at("bookings.size")
-  )
 }
 
 test "a contact moves inside its window, and its release frees the new time" with scenarios {
@@ -227,11 +201,6 @@ test "a refit leaves time to turn from another mission, which can have the old t
 }
 
 // ## What has begun
-
-// A wait drops any fraction of a millisecond, so this aims for the middle of the second.
-fn wait_until(hour: Int, minute: Int) {
-  wait(Moment.from_seconds(midnight + hour * 3_600 + minute * 60) + 500ms - Clock.now())
-}
 
 test "a reply that's on its way is saved, if a dish has time to turn before it arrives"
     with scenarios {

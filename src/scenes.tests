@@ -1,7 +1,7 @@
 // Helpers for the tests that run the whole server on a simulated network, disk and clock.
 import json
 import time
-import server/scenarios { Reply, TestClient, anonymous, as_user }
+import server/scenarios { Reply, TestClient, anonymous, as_user, wait }
 import ./conflicts { ContactId }
 import ./main
 
@@ -192,4 +192,36 @@ pub fn example_as_seen_by(client: TestClient) -> List<Text> {
     expect reply.status() == 200
     reply.body
   })
+}
+
+pub fn book_hour_at(ann: TestClient, hour: Int) -> Reply {
+  body = json.object()
+    .put("earliest_start", at_hour(hour))
+    .put("sending_seconds", 3_600)
+    .put("overlap_seconds", 300)
+  ann.post("/spacecraft/new-horizons/contacts", body.finish())
+}
+
+pub fn reread(client: TestClient, booked: Reply) -> Reply {
+  client.get("/spacecraft/{booked.text_at("spacecraft")}/contacts/{booked.text_at("id")}")
+}
+
+// Describes the contact's sending and then its listening, as they are now.
+pub fn slots_of(client: TestClient, booked: Reply) -> List<Text> {
+  shown = reread(client, booked)
+  List.filled_by(1 + shown.int_at("listening.size"), i => {
+    path = if i == 0 { "sending" } else { "listening.{i - 1}" }
+    slot_at(shown, path).replace(" ", "/{shown.text_at("{path}.dish")} ")
+  })
+}
+
+pub fn count_bookings(client: TestClient) -> List<Int> {
+  ["madrid", "goldstone", "canberra"].map(
+    station => client.get("/stations/{station}/schedule").int_at("bookings.size")
+  )
+}
+
+// A wait drops any fraction of a millisecond, so this aims for the middle of the second.
+pub fn wait_until(hour: Int, minute: Int) {
+  wait(Moment.from_seconds(midnight + hour * 3_600 + minute * 60) + 500ms - Clock.now())
 }
