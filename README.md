@@ -88,6 +88,7 @@ If that gets 409, release the contacts that it names and send it again. Do this 
 | `PUT /spacecraft/:spacecraft/round-trips` | scheduler | `{round_trips: [{start, end, seconds}], refit}` replaces the list. A signal sent in that period is back `seconds` later |
 | `POST /spacecraft/:spacecraft/contacts` | its planners | `{earliest_start, latest_start, sending_seconds, overlap_seconds}` books a contact. With no `latest_start` the time is exact, and the overlap is 60 if it's left out |
 | `POST /spacecraft/:spacecraft/contacts/:id/release` | its planners, scheduler | releases the sending and the listening |
+| `POST /spacecraft/:spacecraft/contacts/:id/shorten` | its planners | `{sending_seconds}` ends the sending and the listening sooner |
 | `GET /spacecraft/:spacecraft`, and its `/visibility/:station/:dish`, `/round-trips`, `/contacts` and `/contacts/:id` | its planners, scheduler | what's stored. A contact shows its `revision`, and the `earliest_start` and `latest_start` that were asked for. The most recently booked comes first |
 | `GET /stations/:station/schedule?from=&until=` | any planner, scheduler | every mission's bookings there, in order. `from` is now if it's left out |
 | `GET /dishes` | any planner, scheduler | the network's dishes |

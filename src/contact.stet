@@ -1,8 +1,9 @@
 // A contact as it's stored. It has one status, which its sending and listening share.
+import error
 import server/store
 import ./agendas { Activity, Booking, Slot }
 import ./network { DishId }
-import ./pairing { Pair }
+import ./pairing { Pair, SendingSeconds }
 import ./periods { Period }
 
 pub type Status = confirmed | released
@@ -53,6 +54,28 @@ pub fn Contact.is_shortening_of(self, earlier: Contact, now: Int) -> Bool {
     and @starts == earlier.starts
     and @pair.is_cut_from(earlier.pair)
     and now < @pair.sending.period.end
+}
+
+// Returns the contact's pair with this length, or none if it has that length already.
+pub fn Contact.shorter_pair(self, sending_seconds: SendingSeconds, now: Int) -> Pair? {
+  sending = @pair.sending.period
+  if @status is :released { fail cannot_shorten("That contact has been released.") }
+  if sending_seconds == sending.seconds() { return none }
+  if @end() <= now { fail cannot_shorten("That contact is over.") }
+  if sending_seconds > sending.seconds() {
+    fail cannot_shorten("That contact is already shorter than that.")
+  }
+
+  // Whatever has been sent will be answered, and that reply has to be heard.
+  if sending.start + sending_seconds <= now {
+    fail cannot_shorten("That contact has already sent for longer than that.")
+  }
+
+  @pair.shortened(sending_seconds)
+}
+
+fn cannot_shorten(take reason: error.Sentence) -> error.Error {
+  error.conflict(reason, code: "cannot_shorten")
 }
 
 pub fn Contact.dishes(self) -> Set<DishId> {

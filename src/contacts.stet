@@ -20,6 +20,7 @@ pub fn add_routes(edit router: http.Router<Text>) {
   router.read("GET /spacecraft/:spacecraft/contacts/:id", show_contact)
   router.read("GET /spacecraft/:spacecraft/contacts", list_contacts)
   router.write("POST /spacecraft/:spacecraft/contacts/:id/release", release_contact)
+  router.write("POST /spacecraft/:spacecraft/contacts/:id/shorten", shorten_contact)
 }
 
 // These bound the work of one change, which other writers wait for.
@@ -152,5 +153,23 @@ fn release_contact(
     }
 
     http.json_of(200, contact_view(spacecraft, id, state.release(spacecraft, id, now)))
+  })
+}
+
+data ShorteningRequest is Json { sending_seconds: SendingSeconds }
+
+fn shorten_contact(
+  caller: SignedIn<Text>,
+  request: Request,
+  spacecraft: Name,
+  id: Str,
+  body: ShorteningRequest,
+) -> Response {
+  database.write(request, caller, (state, tx) => {
+    access.check_is_planner(state, tx.user_id, tx.role, spacecraft)
+    if not state.contacts.has((spacecraft, id)) { fail error.not_found() }
+
+    contact = state.shorten(spacecraft, id, body.sending_seconds, tx.now.seconds())
+    http.json_of(200, contact_view(spacecraft, id, contact))
   })
 }

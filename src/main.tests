@@ -4,7 +4,7 @@ import server/request_search
 import server/scenarios { as_user, TestClient }
 import server/two_worlds
 import ./scenes {
-  add_mission, book, log_in, post_password, put_dish, put_passes, put_round_trips, sign_up,
+  add_mission, book, log_in, post_password, put_dish, put_passes, put_round_trips, shorten, sign_up,
   with_server,
 }
 
@@ -18,7 +18,8 @@ fn set_up_mission(name: Str) -> Customer {
   add_mission(scheduler, name, [name, "{name}-spare"])
   expect put_passes(scheduler, name, "madrid/dss-63", [(0, 9_000)]).status() == 200
   expect put_round_trips(scheduler, name, [(0, 9_000, 7_200)]).status() == 200
-  expect book(planner, name, 0, 700, 1).status() == 201
+  booked = book(planner, name, 0, 700, 1)
+  expect booked.status() == 201 and shorten(planner, booked, 3_000).status() == 200
   range = "from={scenes.at_hour(0)}&until={scenes.at_hour(700)}"
   expect planner.get("/stations/madrid/schedule?{range}").status() == 200
 
@@ -65,7 +66,7 @@ test "a planner can't tell that another mission exists until it books" with scen
     })
 
     _ = book(bo, "juno", 0, 5, 1)
-    _ = book(bo, "lucy", 0, 5, 1)
+    _ = shorten(bo, book(bo, "lucy", 0, 5, 1), 1_800)
     _ = post_password(bo, "bo password", "a fresh password")
   })
 }

@@ -1,10 +1,10 @@
 import json
 import tasks
-import server/scenarios { kill, Reply, start, TestClient, wait }
+import server/scenarios { kill, Reply, start, TestClient }
 import ./scenes {
-  at_hour, book, midnight, Network, with_network, Example, example_as_seen_by, is_refused_for,
-  put_dish, put_passes, put_round_trips, release, slot_at, window_of, with_example, book_hour_at,
-  count_bookings, reread, slots_of, wait_until,
+  book, book_hour_at, count_bookings, Example, example_as_seen_by, is_refused_for, Network,
+  put_dish, put_passes, put_round_trips, release, reread, slots_of, wait_until, window_of,
+  with_example, with_network,
 }
 
 const craft = "new-horizons"

@@ -152,6 +152,13 @@ pub fn release(client: TestClient, booked: Reply) -> Reply {
   )
 }
 
+pub fn shorten(client: TestClient, booked: Reply, sending_seconds: Int) -> Reply {
+  client.post(
+    "/spacecraft/{booked.text_at("spacecraft")}/contacts/{booked.text_at("id")}/shorten",
+    json.object().put("sending_seconds", sending_seconds).finish(),
+  )
+}
+
 pub data Example { scheduler: TestClient, ann: TestClient, booked: Reply }
 
 // The example in README.md, with its contact booked, on the day that the scenes count from.

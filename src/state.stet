@@ -6,7 +6,7 @@ import server/store
 import ./agendas { Agenda, Booking, Slot }
 import ./contact { BookingKey, Contact }
 import ./network { Dish, DishId, Planner, RoundTrip, Spacecraft, TurningSeconds, Visibility }
-import ./pairing { max_sending_seconds, Pair, Wanted }
+import ./pairing { max_sending_seconds, Pair, SendingSeconds, Wanted }
 import ./periods { includes, is_inside_any, is_merged, Period }
 import ./rules
 import ./search
@@ -59,8 +59,8 @@ pub type State {
   pub readonly bookings: store.Table<BookingKey, Booking, store.InMemory, BookingIndexes> =
     store.Table(),
 
-  // Each dish's last booking that was released after it began, cut short at the release. It's on no
-  // schedule, but the dish still has to turn from there.
+  // Each dish's last booking that was released, or dropped by a shortening, after it began, cut
+  // short at that second. It's on no schedule, but the dish still has to turn from there.
   pub readonly released_uses: store.Table<DishId, Booking> = store.Table(),
 }
 
@@ -611,6 +611,24 @@ pub fn State.rebook(edit self, spacecraft: Str, id: Str, pair: Pair) {
   @contacts.put((spacecraft, id), contact)
 }
 
+// Ends the contact's sending and listening sooner, as its next revision.
+pub fn State.shorten(
+  edit self,
+  spacecraft: Str,
+  id: Str,
+  sending_seconds: SendingSeconds,
+  now: Int,
+) -> Contact {
+  earlier = @contact(spacecraft, id)
+  pair = earlier.shorter_pair(sending_seconds, now) else return earlier
+  @rebook(spacecraft, id, pair)
+
+  // If the overlap is longer than the round trip, a dish that's dropped may have begun listening.
+  dropped = earlier.bookings(spacecraft, id).filter(((place, _)) => not @bookings.has(place))
+  @remember_uses(dropped, now)
+  @contact(spacecraft, id)
+}
+
 // Releasing a contact again does nothing, since its time may be someone else's by then.
 pub fn State.release(edit self, spacecraft: Str, id: Str, now: Int) -> Contact {
   claim result.status is :released and @contacts.row((spacecraft, id)) == some(result)
@@ -659,7 +677,7 @@ pub fn State.release(edit self, spacecraft: Str, id: Str, now: Int) -> Contact {
   contact
 }
 
-// Notes where these bookings, which are being released, have left their dishes pointing.
+// Notes where these bookings, which are being taken away, have left their dishes pointing.
 fn State.remember_uses(edit self, rows: [(BookingKey, Booking)], now: Int) {
   claim every (key, booking) in rows {
     if booking.period.start <= now {
