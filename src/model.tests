@@ -3,7 +3,9 @@
 import json
 import time
 import server/scenarios { hour, kill, move_clock, Reply, start, TestClient, wait }
-import ./scenes { at_hour, midnight, put_dish, put_passes, put_round_trips, release, with_network }
+import ./scenes {
+  at_hour, midnight, put_dish, put_passes, put_round_trips, release, shorten, with_network,
+}
 
 type Craft = juno | lucy
 type Station = madrid | goldstone | canberra
@@ -13,6 +15,7 @@ type FewHours = Int where 1 <= it <= 4
 type Action =
   | book(Craft, Hour, FewHours)
   | release(FewHours)
+  | shorten(FewHours, FewHours)
   | set_pass(Craft, Station, Hour, Hour)
   | set_turning(Station, Bool)
   | set_round_trip(Craft, FewHours)
@@ -30,7 +33,7 @@ data Held { station: Station, start: Int, end: Int, craft: Craft, contact: Text,
 data Use { craft: Craft, start: Int, end_minute: Int }
 
 // `now` is the hour that's under way. `passes` is by spacecraft, and then by station. `released` is
-// each dish's last use for a contact that has since been released.
+// each dish's last use for a booking that has since been released or dropped.
 data Model {
   now: Int = -15,
   turning: [Int; 3] = [0; 3],
@@ -145,10 +148,35 @@ fn Model.release(edit self, scheduler: TestClient, position: Int) {
   own = @held.filter(held => held.contact == booked.text_at("id"))
   is_over = not own.is_empty() and own.all(held => held.end <= @now)
   expect release(scheduler, booked).status() == if is_over { 409 } else { 200 }
-  if is_over { return }
+  if not is_over { @take_away(own) }
+}
 
-  @held.retain(held => not own.has(held))
-  for held in own.filter(held => held.start <= @now).sorted_by(held => held.start) {
+fn Model.shorten(edit self, planners: [TestClient], position: Int, hours: Int) {
+  booked = @replies.get(position) else return
+  craft = Craft.from_name(booked.text_at("spacecraft")) else panic("it's a spacecraft")
+  status = shorten(planners[Int(craft)], booked, hours * 3_600).status()
+  own = @held.filter(held => held.contact == booked.text_at("id"))
+  sending = own.min_by(held => held.start) else {
+    expect status == 409
+    return
+  }
+
+  end = sending.start + hours
+  expect status == if end == sending.end or @now < end < sending.end { 200 } else { 409 }
+  if status != 200 { return }
+
+  (legs, reply_end) = (own.filter(held => held != sending), end + sending.round_trip)
+  @take_away(legs.filter(leg => legs.any(other => reply_end <= other.end < leg.end)))
+  for edit held in @held {
+    if own.has(held) {
+      held.end = if held == sending { end } else { min(held.end, reply_end) }
+    }
+  }
+}
+
+fn Model.take_away(edit self, bookings: [Held]) {
+  @held.retain(held => not bookings.has(held))
+  for held in bookings.filter(held => held.start <= @now).sorted_by(held => held.start) {
     use = Use {
       craft: held.craft,
       start: held.start,
@@ -184,6 +212,7 @@ fn Model.act(edit self, action: Action, scheduler: TestClient, planners: [TestCl
   match action {
     :book(craft, first, hours) => @book(planners[Int(craft)], craft, first, hours)
     :release(number) => @release(scheduler, number - 1)
+    :shorten(number, hours) => @shorten(planners, number - 1, hours)
     :set_pass(craft, station, rise, hours) => {
       changed.passes[Int(craft)][Int(station)] = (rise, rise + hours + 1)
       reply = put_passes(scheduler, craft.name, "{station.name}/main", [(rise, rise + hours + 1)])

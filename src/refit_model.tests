@@ -1,9 +1,10 @@
-// Compares refits with a plain model that tries every second. The model is written from the
-// ticket's words, and calls none of the server's code.
+// Compares refits and shortenings with a plain model that tries every second. The model is written
+// from the tickets' words, and calls none of the server's code.
+import error
 import server/saved_state
 import ./agendas { Slot }
 import ./conflicts
-import ./network { Dish, DishId, RoundTrip, Spacecraft, Visibility }
+import ./network { Dish, DishId, Planner, RoundTrip, Spacecraft, Visibility }
 import ./pairing { Wanted }
 import ./periods { Period }
 import ./refit
@@ -13,6 +14,7 @@ type Craft = juno | lucy
 type Station = canberra | goldstone | madrid
 type Second = Int where 0 <= it <= 20
 type Brief = Int where 1 <= it <= 4
+type Position = Int where 0 <= it < 10
 
 const last_second = 60
 
@@ -22,6 +24,9 @@ data Request { craft: Craft, first: Second, slack: Second, seconds: Brief, overl
 data Trips { early: Second, change: Second, late: Second }
 
 type Figures = blind(Station, Second, Second) | trips(Trips)
+
+// The contact may not exist, and then nothing is shortened.
+data Shortening { id: Position, seconds: Brief }
 
 data Held { station: Station, start: Int, end: Int }
 
@@ -170,6 +175,27 @@ fn Model.refit(edit self, craft: Craft, spoiled: [Int]) -> List<Int> {
   spoiled.filter(id => not placed.has(id))
 }
 
+// Returns whether the contact now has this length.
+fn Model.shorten(edit self, id: Int, seconds: Brief) -> Bool {
+  (sending, now) = (@sending(id), @now)
+  edit plan = @plans[id]
+  cut = plan.request.seconds - seconds
+  if cut == 0 { return true }
+  if cut < 0 or sending.end - cut <= now { return false }
+
+  reply_end = sending.end + plan.round_trip - cut
+  var legs = List<Held>()
+  for leg in plan.listening {
+    if legs.last()?.end != reply_end { legs.push(Held { ..leg, end: min(leg.end, reply_end) }) }
+  }
+
+  plan.sending = Held { ..sending, end: sending.end - cut }
+  plan.listening = legs
+  plan.request.seconds = seconds
+  plan.revision += 1
+  true
+}
+
 fn Model.supply(edit self, craft: Craft, figures: Figures) {
   match figures {
     :blind(station, from, seconds) => @blind[Int(craft)][Int(station)] = (from, from + seconds)
@@ -247,13 +273,32 @@ fn refit_both(edit model: Model, edit state: State, craft: Craft, figures: Figur
   expect tx.broken_rule is none
 }
 
+fn shorten_both(edit model: Model, edit state: State, id: Int, seconds: Brief) {
+  craft = model.plans.get(id)?.request.craft else return
+  state.planners.put((craft.name, "ann"), Planner { name: "ann" })
+  before = copy state
+  if model.shorten(id, seconds) {
+    _ = state.shorten(craft.name, stored_id(id), seconds, model.now)
+  } else {
+    expect state.shorten(craft.name, stored_id(id), seconds, model.now) fails error.Error {
+      status: 409,
+      ..,
+    }
+  }
+
+  model.expect_contacts(state)
+  var tx = saved_state.fake_tx("ann", Moment.from_seconds(model.now), 0)
+  saved_state.run_rules(before, state, edit tx)
+  expect tx.broken_rule is none
+}
+
 // Each change comes before anything has begun, or at a drawn second, so the clock also goes back.
-test "refits agree with a plain model, and the store's rules accept them" (
+test "refits and shortenings agree with a plain model, and the store's rules accept them" (
   turning: [Brief; 3],
   trips: [Trips; 2],
   first_figures: [(Craft, Figures); 6],
   requests: [Request; 10],
-  changes: [(Second?, Craft, Figures); 12],
+  changes: [(Second?, Shortening?, Craft, Figures); 12],
 ) {
   var model = Model { turning, trips }, state = State()
   for (craft, figures) in first_figures { model.supply(craft, figures) }
@@ -266,8 +311,12 @@ test "refits agree with a plain model, and the store's rules accept them" (
     model.expect_contacts(state)
   }
 
-  for (now, craft, figures) in changes {
+  for (now, shortening, craft, figures) in changes {
     model.now = now else -10
+    if shortening is some(Shortening { id, seconds }) {
+      shorten_both(edit model, edit state, id, seconds)
+    }
+
     refit_both(edit model, edit state, craft, figures)
   }
 }
