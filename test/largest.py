@@ -144,6 +144,16 @@ def refit_too_much():
     book("beside others", "late", first + HOUR, first + DAY, 10)
 
 
+def shorten_handovers():
+    """A contact with a handover every second and the longest names loses a second, then the rest."""
+    path = f"/spacecraft/{'0'.rjust(64, 'm')}/contacts"
+    [booked] = call("contacts", "GET", path)["contacts"]
+    for seconds in [DAY - 2, 2]:
+        body = {"sending_seconds": seconds}
+        contact = call("shorten", "POST", f"{path}/{booked['id']}/shorten", body)
+        assert contact["listening"] == booked["listening"][: seconds - 1]
+
+
 def fill_one_dish():
     """Eight clients at once ask for the first free time, and each gets a different one."""
     first, span = 80 * DAY, 31 * DAY
@@ -184,6 +194,7 @@ try:
     assert count_bookings() == 2 * CONTACTS
     book_beside_other_missions()
     refit_too_much()
+    shorten_handovers()
     server.terminate()
     assert server.wait(20) == 0, "the server didn't stop cleanly"
 finally:
