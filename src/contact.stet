@@ -56,6 +56,11 @@ pub fn Contact.is_shortening_of(self, earlier: Contact, now: Int) -> Bool {
     and now < @pair.sending.period.end
 }
 
+pub spec fn Contact.can_have_length(self, sending_seconds: Int, now: Int) -> Bool {
+  Period { start, end } = @pair.sending.period
+  @status is :confirmed and (start + sending_seconds == end or now < start + sending_seconds < end)
+}
+
 // Returns the contact's pair with this length, or none if it has that length already.
 pub fn Contact.shorter_pair(self, sending_seconds: SendingSeconds, now: Int) -> Pair? {
   sending = @pair.sending.period

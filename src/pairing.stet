@@ -58,6 +58,10 @@ pub spec fn Pair.answers(self, wanted: Wanted, round_trips: [RoundTrip]) -> Bool
 // The second at which the reply ends.
 pub spec fn Pair.end(self) -> Int { @sending.period.end + @round_trip_seconds }
 
+pub spec fn Pair.sends_for(self, seconds: Int) -> Bool {
+  @sending.period.end == @sending.period.start + seconds
+}
+
 pub fn Pair.has_begun_sending(self, now: Int) -> Bool { @sending.period.start <= now }
 
 pub fn Pair.has_begun_listening(self, now: Int) -> Bool { @listening[0].period.start <= now }
@@ -87,8 +91,7 @@ pub fn Pair.is_cut_from(self, earlier: Pair) -> Bool {
 
 pub fn Pair.shortened(self, sending_seconds: SendingSeconds) -> Pair {
   require sending_seconds < @sending.period.seconds()
-  claim result.is_cut_from(self)
-  claim result.sending.period.end == @sending.period.start + sending_seconds
+  claim result.is_cut_from(self) and result.sends_for(sending_seconds)
 
   end = @sending.period.start + sending_seconds
   listening = handover.cut_back(@listening, end + @round_trip_seconds)

@@ -5,6 +5,7 @@ import server/saved_state { Tx }
 import server/store
 import ./agendas { Agenda, Booking, Slot }
 import ./contact { BookingKey, Contact }
+import ./handover
 import ./network { Dish, DishId, Planner, RoundTrip, Spacecraft, TurningSeconds, Visibility }
 import ./pairing { max_sending_seconds, Pair, SendingSeconds, Wanted }
 import ./periods { includes, is_inside_any, is_merged, Period }
@@ -12,7 +13,7 @@ import ./rules
 import ./search
 import ./valid {
   are_bookings_findable, books_only_free_time, forgets_no_use, invents_no_use, is_searchable,
-  is_valid, keeps_what_has_begun, refits_only_spoiled, uses_supplied_round_trips,
+  is_valid, keeps_what_has_begun, only_shortens, refits_only_spoiled, uses_supplied_round_trips,
 }
 
 pub const scheduler_role = 1
@@ -136,12 +137,17 @@ pub State is saved_state.Stored {
     if not tx.skips_proof {
       proved require if is_valid(before) { is_valid(after) }
       proved require if is_valid(before) { is_allowed_change }
-      proved require if is_valid(before) { books_only_free_time(before, after, now) }
-      proved require if is_valid(before) { uses_supplied_round_trips(before, after) }
-      proved require if is_valid(before) { refits_only_spoiled(before, after, now) }
-      proved require if is_valid(before) { keeps_what_has_begun(before, after, now) }
       proved require if is_valid(before) { forgets_no_use(before, after, now) }
       proved require if is_valid(before) { invents_no_use(before, after, now) }
+
+      // A change that shortens a contact books nothing, and the last four are for every other.
+      spec shortens = valid.shortens_any(before, after)
+      proved require if is_valid(before) and shortens { only_shortens(before, after, now) }
+      spec is_other = is_valid(before) and not shortens
+      proved require if is_other { books_only_free_time(before, after, now) }
+      proved require if is_other { uses_supplied_round_trips(before, after) }
+      proved require if is_other { refits_only_spoiled(before, after, now) }
+      proved require if is_other { keeps_what_has_begun(before, after, now) }
     }
   }
 }
@@ -603,6 +609,8 @@ pub spec fn State.has_rebooked(
 // Gives the contact this pair in place of whatever it still holds, as its next revision.
 pub fn State.rebook(edit self, spacecraft: Str, id: Str, pair: Pair) {
   claim if valid.is_sound(old self) { @has_rebooked(old self, spacecraft, id, pair) }
+  claim @contacts.row((spacecraft, id))?.pair == pair
+  claim @contacts.differs_only_at(old @contacts, (spacecraft, id))
 
   earlier = @contact(spacecraft, id)
   contact = Contact { ..earlier, pair, revision: earlier.revision + 1 }
@@ -619,13 +627,59 @@ pub fn State.shorten(
   sending_seconds: SendingSeconds,
   now: Int,
 ) -> Contact {
+  claim if fails { identical(self, old self) }
+  claim if (old @contacts).row((spacecraft, id)) is some(longer) {
+    succeeds == longer.can_have_length(sending_seconds, now)
+      and (not longer.pair.sends_for(sending_seconds) or identical(self, old self))
+  }
+
+  claim if succeeds {
+    @contacts.row((spacecraft, id)) == some(result) and result.pair.sends_for(sending_seconds)
+  }
+
+  // Nobody else's contact changes.
+  claim @contacts.differs_only_at(old @contacts, (spacecraft, id))
+
+  // Somebody is still listening for the answer to each second that has been sent.
+  claim if succeeds and (old @contacts).row((spacecraft, id)) is some(longer) {
+    every sent in longer.pair.sending.period.start..min(longer.pair.sending.period.end, now + 1) {
+      handover.is_heard(result.pair.listening, sent + longer.pair.round_trip_seconds)
+    }
+  }
+
+  claim if is_valid(old self) { is_valid(self) }
+  claim if is_valid(old self) { only_shortens(old self, self, now) }
+  claim if is_valid(old self) { forgets_no_use(old self, self, now) }
+  claim if is_valid(old self) { invents_no_use(old self, self, now) }
+
+  spec before = self
   earlier = @contact(spacecraft, id)
   pair = earlier.shorter_pair(sending_seconds, now) else return earlier
   @rebook(spacecraft, id, pair)
 
   // If the overlap is longer than the round trip, a dish that's dropped may have begun listening.
   dropped = earlier.bookings(spacecraft, id).filter(((place, _)) => not @bookings.has(place))
+  prove if is_valid(before) {
+    every (key, booking) in dropped {
+      @bookings.row(key) is none
+        and key.1 == booking.period.start
+        and before.holds(Slot { dish: key.0, period: booking.period }, booking.spacecraft, id)
+    }
+  }
+
+  prove every dish: DishId, start: Int {
+    if is_valid(before)
+        and before.bookings.row((dish, start)) is some(gone)
+        and @bookings.row((dish, start)) is none {
+      any (key, booking) in dropped { key.0 == dish and booking.period == gone.period }
+    }
+  }
+
   @remember_uses(dropped, now)
+  proof if is_valid(before) {
+    valid.shortening_keeps_valid(before, self, spacecraft, id, earlier, pair, now)
+  }
+
   @contact(spacecraft, id)
 }
 

@@ -127,6 +127,31 @@ pub spec fn keeps_what_has_begun(before: State, after: State, now: Int) -> Bool 
   }
 }
 
+pub spec fn shortens_any(before: State, after: State) -> Bool {
+  any spacecraft: Text, id: Text {
+    before.contacts.row((spacecraft, id))?.pair.sending.period is some(earlier)
+      and after.contacts.row((spacecraft, id))?.pair.sending.period is some(later)
+      and later.end - later.start < earlier.end - earlier.start
+  }
+}
+
+// Contacts are only shortened, and no booking is added or grows. One that stays keeps its past.
+pub spec fn only_shortens(before: State, after: State, now: Int) -> Bool {
+  (every spacecraft: Text, id: Text {
+    after.contacts.row((spacecraft, id)) == before.contacts.row((spacecraft, id))
+      or (before.contacts.row((spacecraft, id)) is some(earlier)
+        and after.contacts.row((spacecraft, id)) is some(later)
+        and later.is_shortening_of(earlier, now))
+  })
+    and every dish: DishId, start: Int {
+      if after.bookings.row((dish, start)) is some(left) {
+        before.bookings.row((dish, start)) is some(whole)
+          and whole.is_for(left.spacecraft, left.contact_id)
+          and min(whole.period.end, now + 1) <= left.period.end <= whole.period.end
+      }
+    }
+}
+
 // If a change takes away a booking that has begun, its dish is still known to have been in use.
 pub spec fn forgets_no_use(before: State, after: State, now: Int) -> Bool {
   (every dish: DishId, start: Int {

@@ -1,4 +1,4 @@
-// The lemmas which show that a booking keeps the rows valid.
+// The lemmas which show that a booking or a shortening keeps the rows valid.
 part of valid
 
 pub proof fn booking_keeps_valid(
@@ -36,6 +36,42 @@ pub proof fn booking_keeps_valid(
   }
 
   prove are_dishes_unshared(after)
+}
+
+pub proof fn shortening_keeps_valid(
+  before: State,
+  after: State,
+  spacecraft: Text,
+  id: Text,
+  earlier: Contact,
+  pair: Pair,
+  now: Int,
+) {
+  require is_valid(before), before.contacts.row((spacecraft, id)) == some(earlier)
+  require earlier.status is :confirmed,
+    pair.is_cut_from(earlier.pair),
+    now < pair.sending.period.end
+  require after.has_rebooked(before, spacecraft, id, pair)
+  require identical(after.spacecraft, before.spacecraft),
+    identical(after.visibility, before.visibility)
+  claim is_valid(after) and only_shortens(before, after, now)
+
+  // Only the last leg is cut, since each of the others ends an overlap after the next one starts.
+  prove every i, leg in pair.listening {
+    now < leg.period.end or leg.period.end == earlier.pair.listening[i].period.end
+  } by {
+    prove i + 1 == pair.listening.size
+      or pair.listening[i + 1].is_start_of(earlier.pair.listening[i + 1])
+  }
+
+  prove every i in 0..pair.listening.size {
+    before.holds(earlier.pair.listening[i], spacecraft, id)
+  }
+
+  prove only_shortens(before, after, now)
+  prove are_bookings_findable(after)
+  prove are_dishes_unshared(after)
+  prove are_bookings_needed(after)
 }
 
 pub proof fn free_slots_have_room(state: State, spacecraft: Text, id: Text, now: Int) {
