@@ -36,6 +36,19 @@ Madrid sends from 00:00 to 03:00. Goldstone listens from 15:00 to 17:00, and Can
 
 Released contacts and accounts are kept for ever, with no quota, and anyone who can reach the service can sign up. So run it inside the network's own walls.
 
+## Shortening a contact
+
+A planner can give back the end of a contact, even while it's sending. With the `id` from the example's booking:
+
+```sh
+curl -s -H "Authorization: Bearer $ann" $api/spacecraft/new-horizons/contacts/$id/shorten \
+  --json '{"sending_seconds":3600}'
+```
+
+Madrid now sends from 00:00 to 01:00, Goldstone listens from 15:00 to 16:00, and Canberra is dropped. Nothing moves, no dish is chosen again, and the `revision` goes up by one.
+
+Asking for the length that a confirmed contact already has gets 200 and changes nothing, so a retry is safe. Otherwise it's 409 `cannot_shorten` if the contact is released, over or already shorter, or has already sent for longer than that. The second that's under way counts as sent, so to stop a sending now, allow a few seconds for the request to arrive.
+
 ## Refitting contacts to new figures
 
 Visibility or round trips that would spoil confirmed contacts are refused, unless the body has `"refit": true`. Those contacts then give up their listening, and their sending too if it's out of sight or no longer has one round trip. They look for places in three rounds, each in the order of booking:
@@ -44,7 +57,7 @@ Visibility or round trips that would spoil confirmed contacts are refused, unles
 2. It gets what a new request would for exactly the start that it had.
 3. It gets what a new request would from its `earliest_start` to its `latest_start`.
 
-What has begun is never changed, so only round 1 can save a contact whose sending has begun, and nothing can once its listening has. If all find a place, the reply has `refitted: [{spacecraft, id, moved}]`, where `moved` says that the sending's time changed, and each contact's `revision` goes up by one. Otherwise it's 409 `contacts_affected`, which names those that found none, and nothing changes.
+A refit never changes what has begun, so only round 1 can save a contact whose sending has begun, and nothing can once its listening has. If all find a place, the reply has `refitted: [{spacecraft, id, moved}]`, where `moved` says that the sending's time changed, and each contact's `revision` goes up by one. Otherwise it's 409 `contacts_affected`, which names those that found none, and nothing changes.
 
 **The limit.** A refit is one change, and other writes wait for it. It gets 10 seconds of CPU time, after which the reply is 422 `over_cpu`. Like any change, it also has to fit in `STET_MEMORY` and write at most 64 MiB. Past any of these, nothing changes, so change the list a few days at a time, and break it where no sending is under way. On a dozen busy dishes, 1,000 contacts take 0.1 to 0.3 seconds, or up to a second if each has to search a 31-day window, and 10,000 on one dish take about 3 seconds if they keep their sending. The time grows with the bookings in each contact's window, so several thousand that all have to move may be too many.
 
@@ -111,9 +124,10 @@ NOTES.md has the smaller rules, such as which dish is chosen.
 - No two contacts ever hold a dish for the same second.
 - When a booking is made, for a request or by a refit, its dish can see the spacecraft throughout, and has time to turn from now and to and from each booking for another spacecraft. The contact's round trip is the one that's supplied for all of its sending.
 - A confirmed contact holds its sending and all of its listening, and nothing else is booked. So neither a released contact nor the wait for a reply holds a dish.
-- When a contact is released after it has begun, each dish is remembered to have been in use up to then, and no use is remembered that didn't happen.
-- Only the scheduler changes dishes, spacecraft, forecasts and planners. Only a spacecraft's planners book for it, and only they or the scheduler release.
-- A contact is never removed. Apart from release, only the scheduler changes it, and only if the figures spoil it. It then has a higher revision, and keeps its window, its length, its overlap and every booking that has begun.
+- When a booking is released, or dropped by a shortening, after it has begun, its dish is remembered to have been in use up to then, and no use is remembered that didn't happen.
+- Only the scheduler changes dishes, spacecraft, forecasts and planners. Only a spacecraft's planners book for it or shorten its contacts, and only they or the scheduler release.
+- A contact is never removed. Apart from release and shortening, only the scheduler changes it, and only if the figures spoil it. It then has a higher revision, and keeps its window, its length, its overlap and every booking that has begun.
+- A shortened contact keeps its start, window, overlap and round trip, and every second of sending that has begun. Its revision goes up by one. Each booking that's left keeps its dish and its start, and none is added or grows.
 
 No route calls the library's function that shuts an account out, which is also proved (src/main.stet). The limits in package.stet keep any code from letting one back in or removing it.
 
@@ -125,6 +139,8 @@ No route calls the library's function that shuts an account out, which is also p
 
 **Proved of a refit** (src/refit.stet and src/search.stet): one that fails leaves every contact and booking as it was. The search for a kept sending's listening finds it whenever there is any, with the fewest handovers and the dishes that stay free longest.
 
+**Proved of a shortening** (`State.shorten` in src/state.stet): it's accepted just when the contact is confirmed, and either has that length already or would end sooner but after now. The contact then has the length that was asked for, and the reply to each second that has been sent is still heard. No other contact changes, and a refusal or a retry changes nothing at all.
+
 **Proved of the checks on new figures** (src/conflicts.stet): they name just the contacts that would be out of sight in the time that they're asked about, and just the unfinished ones whose round trip would be wrong. If they name none for a turning time, it fits between each booking that hasn't begun and the dish's last use for another spacecraft, even by a contact that has since been released. Merging visibility periods or round trips changes no second's figure.
 
 **Where the proofs stop:**
@@ -135,4 +151,4 @@ No route calls the library's function that shuts an account out, which is also p
 
 **Checked on every change,** which is refused if it fails: a contact has all of its bookings or none. It starts inside its window. A new or refitted contact has the right round trip, and its new bookings are in sight and clear of the others, with time to turn. New figures leave that true of what's still to come. These guards are only tested, apart from the proved checks above that they call.
 
-**Only tested:** that a request which fits gets past the routes and the guards, even with the clock set back; that a turning time which fits is accepted, and that releasing the contacts which are named for one that doesn't is enough; that a contact can't be released once it's over; that a refit happens only when it's asked for, and is saved together with its figures; its rounds, their order and its reply (against a plain model); that older data opens; the schedules, the JSON and the scheduler's refusals (against a plain model); who may read what, and that a planner learns nothing of a mission that has no bookings; that a new password or `SHUT_OUT` ends an account's old access and changes nothing else; and races, crashes and disk faults. The search is also tested against a count of every step, with bookings of up to a day. test/largest.py runs the built server at the limits above, test/refit.py times refits, and test/leak.py takes back a password on it.
+**Only tested:** that a request which fits, or a shortening that's allowed, gets past the routes and the guards, even with the clock set back; that a turning time which fits is accepted, and that releasing the contacts which are named for one that doesn't is enough; that a contact can't be released once it's over; that a refit happens only when it's asked for, and is saved together with its figures; its rounds, their order and its reply (against a plain model); that older data opens; the schedules, the JSON and the scheduler's refusals (against a plain model); who may read what, and that a planner learns nothing of a mission that has no bookings; that a new password or `SHUT_OUT` ends an account's old access and changes nothing else; and races, crashes and disk faults. The search is also tested against a count of every step, with bookings of up to a day. test/largest.py runs the built server at the limits above, test/refit.py times refits, and test/leak.py takes back a password on it.
