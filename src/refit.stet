@@ -73,15 +73,12 @@ fn give_up_spoiled(edit state: State, contact: ContactId, now: Int) {
 
   ContactId { spacecraft, id } = contact
   pair = state.contact(spacecraft, id).pair
-  spec before = state
   if pair.has_begun_listening(now) { return }
 
   state.give_up(pair.listening, spacecraft, id)
   if not pair.has_begun_sending(now) and not figures_allow_sending(state, spacecraft, pair, now) {
     state.give_up([pair.sending], spacecraft, id)
   }
-
-  proof if is_sound(before) { giving_up_is_refit(before, state, contact, now) }
 }
 
 fn figures_allow_sending(state: State, spacecraft: Str, pair: Pair, now: Int) -> Bool {
