@@ -124,7 +124,7 @@ NOTES.md has the smaller rules, such as which dish is chosen.
 - No two contacts ever hold a dish for the same second.
 - When a booking is made, for a request or by a refit, its dish can see the spacecraft throughout, and has time to turn from now and to and from each booking for another spacecraft. The contact's round trip is the one that's supplied for all of its sending.
 - A confirmed contact holds its sending and all of its listening, and nothing else is booked. So neither a released contact nor the wait for a reply holds a dish.
-- When a booking is released, or dropped by a shortening, after it has begun, its dish is remembered to have been in use up to then, and no use is remembered that didn't happen.
+- If a booking that has begun is released, or dropped by a shortening, the time that it had used still counts as its dish's use. The time that it hadn't used doesn't.
 - Only the scheduler changes dishes, spacecraft, forecasts and planners. Only a spacecraft's planners book for it or shorten its contacts, and only they or the scheduler release.
 - A contact is never removed. Apart from release and shortening, only the scheduler changes it, and only if the figures spoil it. It then has a higher revision, and keeps its window, its length, its overlap and every booking that has begun.
 - A shortened contact keeps its start, window, overlap and round trip, and every second of sending that has begun. Its revision goes up by one. Each booking that's left keeps its dish and its start, and none is added or grows.
@@ -132,23 +132,42 @@ NOTES.md has the smaller rules, such as which dish is chosen.
 No route calls the library's function that shuts an account out, which is also proved (src/main.stet). The limits in package.stet keep any code from letting one back in or removing it.
 
 **Proved of the search,** against every dish, pass and booking in the store (src/search.stet):
-- It never refuses a request that fits. It gives the earliest start that fits, and the fewest handovers that are possible at that start.
+- It never refuses a request that fits, which takes one free dish and one round trip for all of the sending, and free dishes for the reply. It gives the earliest start that fits, and the fewest handovers that are possible at that start.
 - The contact has the length and overlap that were asked for, and starts when it was allowed to. Every second of its reply is heard, and each handover is between two different dishes.
 - The sending and each listening period get the dish that stays free longest from their own start, and in a tie, the first by station and then by dish.
 - On the same schedule, two requests that get the same sending period, with the same overlap, get the same dishes.
 
-**Proved of a refit** (src/refit.stet and src/search.stet): one that fails leaves every contact and booking as it was. The search for a kept sending's listening finds it whenever there is any, with the fewest handovers and the dishes that stay free longest.
+**Proved of a refit** (src/refit.stet and src/search.stet):
+- One that fails leaves every contact and booking as it was.
+- For a sending that's kept, the search finds new listening whenever free dishes can hear the reply, with the fewest handovers and the dishes that stay free longest. That the refit then uses it, and fails only when a contact has no place, is only tested.
 
-**Proved of a shortening** (`State.shorten` in src/state.stet): it's accepted just when the contact is confirmed, and either has that length already or would end sooner but after now. The contact then has the length that was asked for, and the reply to each second that has been sent is still heard. No other contact changes, and a refusal or a retry changes nothing at all.
+**Proved of a shortening** (`State.shorten` in src/state.stet):
+- It's accepted just when the contact is confirmed, and its sending either has that length already, or would end sooner than before but after now. So once the sending has ended, it can't be cut, even if the reply is still to come.
+- The sending then has the length that was asked for, and the reply to each second that has been sent is still heard.
+- No other contact changes, and a refusal or a retry changes nothing at all.
 
-**Proved of the checks on new figures** (src/conflicts.stet): they name just the contacts that would be out of sight in the time that they're asked about, and just the unfinished ones whose round trip would be wrong. If they name none for a turning time, it fits between each booking that hasn't begun and the dish's last use for another spacecraft, even by a contact that has since been released. Merging visibility periods or round trips changes no second's figure.
+**Proved of the checks on new figures** (src/conflicts.stet):
+- Visibility: the check names just the contacts with a booking that would be out of sight, in the stretch of time that it's given. That it's given all of the time from now on is only tested.
+- Round trips: it names just the unfinished contacts whose round trip would be wrong.
+- Turning times: if it names no contact, the time fits between each booking that hasn't begun and the dish's last use, where that was for another spacecraft, even by a contact that has since been released. It needn't fit between now and an idle dish's next booking.
+- Merging visibility periods or round trips changes no second's figure.
 
 **Where the proofs stop:**
 - They're about calls that return, so they don't rule out a panic, such as an overflow, or running out of memory or time. Any of those would fail that request and save nothing.
 - They trust the library's sign-in and store, and end short of the JSON in both directions.
-- Most rest on src/valid.stet, which is proved of a new server and kept by every change. Nothing checks it of rows that are read from the disk, though the store won't start from a damaged journal.
+- Most rest on src/valid.stet, which is proved of a new server and kept by every change. Nothing checks it of rows that are read from the disk, though the store won't start from a damaged journal. After a crash, it drops a last write that's incomplete, and logs that.
 - That the routes go on to accept a valid request, and refuse figures that would spoil a contact, isn't proved.
 
 **Checked on every change,** which is refused if it fails: a contact has all of its bookings or none. It starts inside its window. A new or refitted contact has the right round trip, and its new bookings are in sight and clear of the others, with time to turn. New figures leave that true of what's still to come. These guards are only tested, apart from the proved checks above that they call.
 
-**Only tested:** that a request which fits, or a shortening that's allowed, gets past the routes and the guards, even with the clock set back; that a turning time which fits is accepted, and that releasing the contacts which are named for one that doesn't is enough; that a contact can't be released once it's over; that a refit happens only when it's asked for, and is saved together with its figures; its rounds, their order and its reply (against a plain model); that older data opens; the schedules, the JSON and the scheduler's refusals (against a plain model); who may read what, and that a planner learns nothing of a mission that has no bookings; that a new password or `SHUT_OUT` ends an account's old access and changes nothing else; and races, crashes and disk faults. The search is also tested against a count of every step, with bookings of up to a day. test/largest.py runs the built server at the limits above, test/refit.py times refits, and test/leak.py takes back a password on it.
+**Only tested:**
+- A request that fits, or a shortening that's allowed, gets past the routes and the guards, even with the clock set back.
+- A turning time that fits is accepted. For one that doesn't, releasing the contacts that are named is enough.
+- A contact can't be released once it's over.
+- A refit happens only when it's asked for, and is saved together with its figures.
+- A refit's rounds, their order and its reply, the schedules, the JSON and the scheduler's refusals, all against plain models.
+- Who may read what, and that a planner learns nothing of a mission that has no bookings.
+- A new password or `SHUT_OUT` ends an account's old access, and changes nothing else.
+- Opening older data, races, crashes and disk faults.
+
+The search is also tested against a count of every step, with bookings of up to a day. test/largest.py runs the built server at the limits above, test/refit.py times refits, and test/leak.py takes back a password on it.
