@@ -34,3 +34,40 @@ All on the built server:
 - The largest contact, with a handover every second for a day: 1.4 seconds to book, and 2.2 to shorten.
 
 I didn't set the clock back or fill the disk.
+
+## 7 January 2027, a second review, at ec7b30a
+
+The code is as it was for the review above, so its two bugs are still open.
+
+### Bug
+
+1. **With the clock set back, a dish is booked inside a released contact's use, and its turning time then can't be saved.** This is minor: the clock has to go back by more than the turning time, and nothing is lost.
+   - Input, in a scene on `with_network`: Ann books Juno for two hours at exactly 00:00, which Madrid sends. She releases it at 01:05. The clock is set back to 00:45, and Bo asks for an hour with Lucy at exactly 01:00. The scheduler then sends Madrid's turning time again, unchanged at 600.
+   - Right answer: 409 `no_antenna_time` for Bo, and 200 for the scheduler. NOTES.md says that the released contact "still counts as its dishes' last use, up to the release, so a dish has to turn from it", unless the clock goes back to before that use. So Lucy can't have Madrid until 01:15.
+   - What happened: Bo got 201, with Madrid sending from 01:00. The scheduler got 409 `contacts_affected`, and was told to release Bo's contact, though no figure had changed. A turning time of 0 got the same.
+
+### For the owner to decide
+
+README.md or NOTES.md allows each of these. I tried them, and each could hurt a user. The first matters most.
+
+- **A thief can keep access that README.md's steps for a leaked password won't find.** Step 3 says to check each spacecraft's planners, but no route lists the spacecraft, and the log doesn't name them. With the example's scheduler password, I added a spacecraft `x7q`, gave it a round trip and Madrid's visibility, and made a new account its planner. After `SHUT_OUT`, the dishes, figures, planners, contacts and schedules that the new scheduler knew of were all as before. That account still read Madrid's schedule, and then booked Madrid from 03:00 to 09:00, so Ann got 409 `no_antenna_time`. The spacecraft's name shows only once it has a booking.
+- **A refused turning time can name a contact that needn't be released.** One dish turns in 600 seconds. Spacecraft `a`, `b` and `c` have round trips of 10, 20 and 30 hours, and send for 3,000 seconds at 00:00, 01:00 and 09:00. A turning time of 900 names `b`'s contact and `a`'s, and says "Release them first." Releasing `a`'s alone is enough, and a release can't be undone.
+- **Round trips that start from now are refused while a reply is on its way,** even with the same figure and a refit. The message says to release the contact, which loses the reply, when the list only needed to keep the past sending's period.
+- **Finer round trips rule out long contacts.** With the example's figure rising by a second each hour, a request for 3,601 seconds gets 409 `no_round_trip`, and Ann's three hours can't be refitted.
+
+The first review's last gap, on a longer turning time, was settled by the owner in the ticket at 9f2a5ea.
+
+### What I tried, and found right
+
+In scenes:
+- A full disk and failing syncs, under a booking, a shortening, a release, a refit and a new password. Each was refused, writes resumed once the disk was mended, and the bookings and the old password outlasted a power cut. `/healthz` says 200 meanwhile.
+- Refitting and shortening a contact that had been over, under newer figures, with the clock set back 22 hours.
+
+On the built server:
+- Running out of memory on the largest contact, at 15 limits from 140 to 280 MB. It was refused and never appeared, even after a kill. With 128 MB full of ordinary contacts, shortening, releasing, refitting and logging in still worked. At 40 MB nobody could log in, and the log warns that this is too small.
+- 3,000 contacts saved by the build before refits, opened with 30 kills during startup, and then refitted. An old contact could be shortened, and an old idempotency key got its first reply. Going back works as README.md says.
+- Data that's reached through a link, which works, and replaced while in use, which gets 503 for writes.
+- 189 pairs of names and passwords, on which `/password` agreed with `/join`. Two password changes racing each other and logins with the old password. Dismissal racing a booking and its retries. Odd spellings in `SHUT_OUT` and in planners' paths.
+- 1,500 schedule ranges in pages of 1 to 1,000, with tied starts, day-long bookings and stations whose names begin alike, against the contact list. Offsets that carry a time past the year 9999 or before 0 get 400.
+- README.md's steps for a failed dish on 3,000 drawn networks, which never needed a third try.
+- Refitting 1,000 contacts under 1,000 days of forecasts: 0.14 seconds on a dozen dishes, and 0.6 on 100.
