@@ -1,5 +1,5 @@
-import server/scenarios
-import ./scenes { add_mission, log_in, sign_up, with_server }
+import server/scenarios { anonymous, start }
+import ./scenes { add_mission, Example, log_in, sign_up, with_example, with_server }
 
 test "a spacecraft is shown to its current planners and the scheduler" with scenarios {
   with_server(() => {
@@ -24,5 +24,43 @@ test "a planner needs an account and a spacecraft" with scenarios {
     expect scheduler.put("/spacecraft/juno/planners/bo", "").status() == 404
     expect scheduler.put("/spacecraft/lucy/planners/ann", "").status() == 404
     expect scheduler.delete("/spacecraft/juno/planners/ann").status() == 404
+  })
+}
+
+test "a new scheduler finds the spacecraft that a thief added, and dismisses its planner"
+    with scenarios {
+  with_example((Example { scheduler, .. }) => {
+    eve = sign_up("eve")
+    add_mission(scheduler, "x7q", ["eve"])
+    add_mission(scheduler, "juno", [])
+    start(["SCHEDULER_NAME=relief", "SCHEDULER_PASSWORD=relief password", "SHUT_OUT=scheduler"])
+
+    relief = log_in("relief")
+    expect relief.get("/spacecraft").body
+      == `{"spacecraft":[{"spacecraft":"juno","planners":[]},`
+        + `{"spacecraft":"new-horizons","planners":["ann"]},`
+        + `{"spacecraft":"x7q","planners":["eve"]}],"next":null}`
+
+    expect relief.delete("/spacecraft/x7q/planners/eve").status() == 204
+    expect relief.get("/spacecraft").json_at("spacecraft.2") == `{"spacecraft":"x7q","planners":[]}`
+    expect eve.get("/stations/madrid/schedule").status() == 403
+  })
+}
+
+test "only the scheduler can list the spacecraft, a page at a time" with scenarios {
+  with_example((Example { scheduler, ann, .. }) => {
+    for name in ["x7q", "juno"] { add_mission(scheduler, name, []) }
+    first = scheduler.get("/spacecraft?limit=2")
+    expect first.int_at("spacecraft.size") == 2
+    expect first.text_at("spacecraft.0.spacecraft") == "juno"
+    expect first.text_at("spacecraft.1.spacecraft") == "new-horizons"
+    expect scheduler.get("/spacecraft?limit=2&cursor={first.text_at("next")}").body
+      == `{"spacecraft":[{"spacecraft":"x7q","planners":[]}],"next":null}`
+    for limit in [0, 1_001] {
+      expect scheduler.get("/spacecraft?limit={limit}").status() == 400
+    }
+
+    for client in [ann, sign_up("bo")] { expect client.get("/spacecraft").status() == 403 }
+    expect anonymous().get("/spacecraft").status() == 401
   })
 }
