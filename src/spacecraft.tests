@@ -1,4 +1,4 @@
-import server/scenarios { anonymous, start }
+import server/scenarios { TestClient, anonymous, start }
 import ./scenes { add_mission, Example, log_in, sign_up, with_example, with_server }
 
 test "a spacecraft is shown to its current planners and the scheduler" with scenarios {
@@ -62,5 +62,52 @@ test "only the scheduler can list the spacecraft, a page at a time" with scenari
 
     for client in [ann, sign_up("bo")] { expect client.get("/spacecraft").status() == 403 }
     expect anonymous().get("/spacecraft").status() == 401
+  })
+}
+
+// ## Finding whoever has access
+
+// Some begin with others, and their order by bytes isn't a dictionary's.
+const alike_names: [Str; 6] = ["a", "a-b", "a10", "a9", "a_b", "ab"]
+
+type Craft = Int where 0 <= it < 6
+type Person = ann | bo | eve
+type SmallPage = Int where 1 <= it <= 3
+type Appointments = List<(Craft, Person?)> where it.size <= 10
+
+fn read_all_pages(scheduler: TestClient, limit: Int) -> List<SpacecraftView> {
+  var listed = List<SpacecraftView>(), cursor = ""
+  loop {
+    page = scheduler.get("/spacecraft?limit={limit}&cursor={cursor}")
+    listed.append(json.decode<List<SpacecraftView>>(page.json_at("spacecraft")))
+    if page.json_at("next") == "null" { return listed }
+    cursor = page.text_at("next")
+  }
+}
+
+test "whoever was appointed to whatever, a scheduler who knows no names can end their access" (
+  appointments: Appointments,
+  limit: SmallPage,
+) with scenarios {
+  with_server(() => {
+    (scheduler, people) = (log_in("scheduler"), Person.all.map(person => sign_up(person.name)))
+    var added = Set<Text>()
+    for (craft, planner) in appointments {
+      add_mission(scheduler, alike_names[craft], [])
+      if planner is some(person) { add_mission(scheduler, alike_names[craft], [person.name]) }
+      added.add(alike_names[craft])
+    }
+
+    listed = read_all_pages(scheduler, limit)
+    expect listed.map(view => view.spacecraft) == added.keys().sorted()
+    for view in listed {
+      path = "/spacecraft/{view.spacecraft}"
+      expect scheduler.get(path).body == json.encode(view)
+      for name in view.planners {
+        expect scheduler.delete("{path}/planners/{name}").status() == 204
+      }
+    }
+
+    for person in people { expect person.get("/dishes").status() == 403 }
   })
 }
