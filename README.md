@@ -84,7 +84,7 @@ If that gets 409, release the contacts that it names and send it again. Do this 
        SHUT_OUT=scheduler SCHEDULER_NAME=relief SCHEDULER_PASSWORD='a relief password' tmp/main
 
    The old account's tokens then get 401, and its login gets 403 `shut_out`. That's for good, so later starts don't need `SHUT_OUT`. If the new name is taken or its password is refused, the old account is still shut out, and the log warns that no scheduler was added. Start again with others.
-3. **Look at what the thief did,** since neither step undoes it. Check the figures, the released contacts, and each spacecraft's planners, who may include the thief's own accounts.
+3. **Look at what the thief did,** since neither step undoes it. Read every page of `GET /spacecraft`, which lists each spacecraft with its planners, even one that the thief added. Dismiss any planner that you didn't appoint, and then check each spacecraft's figures and contacts, including the released ones.
 
 `SHUT_OUT` works on anyone's account, one for each start. If nobody has that name, or it's the account that `SCHEDULER_NAME` names, the server says so on standard error and exits with 2, and nobody is shut out. An empty setting counts as none.
 
@@ -104,11 +104,12 @@ If that gets 409, release the contacts that it names and send it again. Do this 
 | `POST /spacecraft/:spacecraft/contacts/:id/shorten` | its planners | `{sending_seconds}` ends the sending and the listening sooner |
 | `GET /spacecraft/:spacecraft`, and its `/visibility/:station/:dish`, `/round-trips`, `/contacts` and `/contacts/:id` | its planners, scheduler | what's stored. A contact shows its `revision`, and the `earliest_start` and `latest_start` that were asked for. The most recently booked comes first |
 | `GET /stations/:station/schedule?from=&until=` | any planner, scheduler | every mission's bookings there, in order. `from` is now if it's left out |
+| `GET /spacecraft` | scheduler | `{spacecraft: [{spacecraft, planners}], next}` has every spacecraft, in order of their names, byte by byte |
 | `GET /dishes` | any planner, scheduler | the network's dishes |
 | `GET /healthz` | anyone | whether it's up |
 
 - Times are RFC 3339, in whole seconds, and a period leaves out its end. The name of a station, dish or spacecraft is up to 64 of `a-z`, `0-9`, `-` and `_`, and any other gets 404.
-- Dishes, contacts and schedules come in pages. Pass `limit` (100, at most 1,000), and the reply's `next` as `cursor`.
+- Dishes, spacecraft, contacts and schedules come in pages. Pass `limit` (100, at most 1,000), and the reply's `next` as `cursor`.
 - An error is `{error, message}`. A contact that can't be booked gets 409 with `no_antenna_time`, `no_round_trip`, `too_late` or `too_many_contacts`. Figures that would spoil confirmed contacts get 409 `contacts_affected`, with those `contacts`.
 - To retry a booking safely, send the same `idempotency-key` header, within a day. The retry gets the first reply, or 409 `already_done` if that wasn't kept.
 - An account gets ten wrong old passwords at `POST /password`, and then one try every 30 seconds. A try that's too soon waits or gets 429.

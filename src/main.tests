@@ -27,7 +27,7 @@ fn set_up_mission(name: Str) -> Customer {
   Customer {
     people: [planner],
     staff: [scheduler],
-    staff_only: ["PUT DELETE /*"],
+    staff_only: ["PUT DELETE /*", "GET /spacecraft"],
     leavers: [(spare, dismissal)],
   }
 }
@@ -48,6 +48,7 @@ test "a planner can't tell that another mission exists until it books" with scen
   // The first test here shows that these refuse a planner, which they do before reading any row.
   staff_only = [
     "PUT /stations/:station/dishes/:dish",
+    "GET /spacecraft",
     "PUT /spacecraft/:spacecraft",
     "PUT /spacecraft/:spacecraft/planners/:name",
     "DELETE /spacecraft/:spacecraft/planners/:name",

@@ -5,9 +5,11 @@ import server/http { Request, Response, SignedIn, Staff }
 import server/verbs { Verbs }
 import ./access
 import ./network { Name, Planner, Spacecraft }
-import ./state { database }
+import ./paging { PageQuery }
+import ./state { database, State }
 
 pub fn add_routes(edit router: http.Router<Text>) {
+  router.read("GET /spacecraft", list_spacecraft)
   router.read("GET /spacecraft/:spacecraft", show_spacecraft)
   router.write("PUT /spacecraft/:spacecraft", add_spacecraft)
   router.write("PUT /spacecraft/:spacecraft/planners/:name", add_planner)
@@ -16,11 +18,26 @@ pub fn add_routes(edit router: http.Router<Text>) {
 
 data SpacecraftView is Json { spacecraft: Text, planners: List<Text> }
 
+fn spacecraft_view(state: State, spacecraft: Str) -> SpacecraftView {
+  planners = state.planners.all().under(spacecraft).map(row => row.value().name)
+  SpacecraftView { spacecraft, planners }
+}
+
 fn show_spacecraft(caller: SignedIn<Text>, request: Request, spacecraft: Name) -> SpacecraftView {
   database.read(request, state => {
     access.check_sees_spacecraft(state, caller.id, caller.role, spacecraft)
-    planners = state.planners.all().under(spacecraft).map(row => row.value().name)
-    SpacecraftView { spacecraft, planners }
+    spacecraft_view(state, spacecraft)
+  })
+}
+
+data SpacecraftPage { spacecraft: List<SpacecraftView>, next: Text? }
+SpacecraftPage is Json { writes_null = true }
+
+fn list_spacecraft(_: Staff<Text>, request: Request, query: PageQuery) -> SpacecraftPage {
+  database.read(request, state => {
+    rows = state.spacecraft.all()
+    page = rows.page(query.cursor, query.limit, (name, _) => spacecraft_view(state, name))
+    SpacecraftPage { spacecraft: page.items, next: page.next }
   })
 }
 
