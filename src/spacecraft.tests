@@ -1,5 +1,7 @@
-import server/scenarios { TestClient, anonymous, start }
-import ./scenes { add_mission, Example, log_in, sign_up, with_example, with_server }
+import server/scenarios { TestClient, anonymous, as_user, start }
+import ./scenes {
+  add_mission, book_hour_at, Example, log_in, sign_up, try_joining, with_example, with_server,
+}
 
 test "a spacecraft is shown to its current planners and the scheduler" with scenarios {
   with_server(() => {
@@ -24,6 +26,44 @@ test "a planner needs an account and a spacecraft" with scenarios {
     expect scheduler.put("/spacecraft/juno/planners/bo", "").status() == 404
     expect scheduler.put("/spacecraft/lucy/planners/ann", "").status() == 404
     expect scheduler.delete("/spacecraft/juno/planners/ann").status() == 404
+  })
+}
+
+test "an account that's named by an email address can be appointed and dismissed" with scenarios {
+  with_example((Example { scheduler, .. }) => {
+    (mission, other_ann) = ("/spacecraft/new-horizons", sign_up("ann@example.com"))
+    for name in ["ann@example.com", "ANN%40example.com"] {
+      expect scheduler.put("{mission}/planners/{name}", "").status() == 204
+    }
+
+    expect scheduler.get(mission).json_at("planners") == `["ann","ann@example.com"]`
+    expect book_hour_at(other_ann, 4).status() == 201
+
+    expect scheduler.delete("{mission}/planners/ann@example.com").status() == 204
+    expect book_hour_at(other_ann, 5).status() == 404
+    expect scheduler.get(mission).json_at("planners") == `["ann"]`
+    expect scheduler.put("{mission}/planners/nobody@example.com", "").status() == 404
+  })
+}
+
+test "a name either can't join, or can be appointed and dismissed in any case" with scenarios {
+  with_server(() => {
+    scheduler = log_in("scheduler")
+    add_mission(scheduler, "juno", [])
+
+    // No path could name these.
+    for name in [".", "..", "a/b", "a/b@example.com"] {
+      expect try_joining(name, "another password").status() == 400
+    }
+
+    for name in ["Bo@JPL", "bo+x@é.example", "@bo", "Bo Großé", "a%2Fb", "a?b#c", `a\b`, "..."] {
+      joined = as_user("joined").with_login(try_joining(name, "another password"))
+      path = "/spacecraft/juno/planners/{name.upper_ascii().replace("é", "É").percent_encode()}"
+      expect scheduler.put(path, "").status() == 204
+      expect joined.get("/spacecraft/juno").text_at("planners.0") == name
+      expect scheduler.delete(path).status() == 204
+      expect joined.get("/spacecraft/juno").status() == 404
+    }
   })
 }
 
