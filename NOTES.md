@@ -18,7 +18,7 @@ None.
 12. Apart from release and shortening, my contact changes only when the scheduler asks for a refit to figures that spoil it. It then still starts inside the window that I asked for, with my latest length and my overlap, and nothing that has begun is changed.
 13. New figures and all of their refits are saved together or not at all, even through a crash.
 14. Shortening moves nothing. The time that I give up is free for others at once, and no other contact changes.
-15. The scheduler can find every planner of every spacecraft.
+15. The scheduler can find every planner of every spacecraft, and can appoint or dismiss any account, whatever its name.
 
 ## Other rules
 - A request needs no approval. If it fits, it's confirmed at once: first come, first served.

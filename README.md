@@ -34,7 +34,7 @@ curl -s -H "Authorization: Bearer $ann" $api/stations/canberra/schedule
 
 Madrid sends from 00:00 to 03:00. Goldstone listens from 15:00 to 17:00, and Canberra from 16:55 to 18:00.
 
-Released contacts and accounts are kept for ever, with no quota, and anyone who can reach the service can sign up. So run it inside the network's own walls.
+Released contacts and accounts are kept for ever, with no quota, and anyone who can reach the service can sign up. So run it inside the network's own walls. An account's name may be an email address, but nothing checks whose address it is, so ask its owner before you appoint one.
 
 ## Shortening a contact
 
@@ -96,7 +96,7 @@ If that gets 409, release the contacts that it names and send it again. Do this 
 | `POST /password` | anyone signed in | `{old_password, new_password}` gives a new `token`, and ends all of the account's earlier ones. A wrong old password gets 403 `bad_password`, and a new one that `POST /join` would refuse gets 400 |
 | `PUT /stations/:station/dishes/:dish` | scheduler | `{turning_seconds}` adds or changes a dish |
 | `PUT /spacecraft/:spacecraft` | scheduler | adds a spacecraft |
-| `PUT`, `DELETE /spacecraft/:spacecraft/planners/:name` | scheduler | adds or dismisses a planner |
+| `PUT`, `DELETE /spacecraft/:spacecraft/planners/:name` | scheduler | appoints or dismisses any account by its name, ignoring case |
 | `PUT /spacecraft/:spacecraft/visibility/:station/:dish` | scheduler | `{periods: [{start, end}], refit}` replaces the list. `refit` is false if it's left out |
 | `PUT /spacecraft/:spacecraft/round-trips` | scheduler | `{round_trips: [{start, end, seconds}], refit}` replaces the list. A signal sent in that period is back `seconds` later |
 | `POST /spacecraft/:spacecraft/contacts` | its planners | `{earliest_start, latest_start, sending_seconds, overlap_seconds}` books a contact. With no `latest_start` the time is exact, and the overlap is 60 if it's left out |

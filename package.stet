@@ -12,3 +12,6 @@ limits src/main.stet
   only src/main may use src/shutting_out.stet
   only src/shutting_out may use members.disable, members.allowed_by_app
   nobody may use members.enable, members.remove_account, members.delete_account
+
+  // It misses a name that looks like an email address, since none is confirmed. Use `any_by_name`.
+  nobody may use members.Members.by_name

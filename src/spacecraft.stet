@@ -51,7 +51,7 @@ fn add_spacecraft(caller: Staff<Text>, request: Request, spacecraft: Name) -> Re
 fn add_planner(caller: Staff<Text>, request: Request, spacecraft: Name, name: Str) -> Response {
   database.write(request, caller, (state, tx) => {
     access.check_sees_spacecraft(state, tx.user_id, tx.role, spacecraft)
-    member = tx.members.by_name(name) else fail error.not_found("Nobody has that name.")
+    member = tx.members.any_by_name(name) else fail error.not_found("Nobody has that name.")
     state.planners.put((spacecraft, member.id), Planner { name: member.name })
     http.empty(204)
   })
@@ -60,7 +60,7 @@ fn add_planner(caller: Staff<Text>, request: Request, spacecraft: Name, name: St
 // The contacts that they booked are the mission's, and so they stay.
 fn remove_planner(caller: Staff<Text>, request: Request, spacecraft: Name, name: Str) -> Response {
   database.write(request, caller, (state, tx) => {
-    member = tx.members.by_name(name) else fail error.not_found("Nobody has that name.")
+    member = tx.members.any_by_name(name) else fail error.not_found("Nobody has that name.")
     if not state.planners.has((spacecraft, member.id)) { fail error.not_found() }
     state.planners.remove((spacecraft, member.id))
 
