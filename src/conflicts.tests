@@ -1,7 +1,8 @@
 import tasks
-import server/scenarios { hour, wait }
+import server/scenarios { Reply, hour, wait }
 import ./scenes {
-  book, is_refused_for, Network, put_dish, put_passes, put_round_trips, release, with_network,
+  at_hour, book, Example, is_refused_for, Network, put_dish, put_passes, put_round_trips, release,
+  reread, wait_until, with_example, with_network,
 }
 
 test "visibility can't be taken from a contact until it's released" with scenarios {
@@ -86,5 +87,50 @@ test "of a booking and a forecast that rules it out, just one is accepted" with 
     }))
 
     expect statuses == [201, 409] or statuses == [409, 200]
+  })
+}
+
+// ## What a refusal advises
+
+fn advises_release(reply: Reply) -> Bool {
+  reply.text_at("message")
+    == "These confirmed contacts wouldn't fit the new figures. Release them first."
+}
+
+fn advises_covering(reply: Reply, first_hour: Int) -> Bool {
+  message = reply.text_at("message")
+  message.contains("has to cover what has been sent")
+    and message.contains(at_hour(first_hour))
+    and not message.lower_ascii().contains("releas")
+}
+
+test "round trips that start from now are told to cover the sending of a reply on its way"
+    with scenarios {
+  with_example((Example { scheduler, booked, .. }) => {
+    wait_until(4, 0)
+    for refit in [false, true] {
+      late = put_round_trips(scheduler, "new-horizons", [(4, 24, 54_000)], refit)
+      expect is_refused_for(late, [booked]) and advises_covering(late, 0)
+    }
+
+    longer = put_round_trips(scheduler, "new-horizons", [(0, 24, 54_001)])
+    expect is_refused_for(longer, [booked]) and advises_release(longer)
+    expect put_round_trips(scheduler, "new-horizons", [(0, 24, 54_000)]).status() == 200
+    expect reread(scheduler, booked).int_at("revision") == 0
+  })
+}
+
+test "visibility that starts from now is told to cover a sending that's under way" with scenarios {
+  with_example((Example { scheduler, booked, .. }) => {
+    wait_until(1, 0)
+    for refit in [false, true] {
+      late = put_passes(scheduler, "new-horizons", "madrid/main", [(1, 9)], refit)
+      expect is_refused_for(late, [booked]) and advises_covering(late, 0)
+
+      // An earlier start wouldn't mend a dish that has failed.
+      for dish in ["madrid/main", "goldstone/main"] {
+        expect advises_release(put_passes(scheduler, "new-horizons", dish, [], refit))
+      }
+    }
   })
 }
