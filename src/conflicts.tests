@@ -2,7 +2,7 @@ import tasks
 import server/scenarios { Reply, hour, wait }
 import ./scenes {
   at_hour, book, Example, is_refused_for, Network, put_dish, put_passes, put_round_trips, release,
-  reread, wait_until, with_example, with_network,
+  reread, slot_at, wait_until, with_example, with_network,
 }
 
 test "visibility can't be taken from a contact until it's released" with scenarios {
@@ -130,6 +130,65 @@ test "visibility that starts from now is told to cover a sending that's under wa
       // An earlier start wouldn't mend a dish that has failed.
       for dish in ["madrid/main", "goldstone/main"] {
         expect advises_release(put_passes(scheduler, "new-horizons", dish, [], refit))
+      }
+    }
+  })
+}
+
+type Morning = Int where 0 <= it <= 8
+type Figure = same | longer | left_out
+
+// Madrid sends to Juno for two hours from each of these, and they're booked in this order.
+const sending_hours = [4, 2, 6]
+
+// Returns the hours at which the contacts that a refusal names start sending.
+fn named_hours(reply: Reply, contacts: [Reply]) -> List<Int> {
+  named = contacts.filter(booked => reply.contains(booked.text_at("id")))
+  sending_hours.filter(
+    start => named.any(booked => booked.text_at("sending.start") == at_hour(start))
+  )
+}
+
+test "round trips are told to cover a sending just when it has begun and they leave some of it out" (
+  now: Morning,
+  lists: [([Figure; 8], Bool); 4],
+) with scenarios {
+  with_network((Network { scheduler, ann, .. }) => {
+    contacts = sending_hours.map(start => book(ann, "juno", start, start, 2))
+    wait_until(now, 0)
+    for (figures, refit) in lists {
+      rows = List.filled_by(8, start => start).filter_map(start => match figures[start] {
+        :same => some((start, start + 1, 21_600))
+        :longer => some((start, start + 1, 21_601))
+        :left_out => none
+      })
+
+      reply = put_round_trips(scheduler, "juno", rows, refit)
+      if reply.status() == 200 { continue }
+
+      left_out = named_hours(reply, contacts)
+        .filter(start => { start <= now and figures[start..start + 2].has(:left_out) })
+
+      expect if left_out.min() is some(first) {
+        advises_covering(reply, first)
+      } else {
+        advises_release(reply)
+      }
+    }
+  })
+}
+
+test "visibility is told to cover a sending just when all that it lacks of it is past"
+    with scenarios {
+  with_network((Network { scheduler, ann, .. }) => {
+    expect slot_at(book(ann, "juno", 2, 2, 4), "sending") == "madrid 02:00:00-06:00:00"
+    for now in 1..6 {
+      wait_until(now, 0)
+      for set in 2..6 {
+        for rise in set + 1..=6 {
+          reply = put_passes(scheduler, "juno", "madrid/main", [(0, set), (rise, 9)])
+          expect if rise <= now { advises_covering(reply, 2) } else { advises_release(reply) }
+        }
       }
     }
   })
