@@ -1,7 +1,7 @@
 # Notes
 
 ## Open questions about the spec
-None.
+1. Is the advice to cover what has been sent meant for visibility too? It was asked for of round trips, but visibility that starts from now would lose a reply in the same way. So it gets that advice too, but only if the dish can finish the sending. A failed dish's contacts are still to be released.
 
 ## Rules that must always hold
 1. Listening covers my whole reply, shifted by exactly the supplied round trip, and dishes overlap at each handover.
@@ -37,6 +37,7 @@ None.
 - A shortening drops a listening dish if the one before it hears the reply to its new end, even if their overlap has begun. All of its booking then leaves the schedule, and counts as a released one does toward the dish's last use.
 - A shortening books nothing, so it's allowed even if today's figures wouldn't allow the contact.
 - New figures that would spoil a confirmed contact are refused, and the reply names the contacts. The scheduler releases those and sends the figures again, or asks for a refit. A refit never releases a contact.
+- If round trips leave out any part of a named contact's sending that has begun, the refusal gives the earliest start of such a sending and advises no release, even if it names other contacts too. So does one for visibility that leaves out only a past part of a sending that's under way on that dish.
 - A booking has begun from its first second. A sending that's under way is in sight only if the new visibility covers all of it, even the part that's past.
 - A refit chooses all of a contact's listening afresh, so each dish needs its time to turn from now, even one that had the same period before.
 - A contact that finds no place still holds whatever it couldn't give up while the others look for theirs.

@@ -111,6 +111,7 @@ If that gets 409, release the contacts that it names and send it again. Do this 
 - Times are RFC 3339, in whole seconds, and a period leaves out its end. The name of a station, dish or spacecraft is up to 64 of `a-z`, `0-9`, `-` and `_`, and any other gets 404.
 - Dishes, spacecraft, contacts and schedules come in pages. Pass `limit` (100, at most 1,000), and the reply's `next` as `cursor`.
 - An error is `{error, message}`. A contact that can't be booked gets 409 with `no_antenna_time`, `no_round_trip`, `too_late` or `too_many_contacts`. Figures that would spoil confirmed contacts get 409 `contacts_affected`, with those `contacts`.
+- Round trips have to cover the sending of each reply that's still to be heard, and visibility all of a sending that's under way, even the part that's past. If a list starts too late for that, the message says where to start it, so don't release anything yet.
 - To retry a booking safely, send the same `idempotency-key` header, within a day. The retry gets the first reply, or 409 `already_done` if that wasn't kept.
 - An account gets ten wrong old passwords at `POST /password`, and then one try every 30 seconds. A try that's too soon waits or gets 429.
 - Sending, turning and an overlap each take up to a day, and a round trip up to 30 days. A request's starts span up to 31 days. A spacecraft has up to 1,000 round trips, 100 dishes with 1,000 periods each, and 10,000 unfinished contacts.

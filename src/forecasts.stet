@@ -92,7 +92,8 @@ fn save_visibility(
     now = tx.now.seconds()
     affected = conflicts.out_of_sight(state, spacecraft, id, conflicts.from_now(now))
     refitted = settle(edit state, affected, body.refit, now) catch e {
-      return conflicts.refusal(e.contacts)
+      left_out = conflicts.left_out_of_visibility(state, spacecraft, id, e.contacts, now)
+      return conflicts.refusal(e.contacts, left_out)
     }
 
     http.json_of(200, VisibilityJson { ..visibility_json(visible), refitted })
@@ -141,7 +142,8 @@ fn save_round_trips(
     now = tx.now.seconds()
     affected = conflicts.mistimed(state, spacecraft, now)
     refitted = settle(edit state, affected, body.refit, now) catch e {
-      return conflicts.refusal(e.contacts)
+      left_out = conflicts.left_out_of_round_trips(state, spacecraft, e.contacts, now)
+      return conflicts.refusal(e.contacts, left_out)
     }
 
     http.json_of(200, RoundTripsJson { ..round_trips_json(round_trips), refitted })
