@@ -1,8 +1,11 @@
 // The scheduler's figures needn't fit what's past, so the store may hold bookings that today's
 // figures wouldn't allow. None of those may stand in the way of a request that fits.
-import server/scenarios { hour, move_clock, wait }
+import json
+import server/scenarios { Reply, TestClient, hour, move_clock, wait }
 import ./scenes {
-  book, log_in, Network, put_dish, put_passes, put_round_trips, release, slot_at, with_network,
+  add_mission, at_second, book, Example, is_refused_for, log_in, midnight, Network, put_dish,
+  put_passes, put_round_trips, release, sign_up, slot_at, slots_of, wait_until, with_example,
+  with_network,
 }
 
 test "a booking is accepted around one that's out of sight, once the clock is set back"
@@ -59,5 +62,102 @@ test "a contact that was over counts again once the clock is set back" with scen
     expect put_round_trips(scheduler, "juno", []).text_at("contacts.0.id") == booked.text_at("id")
     expect release(scheduler, booked).status() == 200
     expect book(bo, "lucy", 5, 5, 1).status() == 201
+  })
+}
+
+// ## Setting the clock back into a released contact's use
+
+fn set_clock(hours: Int, minutes: Int) {
+  move_clock(Moment.from_seconds(midnight + hours * 3_600 + minutes * 60) + 500ms - Clock.now())
+}
+
+fn book_hour(client: TestClient, spacecraft: Str, hours: Int, minutes: Int) -> Reply {
+  start = at_second(hours * 3_600 + minutes * 60)
+  body = json.object().put("earliest_start", start).put("sending_seconds", 3_600)
+  client.post("/spacecraft/{spacecraft}/contacts", body.finish())
+}
+
+// Madrid has sent for the example's contact from 00:00 until its release at 01:05. Bo plans for
+// Lucy, which only Madrid sees.
+fn with_released_use(scene: fn(Network)) {
+  with_example((Example { scheduler, ann, booked }) => {
+    bo = sign_up("bo")
+    add_mission(scheduler, "lucy", ["bo"])
+    expect put_round_trips(scheduler, "lucy", [(0, 24, 3_600)]).status() == 200
+    expect put_passes(scheduler, "lucy", "madrid/main", [(0, 9)]).status() == 200
+
+    wait_until(1, 5)
+    expect release(ann, booked).status() == 200
+    scene(Network { scheduler, ann, bo })
+  })
+}
+
+test "a dish turns from a released use that the clock is set back into" with scenarios {
+  with_released_use((Network { scheduler, bo, .. }) => {
+    set_clock(0, 45)
+    for minutes in [0, 15] {
+      expect book_hour(bo, "lucy", 1, minutes).contains("no_antenna_time")
+    }
+
+    booked = book(bo, "lucy", 1, 2, 1)
+    expect slot_at(booked, "sending") == "madrid 01:15:01-02:15:01"
+    expect put_dish(scheduler, "madrid", "main", 600).status() == 200
+    expect is_refused_for(put_dish(scheduler, "madrid", "main", 601), [booked])
+  })
+}
+
+test "a released use doesn't hold a dish from its own spacecraft" with scenarios {
+  with_released_use((Network { ann, .. }) => {
+    set_clock(0, 45)
+    expect book_hour(ann, "new-horizons", 1, 0).status() == 201
+  })
+}
+
+test "a refit leaves time to turn from a released use" with scenarios {
+  with_released_use((Network { scheduler, bo, .. }) => {
+    wait_until(4, 0)
+    booked = book(bo, "lucy", 1, 5, 1)
+    set_clock(0, 45)
+    expect put_passes(scheduler, "lucy", "madrid/main", [(0, 4)], refit: true).status() == 200
+    expect slots_of(bo, booked)[0] == "madrid/main 01:15:01-02:15:01"
+  })
+}
+
+test "a turning time stays acceptable when the clock runs on into a released use" with scenarios {
+  start = each(0, 10)
+  with_released_use((Network { scheduler, bo, .. }) => {
+    set_clock(-1, 0)
+    booked = book_hour(bo, "lucy", 1, start)
+    expect booked.status() == 201 and put_dish(scheduler, "madrid", "main", 600).status() == 200
+    for minutes in [45, 59 + start] {
+      wait_until(0, minutes)
+      expect put_dish(scheduler, "madrid", "main", 600).status() == 200
+    }
+
+    expect is_refused_for(put_dish(scheduler, "madrid", "main", 601), [booked])
+    expect put_dish(scheduler, "madrid", "main", 599).status() == 200
+  })
+}
+
+test "a released use still counts after a later one on its dish" with scenarios {
+  with_released_use((Network { bo, .. }) => {
+    later = book_hour(bo, "lucy", 3, 0)
+    wait_until(3, 30)
+    expect release(bo, later).status() == 200
+
+    set_clock(0, 45)
+    expect slot_at(book(bo, "lucy", 1, 2, 1), "sending") == "madrid 01:15:01-02:15:01"
+  })
+}
+
+test "a released use doesn't hide the turn from a contact that's under way" with scenarios {
+  with_released_use((Network { scheduler, ann, bo }) => {
+    set_clock(-1, 0)
+    expect put_round_trips(scheduler, "lucy", [(0, 24, 18_000)]).status() == 200
+    expect book_hour(bo, "lucy", 0, 0).status() == 201
+    next = book_hour(ann, "new-horizons", 1, 10)
+
+    wait_until(0, 45)
+    expect is_refused_for(put_dish(scheduler, "madrid", "main", 601), [next])
   })
 }
