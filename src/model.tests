@@ -33,14 +33,14 @@ data Held { station: Station, start: Int, end: Int, craft: Craft, contact: Text,
 data Use { craft: Craft, start: Int, end_minute: Int }
 
 // `now` is the hour that's under way. `passes` is by spacecraft, and then by station. `released` is
-// each dish's last use for a booking that has since been released or dropped.
+// each dish's uses for bookings that have since been released or dropped.
 data Model {
   now: Int = -15,
   turning: [Int; 3] = [0; 3],
   round_trip: [Int; 2] = [6, 1],
   passes: [[(Int, Int); 3]; 2] = [[(0, 9), (8, 17), (16, 25)]; 2],
   held: List<Held> = [],
-  released: [Use?; 3] = [none; 3],
+  released: [List<Use>; 3] = [[], [], []],
   replies: List<Reply> = [],
 }
 
@@ -54,9 +54,19 @@ fn Model.clashes(self, held: Held, craft: Craft, start: Int, end: Int) -> Bool {
   start < held.end + turn and held.start < end + turn
 }
 
+// A use doesn't count while the clock is before it.
+fn Model.released_uses(self, station: Station) -> List<Use> {
+  @released[Int(station)].filter(use => use.start <= @now)
+}
+
+fn Model.turns_in_time(self, station: Station, use: Use, craft: Craft, start: Int) -> Bool {
+  use.craft == craft or use.end_minute + @turning[Int(station)] * 60 <= start * 60
+}
+
 fn Model.is_free(self, craft: Craft, station: Station, start: Int, end: Int) -> Bool {
   start > @now + @turning[Int(station)]
     and @sees(craft, station, start, end)
+    and @released_uses(station).all(use => @turns_in_time(station, use, craft, start))
     and not @held.any(held => held.station == station and @clashes(held, craft, start, end))
 }
 
@@ -85,23 +95,22 @@ fn Model.best_station(self, craft: Craft, start: Int) -> Station? {
   Station.all.min_by(station => (-@free_until(craft, station, start), station.name))
 }
 
-// Returns what the station's dish last points at before the hour `start`.
-fn Model.use_before(self, station: Station, start: Int) -> Use? {
-  var uses = List<Use>()
-  if @released[Int(station)] is some(use) and use.start <= @now { uses.push(use) }
-  for held in @held {
-    if held.station != station or held.start >= start { continue }
-    uses.push(Use { craft: held.craft, start: held.start, end_minute: held.end * 60 })
-  }
+// Whether the station's dish has time to turn before each booking that's yet to begin. A released
+// use can only stand in the way of a turning time that `is_longer` than it was.
+fn Model.can_turn(self, station: Station, is_longer: Bool) -> Bool {
+  here = @held.filter(held => held.station == station)
+  released = @released_uses(station).reversed().max_by(use => use.end_minute)
+  here.filter(held => held.start > @now).all(held => {
+    booked = here.filter(other => other.start < held.start).max_by(other => other.end)
+    if released is some(use) and (booked is not some(other) or other.end * 60 <= use.end_minute) {
+      if is_longer and not @turns_in_time(station, use, held.craft, held.start) { return false }
+      has_turned = use.craft == held.craft and booked is some(other) and other.end <= @now
+      if has_turned { return true }
+    }
 
-  uses.max_by(use => use.end_minute)
-}
-
-// Whether the station's dish has time to turn before each booking that's yet to begin.
-fn Model.can_turn(self, station: Station) -> Bool {
-  @held.filter(held => held.station == station and held.start > @now).all(held => {
-    use = @use_before(station, held.start) else return true
-    use.craft == held.craft or use.end_minute + @turning[Int(station)] * 60 <= held.start * 60
+    booked is not some(other)
+      or other.craft == held.craft
+      or not @clashes(other, held.craft, held.start, held.end)
   })
 }
 
@@ -177,18 +186,8 @@ fn Model.shorten(edit self, planners: [TestClient], position: Int, hours: Int) {
 fn Model.take_away(edit self, bookings: [Held]) {
   @held.retain(held => not bookings.has(held))
   for held in bookings.filter(held => held.start <= @now).sorted_by(held => held.start) {
-    use = Use {
-      craft: held.craft,
-      start: held.start,
-      end_minute: min(held.end * 60, @now * 60 + 1),
-    }
-
-    edit last = @released[Int(held.station)]
-    if last is some(other) and other.start <= @now and other.end_minute > use.end_minute {
-      continue
-    }
-
-    last = use
+    end_minute = min(held.end * 60, @now * 60 + 1)
+    @released[Int(held.station)].push(Use { craft: held.craft, start: held.start, end_minute })
   }
 }
 
@@ -203,7 +202,7 @@ fn Model.set_turning(edit self, scheduler: TestClient, station: Station, hours: 
   var changed = copy self
   changed.turning[Int(station)] = hours
   reply = put_dish(scheduler, station.name, "main", hours * 3_600)
-  @adopt(changed, changed.can_turn(station), reply)
+  @adopt(changed, changed.can_turn(station, hours > @turning[Int(station)]), reply)
   reply
 }
 
@@ -329,6 +328,41 @@ test "a turning time is accepted just when it fits after what the dish last poin
       } else {
         _ = model.set_turning(scheduler, :madrid, second_turn)
       }
+    }
+  })
+}
+
+// ## Released uses, while the clock goes back and forth
+
+fn Model.set_clock(edit self, now: Int) {
+  move_clock((now - @now) * hour)
+  @now = now
+}
+
+// Each round releases a contact that has begun. It then sets the clock to before that use, into it
+// or past it, and asks for each hour of the morning until it gets one.
+test "a dish turns from every released use that has begun, wherever the clock is set" (
+  rounds: [(Craft, Morning, FewHours, Morning, Craft, Bool); 4],
+) with scenarios {
+  set_time_limit(120s)
+  with_network((scenes.Network { scheduler, ann, bo }) => {
+    var model = Model {}
+    for station in Station.all { _ = model.set_turning(scheduler, station, 0) }
+    for (craft, first, hours, set_to, next_craft, is_slow) in rounds {
+      position = model.replies.size
+      model.set_clock(-2)
+      model.act(:book(craft, first, hours), scheduler, [ann, bo])
+      model.set_clock(first + hours)
+      model.release(scheduler, position)
+
+      model.set_clock(set_to)
+      for start in 0..9 {
+        if model.replies.size > position + 1 { break }
+        model.act(:book(next_craft, start, 1), scheduler, [ann, bo])
+      }
+
+      model.set_clock(first)
+      model.act(:set_turning(:madrid, is_slow), scheduler, [])
     }
   })
 }

@@ -313,12 +313,17 @@ pub spec fn State.sees(self, spacecraft: Str, slot: Slot) -> Bool {
     and is_inside_any(visible.periods, slot.period.start, slot.period.end)
 }
 
-// The slot is in sight, and its dish has time to turn from now, and to and from each booking but
-// this contact's own.
+// The slot is in sight, and its dish has time to turn from now, from another spacecraft's released
+// use, and to and from each booking but this contact's own.
 pub spec fn State.has_room_for(self, slot: Slot, spacecraft: Str, id: Str, now: Int) -> Bool {
   @sees(spacecraft, slot)
     and @dishes.row(slot.dish) is some(Dish { turning_seconds })
     and slot.period.start > now + turning_seconds
+    and (every use: Booking {
+      if @released_use(slot.dish, now) == some(use) and use.spacecraft != spacecraft {
+        use.period.end + turning_seconds <= slot.period.start
+      }
+    })
     and every start: Int {
       if @bookings.row((slot.dish, start)) is some(other) {
         other.is_for(spacecraft, id) or other.leaves_all(slot.period, spacecraft, turning_seconds)
