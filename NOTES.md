@@ -19,6 +19,7 @@
 13. New figures and all of their refits are saved together or not at all, even through a crash.
 14. Shortening moves nothing. The time that I give up is free for others at once, and no other contact changes.
 15. The scheduler can find every planner of every spacecraft, and can appoint or dismiss any account, whatever its name.
+16. A dish has time to turn from a released contact's use, even when the clock is set back into that use.
 
 ## Other rules
 - A request needs no approval. If it fits, it's confirmed at once: first come, first served.
@@ -34,7 +35,7 @@
 - A contact can be released until its reply has ended, and that takes all of it off the schedules, even a part that's past. Releasing it again changes nothing.
 - A shortening can't take back a second of sending that has begun, since its reply has to be heard (rule 1). At 00:30:00, a sending from 00:00 can be cut to 1,801 seconds but not to 1,800, and one that has ended can't be cut at all.
 - Asking for the length that a confirmed contact already has gets 200 even once it's over, so a late retry is safe too.
-- A shortening drops a listening dish if the one before it hears the reply to its new end, even if their overlap has begun. All of its booking then leaves the schedule, and counts as a released one does toward the dish's last use.
+- A shortening drops a listening dish if the one before it hears the reply to its new end, even if their overlap has begun. All of its booking then leaves the schedule, and counts as a released one does toward the dish's use.
 - A shortening books nothing, so it's allowed even if today's figures wouldn't allow the contact.
 - New figures that would spoil a confirmed contact are refused, and the reply names the contacts. The scheduler releases those and sends the figures again, or asks for a refit. A refit never releases a contact.
 - If round trips leave out any part of a named contact's sending that has begun, the refusal gives the earliest start of such a sending and advises no release, even if it names other contacts too. So does one for visibility that leaves out only a past part of a sending that's under way on that dish.
@@ -45,7 +46,7 @@
 - A booking that's retried with its `idempotency-key` gets the first reply, even if the contact has been refitted or shortened since.
 - New visibility has to cover each booking that hasn't ended. New round trips have to keep the figure for each contact whose reply hasn't ended. A turning time has to fit between each booking that hasn't begun and the dish's use before it.
 - A longer turning time needn't fit between now and an idle dish's next booking. A dish turns toward its next booking as soon as it's idle.
-- A contact that's released after it has begun still counts as its dishes' last use, up to the release, so a dish has to turn from it, and needn't turn to its spacecraft again. If the clock is set back to before that use, it doesn't count.
+- A contact that's released after it has begun still counts as a use of its dishes, up to the release, so a dish has to turn from it, and needn't turn to its spacecraft again. If the clock is set back into that use, only its own spacecraft can have the rest of it. If the clock is set back to before that use, it doesn't count until the clock reaches it again.
 - If the clock is set back, what was over counts as unfinished again, and holds its dishes even where newer figures wouldn't allow it. A new request is judged by today's figures, and isn't refused because an older booking doesn't fit them.
 - A dismissed planner's contacts stay, as they belong to the mission.
 - Every day has 86,400 seconds, so a leap second inside a round trip isn't allowed for, and 23:59:60 is read as the midnight after it.

@@ -61,7 +61,7 @@ A refit never changes what has begun, so only round 1 can save a contact whose s
 
 **The limit.** A refit is one change, and other writes wait for it. It gets 10 seconds of CPU time, after which the reply is 422 `over_cpu`. Like any change, it also has to fit in `STET_MEMORY` and write at most 64 MiB. Past any of these, nothing changes, so change the list a few days at a time, and break it where no sending is under way. On a dozen busy dishes, 1,000 contacts take 0.1 to 0.3 seconds, or up to a second if each has to search a 31-day window, and 10,000 on one dish take about 3 seconds if they keep their sending. The time grows with the bookings in each contact's window, so several thousand that all have to move may be too many.
 
-**Older data** opens as it is. Its contacts have revision 0, and count as having asked for exactly their start. Take a backup first if you may want to go back, since a build without refits refuses the data once this one has saved a contact.
+**Older data** opens as it is. Contacts from before refits have revision 0, and count as having asked for exactly their start. Take a backup first if you may want to go back, since an older build refuses the data once this one has upgraded it.
 
 ### Taking a failed dish out of service
 

@@ -44,11 +44,12 @@ pub spec fn Booking.is_past_part_of(self, whole: Booking, now: Int) -> Bool {
     and @period.end == min(whole.period.end, now + 1)
 }
 
-// All that decides when one dish can serve one spacecraft. `now` is the second that's under way.
+// All that decides when one dish can serve one spacecraft. `turns_from` is the first second in
+// which the dish could be turning toward it.
 pub data Agenda {
   dish: DishId,
   spacecraft: Text,
-  now: Int,
+  turns_from: Int,
   turning_seconds: TurningSeconds,
   visible: List<Period>,
   booked: List<Booking>,
@@ -56,7 +57,7 @@ pub data Agenda {
 
 pub spec fn Agenda.is_free(self, second: Int) -> Bool {
   includes(@visible, second)
-    and second > @now + @turning_seconds
+    and second >= @turns_from + @turning_seconds
     and every booking in @booked { booking.leaves(second, @spacecraft, @turning_seconds) }
 }
 
@@ -74,7 +75,7 @@ pub fn Agenda.free_periods(self, range: Period) -> List<Period> {
   claim every period in result { not includes(result, period.end) }
 
   // An idle dish may be pointing anywhere, as when its contact has just been released.
-  too_soon = Period { start: Int.min_value(), end: @now + @turning_seconds + 1 }
+  too_soon = Period { start: Int.min_value(), end: @turns_from + @turning_seconds }
   out_of_sight = gaps(range, @visible)
   busy = @booked.map(booking => @with_turns(booking))
   gaps(range, busy + out_of_sight + [too_soon])

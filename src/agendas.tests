@@ -6,7 +6,7 @@ fn booking(spacecraft: Str, start: Int, end: Int) -> Booking {
 
 fn juno_agenda(visible: List<Period>, booked: List<Booking>, now: Int = -100) -> Agenda {
   dish = DishId { station: "madrid", name: "dss-63" }
-  Agenda { dish, spacecraft: "juno", now, turning_seconds: 10, visible, booked }
+  Agenda { dish, spacecraft: "juno", turns_from: now + 1, turning_seconds: 10, visible, booked }
 }
 
 test "a dish is free only while it can see the spacecraft" {

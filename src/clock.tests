@@ -1,7 +1,9 @@
 // The scheduler's figures needn't fit what's past, so the store may hold bookings that today's
 // figures wouldn't allow. None of those may stand in the way of a request that fits.
 import json
-import server/scenarios { Reply, TestClient, hour, move_clock, wait }
+import time
+import server/scenarios { Reply, TestClient, hour, kill, move_clock, start, wait }
+import ./main
 import ./scenes {
   add_mission, at_second, book, Example, is_refused_for, log_in, midnight, Network, put_dish,
   put_passes, put_round_trips, release, sign_up, slot_at, slots_of, wait_until, with_example,
@@ -72,8 +74,8 @@ fn set_clock(hours: Int, minutes: Int) {
 }
 
 fn book_hour(client: TestClient, spacecraft: Str, hours: Int, minutes: Int) -> Reply {
-  start = at_second(hours * 3_600 + minutes * 60)
-  body = json.object().put("earliest_start", start).put("sending_seconds", 3_600)
+  earliest = at_second(hours * 3_600 + minutes * 60)
+  body = json.object().put("earliest_start", earliest).put("sending_seconds", 3_600)
   client.post("/spacecraft/{spacecraft}/contacts", body.finish())
 }
 
@@ -124,12 +126,12 @@ test "a refit leaves time to turn from a released use" with scenarios {
 }
 
 test "a turning time stays acceptable when the clock runs on into a released use" with scenarios {
-  start = each(0, 10)
+  minutes_past = each(0, 10)
   with_released_use((Network { scheduler, bo, .. }) => {
     set_clock(-1, 0)
-    booked = book_hour(bo, "lucy", 1, start)
+    booked = book_hour(bo, "lucy", 1, minutes_past)
     expect booked.status() == 201 and put_dish(scheduler, "madrid", "main", 600).status() == 200
-    for minutes in [45, 59 + start] {
+    for minutes in [45, 59 + minutes_past] {
       wait_until(0, minutes)
       expect put_dish(scheduler, "madrid", "main", 600).status() == 200
     }
@@ -159,5 +161,36 @@ test "a released use doesn't hide the turn from a contact that's under way" with
 
     wait_until(0, 45)
     expect is_refused_for(put_dish(scheduler, "madrid", "main", 601), [next])
+  })
+}
+
+// This was saved by the last build that kept one released use for each dish. Madrid turns in 600
+// seconds, and sent to Juno from 23:24:58 to 23:25:08 on 7 January 2027.
+const old_head: [u8] = embed "../test/one_use_per_dish/state.0"
+const old_journal: [u8] = embed "../test/one_use_per_dish/state.1"
+const old_end: [u8] = embed "../test/one_use_per_dish/state.end"
+
+test "a released use in older data still counts, even after another" with scenarios {
+  files = [("data/state.0", old_head), ("data/state.1", old_journal), ("data/state.end", old_end)]
+  settings = ["SCHEDULER_NAME=relief", "SCHEDULER_PASSWORD=relief password"]
+  scenarios.run(main.main, settings: settings, files: files, () => {
+    in_use = time.parse("2027-01-07T23:25:00.5Z") else panic("it's a time")
+    move_clock(in_use - Clock.now())
+    relief = log_in("relief")
+    add_mission(relief, "lucy", ["relief"])
+    body = json.object()
+      .put("earliest_start", "2027-01-07T23:30:00Z")
+      .put("latest_start", "2027-01-07T23:40:00Z")
+      .put("sending_seconds", 60)
+      .finish()
+    for _ in 0..2 {
+      booked = relief.post("/spacecraft/lucy/contacts", body)
+      expect slot_at(booked, "sending") == "madrid 23:35:08-23:36:08"
+      wait(hour)
+      expect release(relief, booked).status() == 200
+      kill()
+      start([])
+      move_clock(in_use - Clock.now())
+    }
   })
 }

@@ -74,7 +74,7 @@ pub fn is_during_any(period: Period, passes: [Period]) -> Bool {
 
 // The dish points, or has pointed, at `use`'s spacecraft, beginning before the second `start`.
 spec fn is_use_before(use: Booking, start: Int, state: State, dish: DishId, now: Int) -> Bool {
-  state.released_use(dish, now) == some(use)
+  state.counts_use(dish, use, now)
     or (use.period.start < start and state.bookings.row((dish, use.period.start)) == some(use))
 }
 
@@ -106,15 +106,16 @@ pub fn crowded(state: State, dish: DishId, now: Int) -> List<ContactId> {
 
   turning_seconds = state.turning_seconds(dish)
   bookings = state.bookings_during(dish, from_now(now).widened(turning_seconds))
-  var found = Set<ContactId>(), last_to_end = state.released_use(dish, now)
+  released = state.released_uses_since(dish, now - turning_seconds, now).last()
+  var found = Set<ContactId>(), last_to_end = copy released
   for done, booking in bookings {
     invariant if found.is_empty() {
       if last_to_end is some(last) {
-        (state.released_use(dish, now) == some(last) or any i in 0..done { bookings[i] == last })
-          and (state.released_use(dish, now) is not some(use) or use.period.end <= last.period.end)
+        (released == some(last) or any i in 0..done { bookings[i] == last })
+          and (released is not some(use) or use.period.end <= last.period.end)
           and every i in 0..done { bookings[i].period.end <= last.period.end }
       } else {
-        done == 0 and state.released_use(dish, now) is none
+        done == 0 and released is none
       }
     }
 

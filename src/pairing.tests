@@ -9,7 +9,7 @@ fn slot(name: Str, start: Int, end: Int) -> Slot {
 
 fn agenda(name: Str, visible: List<Period>, booked: List<Booking> = []) -> Agenda {
   dish = DishId { station: "s", name }
-  Agenda { dish, spacecraft: "juno", now: -100, turning_seconds: 2, visible, booked }
+  Agenda { dish, spacecraft: "juno", turns_from: -99, turning_seconds: 2, visible, booked }
 }
 
 fn any_time(sending_seconds: SendingSeconds) -> Wanted {

@@ -42,6 +42,14 @@ pub BookingIndexes is store.Indexes<BookingKey, Booking> {
   }
 }
 
+pub data UseIndexes { dish_by_end: store.Index<(DishId, Int)> }
+
+pub UseIndexes is store.Indexes<(DishId, Int), Booking> {
+  fn add_keys(edit self, key: (DishId, Int), use: Booking) {
+    @dish_by_end.add((key.0, use.period.end))
+  }
+}
+
 pub type State {
   pub dishes: store.Table<DishId, Dish> = store.Table(),
   pub spacecraft: store.Table<Text, Spacecraft> = store.Table(),
@@ -60,12 +68,17 @@ pub type State {
   pub readonly bookings: store.Table<BookingKey, Booking, store.InMemory, BookingIndexes> =
     store.Table(),
 
-  // Each dish's last booking that was released, or dropped by a shortening, after it began, cut
-  // short at that second. It's on no schedule, but the dish still has to turn from there.
-  pub readonly released_uses: store.Table<DishId, Booking> = store.Table(),
+  // Each booking that was released, or dropped by a shortening, after it began, cut short at that
+  // second. It's on no schedule, but the dish still has to turn from there. The clock may be set
+  // back into any of them, so all are kept, by dish and then by a count from 0.
+  pub readonly released_uses: store.Table<(DishId, Int), Booking, store.InMemory, UseIndexes> =
+    store.Table(),
 }
 
-pub State is store.Tables
+pub State is store.Tables { released_uses as store.key_version(2, by: first_use_key) }
+
+// Older data has just one released use for each dish.
+fn first_use_key(dish: DishId) -> (DishId, Int)? { (dish, 0) }
 
 pub fn State.new() -> State { State {} }
 
@@ -175,14 +188,30 @@ pub fn State.visible_periods(self, spacecraft: Str, dish: DishId) -> List<Period
   if @visibility.get((spacecraft, dish)) is some(found) { found.periods } else { [] }
 }
 
-// If the clock is set back to before a released booking began, it no longer counts.
-pub fn State.released_use(self, dish: DishId, now: Int) -> Booking? {
-  use = try @released_uses.get(dish)
-  if use.period.start <= now { use } else { none }
+pub spec fn State.remembers(self, dish: DishId, use: Booking) -> Bool {
+  any number: Int { @released_uses.row((dish, number)) == some(use) }
 }
 
-pub spec fn State.was_used_until(self, dish: DishId, end: Int, now: Int) -> Bool {
-  @released_use(dish, now) is some(use) and end <= use.period.end
+// If the clock is set back to before a released booking began, it no longer counts.
+pub spec fn State.counts_use(self, dish: DishId, use: Booking, now: Int) -> Bool {
+  @remembers(dish, use) and use.period.start <= now
+}
+
+pub spec fn State.remembers_past_of(self, dish: DishId, booking: Booking, now: Int) -> Bool {
+  any number: Int {
+    @released_uses.row((dish, number)) is some(use) and use.is_past_part_of(booking, now)
+  }
+}
+
+// Returns the dish's released uses that count at `now` and end after `since`, in order of their
+// ends.
+pub fn State.released_uses_since(self, dish: DishId, since: Int, now: Int) -> List<Booking> {
+  claim every use: Booking {
+    result.has(use) == (@counts_use(dish, use, now) and since < use.period.end)
+  }
+
+  uses = @released_uses.all_by(it => it.dish_by_end).under(dish).after((dish, since)).values()
+  uses.filter(use => use.period.start <= now)
 }
 
 // Returns the dish's bookings that share a second with `range`, in order of their starts.
@@ -284,12 +313,28 @@ fn State.next_start(self, dish: DishId, from: Int) -> Int? {
   none
 }
 
+// The second is after now, and after the dish's released uses for other spacecraft. Those are over
+// by now too, unless the clock has been set back.
+pub spec fn State.may_turn(self, spacecraft: Str, dish: DishId, now: Int, second: Int) -> Bool {
+  second > now and every use: Booking {
+    if @counts_use(dish, use, now) and use.spacecraft != spacecraft { second >= use.period.end }
+  }
+}
+
+fn State.turns_from(self, spacecraft: Str, dish: DishId, now: Int) -> Int {
+  claim @may_turn(spacecraft, dish, now, result)
+    and not @may_turn(spacecraft, dish, now, result - 1)
+
+  others = @released_uses_since(dish, now, now).filter(use => use.spacecraft != spacecraft)
+  others.map(use => use.period.end).max() else (now + 1)
+}
+
 // Whether a new contact could have this second, going by every booking that the dish has ever had.
 pub spec fn State.is_free(self, spacecraft: Str, dish: DishId, now: Int, second: Int) -> Bool {
   @visibility.row((spacecraft, dish)) is some(visible)
     and includes(visible.periods, second)
     and @dishes.row(dish) is some(Dish { turning_seconds })
-    and second > now + turning_seconds
+    and @may_turn(spacecraft, dish, now, second - turning_seconds)
     and every start: Int {
       if @bookings.row((dish, start)) is some(booking) {
         booking.leaves(second, spacecraft, turning_seconds)
@@ -318,12 +363,7 @@ pub spec fn State.sees(self, spacecraft: Str, slot: Slot) -> Bool {
 pub spec fn State.has_room_for(self, slot: Slot, spacecraft: Str, id: Str, now: Int) -> Bool {
   @sees(spacecraft, slot)
     and @dishes.row(slot.dish) is some(Dish { turning_seconds })
-    and slot.period.start > now + turning_seconds
-    and (every use: Booking {
-      if @released_use(slot.dish, now) == some(use) and use.spacecraft != spacecraft {
-        use.period.end + turning_seconds <= slot.period.start
-      }
-    })
+    and @may_turn(spacecraft, slot.dish, now, slot.period.start - turning_seconds)
     and every start: Int {
       if @bookings.row((slot.dish, start)) is some(other) {
         other.is_for(spacecraft, id) or other.leaves_all(slot.period, spacecraft, turning_seconds)
@@ -385,7 +425,8 @@ fn State.agenda(self, spacecraft: Str, dish: DishId, range: Period, now: Int) ->
   booked = @bookings_during(dish, known.widened(turning_seconds))
   passes = @visible_periods(spacecraft, dish)
   visible = passes.filter(pass => pass.start < range.end)
-  agenda = Agenda { dish, spacecraft, now, turning_seconds, visible, booked }
+  turns_from = @turns_from(spacecraft, dish, now)
+  agenda = Agenda { dish, spacecraft, turns_from, turning_seconds, visible, booked }
   prove every start: Int, end: Int {
     if is_searchable(self)
         and range.has(start)
@@ -739,27 +780,19 @@ pub fn State.release(edit self, spacecraft: Str, id: Str, now: Int) -> Contact {
 // Notes where these bookings, which are being taken away, have left their dishes pointing.
 fn State.remember_uses(edit self, rows: [(BookingKey, Booking)], now: Int) {
   claim every (key, booking) in rows {
-    if booking.period.start <= now {
-      @was_used_until(key.0, min(booking.period.end, now + 1), now)
-    }
+    if booking.period.start <= now { @remembers_past_of(key.0, booking, now) }
   }
 
-  claim every dish: DishId {
-    if (old self).released_use(dish, now) is some(use) {
-      @was_used_until(dish, use.period.end, now)
-    }
-  }
-
-  claim every dish: DishId {
-    if @released_uses.row(dish) is some(use) and (old @released_uses).row(dish) != some(use) {
-      any (key, booking) in rows { key.0 == dish and use.is_past_part_of(booking, now) }
-    }
+  claim every dish: DishId, number: Int {
+    @released_uses.row((dish, number)) == (old @released_uses).row((dish, number))
+      or ((old @released_uses).row((dish, number)) is none
+        and @released_uses.row((dish, number)) is some(use)
+        and any (key, booking) in rows { key.0 == dish and use.is_past_part_of(booking, now) })
   }
 
   for ((dish, _), booking) in rows {
     if booking.period.start > now { continue }
     period = Period { start: booking.period.start, end: min(booking.period.end, now + 1) }
-    if @released_use(dish, now) is some(last) and last.period.end > period.end { continue }
-    @released_uses.put(dish, Booking { ..booking, period })
+    @released_uses.insert((dish, @released_uses.count_under(dish)), Booking { ..booking, period })
   }
 }

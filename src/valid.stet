@@ -158,20 +158,21 @@ pub spec fn forgets_no_use(before: State, after: State, now: Int) -> Bool {
     if before.bookings.row((dish, start)) is some(booking)
         and after.bookings.row((dish, start)) is none
         and start <= now {
-      after.was_used_until(dish, min(booking.period.end, now + 1), now)
+      after.remembers_past_of(dish, booking, now)
     }
   })
-    and every dish: DishId {
-      if before.released_use(dish, now) is some(use) {
-        after.was_used_until(dish, use.period.end, now)
+    and every dish: DishId, number: Int {
+      if before.released_uses.row((dish, number)) is some(use) {
+        after.released_uses.row((dish, number)) == some(use)
       }
     }
 }
 
 // A use is only ever noted for a booking that the change takes away, and for the part that's past.
 pub spec fn invents_no_use(before: State, after: State, now: Int) -> Bool {
-  every dish: DishId {
-    if after.released_uses.row(dish) is some(use) and before.released_uses.row(dish) != some(use) {
+  every dish: DishId, number: Int {
+    if after.released_uses.row((dish, number)) is some(use)
+        and before.released_uses.row((dish, number)) != some(use) {
       before.bookings.row((dish, use.period.start)) is some(booking)
         and after.bookings.row((dish, use.period.start)) is none
         and use.is_past_part_of(booking, now)
