@@ -2,6 +2,7 @@
 
 ## Open questions about the spec
 1. Is the advice to cover what has been sent meant for visibility too? It was asked for of round trips, but visibility that starts from now would lose a reply in the same way. So it gets that advice too, but only if the dish can finish the sending. A failed dish's contacts are still to be released.
+2. Should a longer turning time be accepted too, once the clock has run on into a released use that a contact was booked over? Only the unchanged one was asked for. A shorter one is accepted as well, but a longer one is refused until that contact begins.
 
 ## Rules that must always hold
 1. Listening covers my whole reply, shifted by exactly the supplied round trip, and dishes overlap at each handover.
@@ -47,6 +48,7 @@
 - New visibility has to cover each booking that hasn't ended. New round trips have to keep the figure for each contact whose reply hasn't ended. A turning time has to fit between each booking that hasn't begun and the dish's use before it.
 - A longer turning time needn't fit between now and an idle dish's next booking. A dish turns toward its next booking as soon as it's idle.
 - A contact that's released after it has begun still counts as a use of its dishes, up to the release, so a dish has to turn from it, and needn't turn to its spacecraft again. If the clock is set back into that use, only its own spacecraft can have the rest of it. If the clock is set back to before that use, it doesn't count until the clock reaches it again.
+- A released use only stands in the way of a turning time that's longer than the dish's present one, since a contact may have been booked while that use didn't count.
 - If the clock is set back, what was over counts as unfinished again, and holds its dishes even where newer figures wouldn't allow it. A new request is judged by today's figures, and isn't refused because an older booking doesn't fit them.
 - A dismissed planner's contacts stay, as they belong to the mission.
 - Every day has 86,400 seconds, so a leap second inside a round trip isn't allowed for, and 23:59:60 is read as the midnight after it.

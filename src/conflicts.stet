@@ -3,7 +3,7 @@
 import json { Json }
 import server/http { Response }
 import ./agendas { Booking, Slot }
-import ./network { Dish, DishId }
+import ./network { Dish, DishId, TurningSeconds }
 import ./periods { is_inside_any, is_merged, Period }
 import ./state { State }
 import ./times { timestamp_of }
@@ -72,34 +72,61 @@ pub fn is_during_any(period: Period, passes: [Period]) -> Bool {
   pass is some(found) and found.contains(period)
 }
 
-// The dish points, or has pointed, at `use`'s spacecraft, beginning before the second `start`.
-spec fn is_use_before(use: Booking, start: Int, state: State, dish: DishId, now: Int) -> Bool {
-  state.counts_use(dish, use, now)
-    or (use.period.start < start and state.bookings.row((dish, use.period.start)) == some(use))
+// Whether a dish that takes `turning_seconds` to turn can't get from `earlier` to `booking`.
+fn is_too_soon(booking: Booking, earlier: Booking, turning_seconds: TurningSeconds) -> Bool {
+  earlier.spacecraft != booking.spacecraft
+    and booking.period.start < earlier.period.end + turning_seconds
 }
 
-// After each earlier use, the dish either has time to turn for the booking, or has turned already.
-spec fn has_time_to_turn(booking: Booking, state: State, dish: DishId, now: Int) -> Bool {
+spec fn is_booked_before(use: Booking, start: Int, state: State, dish: DishId) -> Bool {
+  use.period.start < start and state.bookings.row((dish, use.period.start)) == some(use)
+}
+
+// After `earlier`, the dish either has time to turn for the booking, or has turned already. A
+// released use can't have turned it from a booking that hasn't ended.
+spec fn has_time_to_turn(
+  booking: Booking,
+  earlier: Booking,
+  state: State,
+  dish: DishId,
+  now: Int,
+) -> Bool {
   start = booking.period.start
-  state.dishes.row(dish) is some(Dish { turning_seconds }) and every earlier: Booking {
-    if is_use_before(earlier, start, state, dish, now)
-        and start < earlier.period.end + turning_seconds {
-      any later: Booking {
-        is_use_before(later, start, state, dish, now)
-          and later.spacecraft == booking.spacecraft
-          and earlier.period.end <= later.period.end
-      }
+  is_past = earlier.period.end <= now or not is_booked_before(earlier, start, state, dish)
+  state.dishes.row(dish) is some(Dish { turning_seconds })
+    and (earlier.period.end + turning_seconds <= start or any later: Booking {
+      (is_booked_before(later, start, state, dish)
+          or (is_past and state.counts_use(dish, later, now)))
+        and later.spacecraft == booking.spacecraft
+        and earlier.period.end <= later.period.end
+    })
+}
+
+spec fn has_every_turn(
+  booking: Booking,
+  state: State,
+  dish: DishId,
+  counts_released: Bool,
+  now: Int,
+) -> Bool {
+  every earlier: Booking {
+    if is_booked_before(earlier, booking.period.start, state, dish)
+        or (counts_released and state.counts_use(dish, earlier, now)) {
+      has_time_to_turn(booking, earlier, state, dish, now)
     }
   }
 }
 
 // The contacts that have yet to begin on the dish, too soon after it has served another spacecraft.
 // Releasing them all leaves the dish time for every turn that it has yet to finish.
-pub fn crowded(state: State, dish: DishId, now: Int) -> List<ContactId> {
+//
+// A contact may rightly be too soon after a released use, if it was booked while the clock was
+// before that use. So such a use only stands in the way of a longer time than the `former` one.
+pub fn crowded(state: State, dish: DishId, former: Dish?, now: Int) -> List<ContactId> {
   claim if is_searchable(state) and result.is_empty() {
     every start: Int {
       if state.bookings.row((dish, start)) is some(booking) and now < start < from_now(now).end {
-        has_time_to_turn(booking, state, dish, now)
+        has_every_turn(booking, state, dish, is_slower(state.turning_seconds(dish), former), now)
       }
     }
   }
@@ -107,40 +134,49 @@ pub fn crowded(state: State, dish: DishId, now: Int) -> List<ContactId> {
   turning_seconds = state.turning_seconds(dish)
   bookings = state.bookings_during(dish, from_now(now).widened(turning_seconds))
   released = state.released_uses_since(dish, now - turning_seconds, now).last()
-  var found = Set<ContactId>(), last_to_end = copy released
+  var found = Set<ContactId>(), last_to_end: Booking? = none
   for done, booking in bookings {
     invariant if found.is_empty() {
       if last_to_end is some(last) {
-        (released == some(last) or any i in 0..done { bookings[i] == last })
-          and (released is not some(use) or use.period.end <= last.period.end)
+        (any i in 0..done { bookings[i] == last })
           and every i in 0..done { bookings[i].period.end <= last.period.end }
       } else {
-        done == 0 and released is none
+        done == 0
       }
     }
 
     invariant if is_searchable(state) and found.is_empty() {
       every i in 0..done {
-        if now < bookings[i].period.start { has_time_to_turn(bookings[i], state, dish, now) }
+        if now < bookings[i].period.start {
+          has_every_turn(bookings[i], state, dish, is_slower(turning_seconds, former), now)
+        }
       }
     }
 
     if found.has(contact_of(booking)) { continue }
-    if last_to_end is some(earlier) {
-      is_too_soon = earlier.spacecraft != booking.spacecraft
-        and booking.period.start < earlier.period.end + turning_seconds
-      if is_too_soon and booking.period.start > now {
-        found.add(contact_of(booking))
-        continue
-      }
 
-      if booking.period.end <= earlier.period.end { continue }
+    booked_until = last_to_end?.period.end else Int.min_value()
+    var is_crowded = last_to_end is some(earlier) and is_too_soon(booking, earlier, turning_seconds)
+    if released is some(use) and booked_until <= use.period.end {
+      // The dish has already turned for that use, unless it's still booked until after now.
+      if use.spacecraft == booking.spacecraft and booked_until <= now { is_crowded = false }
+      if is_slower(turning_seconds, former) and is_too_soon(booking, use, turning_seconds) {
+        is_crowded = true
+      }
     }
 
-    last_to_end = booking
+    if is_crowded and booking.period.start > now {
+      found.add(contact_of(booking))
+    } else if booking.period.end > booked_until {
+      last_to_end = booking
+    }
   }
 
   found.keys()
+}
+
+fn is_slower(turning_seconds: TurningSeconds, former: Dish?) -> Bool {
+  former is some(dish) and turning_seconds > dish.turning_seconds
 }
 
 spec fn is_mistimed(state: State, spacecraft: Str, id: Str, now: Int) -> Bool {

@@ -48,8 +48,8 @@ pub fn has_room(before: State, after: State, now: Int) -> Bool {
     is_clear_of_others(after, contact, dish, span)
   })
 
-  do_new_contacts_fit and after.dishes.all_changes(before.dishes, (dish, _, _) => {
-    conflicts.crowded(after, dish, now).is_empty()
+  do_new_contacts_fit and after.dishes.all_changes(before.dishes, (dish, former, _) => {
+    conflicts.crowded(after, dish, former, now).is_empty()
   })
 }
 

@@ -39,9 +39,10 @@ fn save_dish(
 ) -> Response {
   database.write(request, caller, (state, tx) => {
     id = DishId { station, name: dish }
+    former = state.dishes.get(id)
     state.dishes.put(id, Dish { turning_seconds: body.turning_seconds })
 
-    affected = conflicts.crowded(state, id, tx.now.seconds())
+    affected = conflicts.crowded(state, id, former, tx.now.seconds())
     if not affected.is_empty() { return conflicts.refusal(affected) }
     http.json_of(200, DishView { station, dish, turning_seconds: body.turning_seconds })
   })
