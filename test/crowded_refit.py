@@ -69,7 +69,13 @@ try:
     assert server.stdout.readline(), "the server didn't start"
     connection = http.client.HTTPConnection("127.0.0.1", int(os.environ["PORT"]), timeout=60)
     headers["authorization"] = "Bearer " + call("POST", "/login", LOGIN)["token"]
-    time_refit("every-20-seconds", spaced(20, 9))
+    sparse = time_refit("every-4-minutes", spaced(240, 9))
+    crowded = {
+        "every-20-seconds": spaced(20, 9),
+        "beside-a-long-one": spaced(20, 9)[:-1] + [(4 * DAY, DAY)],
+    }
+    for name, sendings in crowded.items():
+        assert time_refit(name, sendings) < 3 * sparse, name
 finally:
     server.kill()
     server.wait()
