@@ -214,6 +214,33 @@ pub fn State.released_uses_since(self, dish: DishId, since: Int, now: Int) -> Li
   uses.filter(use => use.period.start <= now)
 }
 
+// Returns the start of the first booking that the dish has during `second`, or else `second`.
+// Only one contact's bookings can overlap, so those that are still under way are all in the last
+// run of one contact's. A refit asks this for every contact, so it mustn't read any further back.
+fn State.booked_since(self, dish: DishId, second: Int) -> Int {
+  claim result <= second
+  claim if are_bookings_findable(self) {
+    every start: Int {
+      if @bookings.row((dish, start)) is some(booking) and second < booking.period.end {
+        result <= start
+      }
+    }
+  }
+
+  earliest = second - max_sending_seconds
+  proof keys_go_by_start(dish, earliest)
+  proof keys_go_by_start(dish, second)
+  var since = second, last: Booking? = none
+  for row in @bookings.all().under(dish).from((dish, earliest)).before((dish, second)).reversed() {
+    booking = row.value()
+    if last is some(later) and later.contact_id != booking.contact_id { break }
+    if booking.period.end > second { since = row.key().1 }
+    last = booking
+  }
+
+  since
+}
+
 // Returns the dish's bookings that share a second with `range`, in order of their starts.
 pub fn State.bookings_during(self, dish: DishId, range: Period) -> List<Booking> {
   claim if are_bookings_findable(self) {
@@ -237,7 +264,7 @@ pub fn State.bookings_during(self, dish: DishId, range: Period) -> List<Booking>
     }
   }
 
-  earliest = range.start - max_sending_seconds
+  earliest = @booked_since(dish, range.start)
   nearby = @bookings.all().under(dish).from((dish, earliest)).before((dish, range.end))
   spec rows = nearby.plan.rows
   proof keys_go_by_start(dish, earliest)

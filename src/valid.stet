@@ -10,9 +10,10 @@ import ./periods { is_merged }
 import ./search
 import ./state { State }
 
-// Each booking is kept under its start, and is short enough for `bookings_during` to find.
+// What `bookings_during` relies on. Each booking is kept under its start, is at most a day long,
+// and overlaps no other contact's.
 pub spec fn are_bookings_findable(state: State) -> Bool {
-  every dish: DishId, start: Int {
+  are_dishes_unshared(state) and every dish: DishId, start: Int {
     if state.bookings.row((dish, start)) is some(booking) {
       booking.period.start == start and booking.period.end - start <= max_sending_seconds
     }
@@ -63,9 +64,7 @@ pub spec fn are_bookings_needed(state: State) -> Bool {
 }
 
 // This much is true even in the middle of a refit, when contacts have given up their bookings.
-pub spec fn is_sound(state: State) -> Bool {
-  is_searchable(state) and are_dishes_unshared(state) and are_bookings_needed(state)
-}
+pub spec fn is_sound(state: State) -> Bool { is_searchable(state) and are_bookings_needed(state) }
 
 pub spec fn is_valid(state: State) -> Bool {
   is_sound(state) and every spacecraft: Text, id: Text { is_whole(state, spacecraft, id) }
