@@ -133,7 +133,8 @@ pub fn crowded(state: State, dish: DishId, former: Dish?, now: Int) -> List<Cont
 
   turning_seconds = state.turning_seconds(dish)
   bookings = state.bookings_during(dish, from_now(now).widened(turning_seconds))
-  released = state.released_uses_since(dish, now - turning_seconds, now).last()
+  released =
+    state.released_uses_since(dish, now - turning_seconds, now).max_by(use => use.period.end)
   var found = Set<ContactId>(), last_to_end: Booking? = none
   for done, booking in bookings {
     invariant if found.is_empty() {

@@ -203,14 +203,26 @@ pub spec fn State.remembers_past_of(self, dish: DishId, booking: Booking, now: I
   }
 }
 
-// Returns the dish's released uses that count at `now` and end after `since`, in order of their
-// ends.
+// Returns the dish's released uses that count at `now` and end after `since`, latest first.
 pub fn State.released_uses_since(self, dish: DishId, since: Int, now: Int) -> List<Booking> {
   claim every use: Booking {
     result.has(use) == (@counts_use(dish, use, now) and since < use.period.end)
   }
 
-  uses = @released_uses.all_by(it => it.dish_by_end).under(dish).after((dish, since)).values()
+  by_end = @released_uses.all_by(it => it.dish_by_end)
+  keys = by_end.under(dish).from((dish, since + 1)).reversed().keys()
+  proof keys_go_by_start(dish, since + 1)
+  prove every key in keys {
+    key.0 == dish and @released_uses.row(key) is some(use) and since < use.period.end
+  }
+
+  prove every number: Int {
+    if @released_uses.row((dish, number)) is some(use) and since < use.period.end {
+      keys.has((dish, number))
+    }
+  }
+
+  uses = keys.map(key => @released_uses.get(key) else panic("the index has found it"))
   uses.filter(use => use.period.start <= now)
 }
 
@@ -230,9 +242,47 @@ fn State.booked_since(self, dish: DishId, second: Int) -> Int {
   earliest = second - max_sending_seconds
   proof keys_go_by_start(dish, earliest)
   proof keys_go_by_start(dish, second)
+  earlier = @bookings.all().under(dish).from((dish, earliest)).before((dish, second)).reversed()
+  spec rows = earlier.plan.rows
+  prove every key, booking in rows {
+    key.0 == dish and key.1 < second and @bookings.row(key) == some(booking)
+  }
+
+  prove every start in earliest..second { rows.get((dish, start)) == @bookings.row((dish, start)) }
+
   var since = second, last: Booking? = none
-  for row in @bookings.all().under(dish).from((dish, earliest)).before((dish, second)).reversed() {
+  for row in earlier {
+    invariant since <= second
+    invariant every start: Int {
+      if rows.get((dish, start)) is some(booking) and second < booking.period.end {
+        since <= start or _rest.rows_left().get((dish, start)) is not none
+      }
+    }
+
+    invariant if are_bookings_findable(self) and last is some(later) {
+      @bookings.row((dish, later.period.start)) == some(later) and later.period.start < second
+    }
+
+    invariant every start: Int {
+      if _rest.rows_left().get((dish, start)) is not none {
+        start < since
+          and (not are_bookings_findable(self)
+            or last is not some(later)
+            or start < later.period.start)
+      }
+    }
+
     booking = row.value()
+    spec key = row.key()
+    prove key.0 == dish and key.1 < second and @bookings.row(key) == some(booking)
+    prove every start: Int {
+      if _rest.rows_left().get((dish, start)) is not none and start != key.1 { (dish, start) < key }
+    }
+
+    prove every start: Int {
+      if _rest.rows_left().get((dish, start)) is not none { start <= key.1 }
+    }
+
     if last is some(later) and later.contact_id != booking.contact_id { break }
     if booking.period.end > second { since = row.key().1 }
     last = booking

@@ -97,8 +97,8 @@ proof fn rebooking_is_refit(before: State, after: State, contact: ContactId, pai
   claim is_refit(before, after, [contact], now)
 
   prove books_only_free_time(before, after, now)
-  prove valid.are_bookings_findable(after)
   prove valid.are_dishes_unshared(after)
+  prove valid.are_bookings_findable(after)
   prove valid.are_bookings_needed(after)
 }
 

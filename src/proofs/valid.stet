@@ -14,14 +14,14 @@ pub proof fn booking_keeps_valid(
   require after.has_confirmed(before, spacecraft, id, contact)
   require identical(after.dishes, before.dishes),
     identical(after.spacecraft, before.spacecraft),
-    identical(after.visibility, before.visibility)
+    identical(after.visibility, before.visibility),
+    identical(after.released_uses, before.released_uses)
   claim is_valid(after)
     and books_only_free_time(before, after, now)
     and uses_supplied_round_trips(before, after)
 
   free_slots_have_room(before, spacecraft, id, now)
   prove books_only_free_time(before, after, now)
-  prove are_bookings_findable(after)
   prove every dish: DishId, start: Int, other_start: Int {
     if after.bookings.row((dish, start)) is some(added)
         and before.bookings.row((dish, start)) is none
@@ -36,6 +36,7 @@ pub proof fn booking_keeps_valid(
   }
 
   prove are_dishes_unshared(after)
+  prove are_bookings_findable(after)
 }
 
 pub proof fn shortening_keeps_valid(
@@ -69,8 +70,8 @@ pub proof fn shortening_keeps_valid(
   }
 
   prove only_shortens(before, after, now)
-  prove are_bookings_findable(after)
   prove are_dishes_unshared(after)
+  prove are_bookings_findable(after)
   prove are_bookings_needed(after)
 }
 
