@@ -44,12 +44,13 @@
 - A refit chooses all of a contact's listening afresh, so each dish needs its time to turn from now, even one that had the same period before.
 - A contact that finds no place still holds whatever it couldn't give up while the others look for theirs.
 - A refit adds no contact, so it's allowed when a spacecraft has all 10,000.
-- A booking that's retried with its `idempotency-key` gets the first reply, even if the contact has been refitted or shortened since.
+- A booking that's retried with its `idempotency-key` gets the first reply, even if the contact has been refitted, shortened or released since.
 - New visibility has to cover each booking that hasn't ended. New round trips have to keep the figure for each contact whose reply hasn't ended. A turning time has to fit between each booking that hasn't begun and the dish's use before it.
 - A longer turning time needn't fit between now and an idle dish's next booking. A dish turns toward its next booking as soon as it's idle.
 - A contact that's released after it has begun still counts as a use of its dishes, up to the release, so a dish has to turn from it, and needn't turn to its spacecraft again. If the clock is set back into that use, only its own spacecraft can have the rest of it. If the clock is set back to before that use, it doesn't count until the clock reaches it again.
 - A released use only stands in the way of a turning time that's longer than the dish's present one, since a contact may have been booked while that use didn't count.
 - If the clock is set back, what was over counts as unfinished again, and holds its dishes even where newer figures wouldn't allow it. A new request is judged by today's figures, and isn't refused because an older booking doesn't fit them.
+- A page of spacecraft with very many planners may have fewer than its `limit`. The list has ended only when `next` is null.
 - A dismissed planner's contacts stay, as they belong to the mission.
 - Every day has 86,400 seconds, so a leap second inside a round trip isn't allowed for, and 23:59:60 is read as the midnight after it.
 - Stations, dishes, spacecraft, accounts and past contacts are never deleted. To retire a dish, empty its visibility.

@@ -57,9 +57,9 @@ Visibility or round trips that would spoil confirmed contacts are refused, unles
 2. It gets what a new request would for exactly the start that it had.
 3. It gets what a new request would from its `earliest_start` to its `latest_start`.
 
-A refit never changes what has begun, so only round 1 can save a contact whose sending has begun, and nothing can once its listening has. If all find a place, the reply has `refitted: [{spacecraft, id, moved}]`, where `moved` says that the sending's time changed, and each contact's `revision` goes up by one. Otherwise it's 409 `contacts_affected`, which names those that found none, and nothing changes.
+A refit never changes what has begun, so only round 1 can save a contact whose sending has begun, and nothing can once its listening has. A refit just before a reply can fail too, since each dish needs its turning time from now, even the one that was to hear it. If all find a place, the reply has `refitted: [{spacecraft, id, moved}]`, where `moved` says that the sending's time changed, and each contact's `revision` goes up by one. Otherwise it's 409 `contacts_affected`, which names those that found none, and nothing changes.
 
-**The limit.** A refit is one change, and other writes wait for it. It gets 10 seconds of CPU time, after which the reply is 422 `over_cpu`. Like any change, it also has to fit in `STET_MEMORY` and write at most 64 MiB. Past any of these, nothing changes, so change the list a few days at a time, and break it where no sending is under way. On a dozen busy dishes, 1,000 contacts take 0.1 to 0.3 seconds, or up to a second if each has to search a 31-day window, and 10,000 on one dish take about 3 seconds if they keep their sending. The time grows with the bookings in each contact's window, so several thousand that all have to move may be too many.
+**The limit.** A refit is one change, and other writes wait for it. It gets 10 seconds of CPU time, after which the reply is 422 `over_cpu`. Like any change, it also has to fit in `STET_MEMORY` and write at most 64 MiB. Past any of these, nothing changes, so change the list a few days at a time, and break it where no sending is under way. On a dozen busy dishes, 1,000 contacts take 0.1 to 0.3 seconds, or up to a second if each has to search a 31-day window, and 10,000 on one dish take 1 to 2 seconds if they keep their sending, even if they're only seconds apart. The time grows with the bookings in each contact's window, so several thousand that all have to move may be too many. So may those on a dish that turns so slowly that thousands of bookings fit in one turn.
 
 **Older data** opens as it is. Contacts from before refits have revision 0, and count as having asked for exactly their start. Take a backup first if you may want to go back, since an older build refuses the data once this one has upgraded it.
 
@@ -94,13 +94,13 @@ If that gets 409, release the contacts that it names and send it again. Do this 
 |-|-|-|
 | `POST /join`, `POST /login` | anyone | `{name, password}` gives a bearer `token`, which `POST /logout` ends |
 | `POST /password` | anyone signed in | `{old_password, new_password}` gives a new `token`, and ends all of the account's earlier ones. A wrong old password gets 403 `bad_password`, and a new one that `POST /join` would refuse gets 400 |
-| `PUT /stations/:station/dishes/:dish` | scheduler | `{turning_seconds}` adds or changes a dish |
+| `PUT /stations/:station/dishes/:dish` | scheduler | `{turning_seconds}` adds or changes a dish. A refused turning time may name more contacts than need releasing, so release one and try again |
 | `PUT /spacecraft/:spacecraft` | scheduler | adds a spacecraft |
 | `PUT`, `DELETE /spacecraft/:spacecraft/planners/:name` | scheduler | appoints or dismisses any account by its name, ignoring case |
 | `PUT /spacecraft/:spacecraft/visibility/:station/:dish` | scheduler | `{periods: [{start, end}], refit}` replaces the list. `refit` is false if it's left out |
-| `PUT /spacecraft/:spacecraft/round-trips` | scheduler | `{round_trips: [{start, end, seconds}], refit}` replaces the list. A signal sent in that period is back `seconds` later |
+| `PUT /spacecraft/:spacecraft/round-trips` | scheduler | `{round_trips: [{start, end, seconds}], refit}` replaces the list. A signal sent in that period is back `seconds` later. No sending spans a change of round trip, so finer figures mean shorter contacts |
 | `POST /spacecraft/:spacecraft/contacts` | its planners | `{earliest_start, latest_start, sending_seconds, overlap_seconds}` books a contact. With no `latest_start` the time is exact, and the overlap is 60 if it's left out |
-| `POST /spacecraft/:spacecraft/contacts/:id/release` | its planners, scheduler | releases the sending and the listening |
+| `POST /spacecraft/:spacecraft/contacts/:id/release` | its planners, scheduler | releases the sending and the listening. That gives up the reply to what has been sent, which a shortening keeps |
 | `POST /spacecraft/:spacecraft/contacts/:id/shorten` | its planners | `{sending_seconds}` ends the sending and the listening sooner |
 | `GET /spacecraft/:spacecraft`, and its `/visibility/:station/:dish`, `/round-trips`, `/contacts` and `/contacts/:id` | its planners, scheduler | what's stored. A contact shows its `revision`, and the `earliest_start` and `latest_start` that were asked for. The most recently booked comes first |
 | `GET /stations/:station/schedule?from=&until=` | any planner, scheduler | every mission's bookings there, in order. `from` is now if it's left out |
@@ -112,7 +112,7 @@ If that gets 409, release the contacts that it names and send it again. Do this 
 - Dishes, spacecraft, contacts and schedules come in pages. Pass `limit` (100, at most 1,000), and the reply's `next` as `cursor`.
 - An error is `{error, message}`. A contact that can't be booked gets 409 with `no_antenna_time`, `no_round_trip`, `too_late` or `too_many_contacts`. Figures that would spoil confirmed contacts get 409 `contacts_affected`, with those `contacts`.
 - Round trips have to cover the sending of each reply that's still to be heard, and visibility all of a sending that's under way, even the part that's past. If a list starts too late for that, the message says where to start it, so don't release anything yet.
-- To retry a booking safely, send the same `idempotency-key` header, within a day. The retry gets the first reply, or 409 `already_done` if that wasn't kept.
+- To retry a booking safely, send the same `idempotency-key` header, within a day. The retry gets the first reply, even if the contact has been released since, or 409 `already_done` if that reply wasn't kept.
 - An account gets ten wrong old passwords at `POST /password`, and then one try every 30 seconds. A try that's too soon waits or gets 429.
 - Sending, turning and an overlap each take up to a day, and a round trip up to 30 days. A request's starts span up to 31 days. A spacecraft has up to 1,000 round trips, 100 dishes with 1,000 periods each, and 10,000 unfinished contacts.
 - A search reads every mission's bookings from the request's first start to its last possible reply. A million of them take about a second and 600 MB, and other writes wait meanwhile. It's stopped after 10 seconds, or at the server's memory limit, `STET_MEMORY`.
@@ -124,7 +124,7 @@ NOTES.md has the smaller rules, such as which dish is chosen.
 **Proved of every route,** whatever the clock says (src/state.stet and src/valid.stet):
 - A contact's listening runs from the start of its sending to the end, both shifted by exactly its round trip, with exactly its overlap at each handover.
 - No two contacts ever hold a dish for the same second.
-- When a booking is made, for a request or by a refit, its dish can see the spacecraft throughout, and has time to turn from now and to and from each booking for another spacecraft. The contact's round trip is the one that's supplied for all of its sending.
+- When a booking is made, for a request or by a refit, its dish can see the spacecraft throughout, and has time to turn from now and to and from each booking for another spacecraft. It also has time to turn from what another spacecraft's released contacts had used, unless the clock has been set back to before that use. The contact's round trip is the one that's supplied for all of its sending.
 - A confirmed contact holds its sending and all of its listening, and nothing else is booked. So neither a released contact nor the wait for a reply holds a dish.
 - If a booking that has begun is released, or dropped by a shortening, the time that it had used still counts as its dish's use. The time that it hadn't used doesn't.
 - Only the scheduler changes dishes, spacecraft, forecasts and planners. Only a spacecraft's planners book for it or shorten its contacts, and only they or the scheduler release.
@@ -151,7 +151,7 @@ No route calls the library's function that shuts an account out, which is also p
 **Proved of the checks on new figures** (src/conflicts.stet):
 - Visibility: the check names just the contacts with a booking that would be out of sight, in the stretch of time that it's given. That it's given all of the time from now on is only tested.
 - Round trips: it names just the unfinished contacts whose round trip would be wrong.
-- Turning times: if it names no contact, the time fits between each booking that hasn't begun and the dish's last use, where that was for another spacecraft, even by a contact that has since been released. It needn't fit between now and an idle dish's next booking.
+- Turning times: if it names no contact, the time fits between each booking that hasn't begun and the dish's booking before it, unless that's for the same spacecraft, or the dish has turned since for a contact that was released. A time that's longer than before also fits after the dish's last use by a released contact. It needn't fit between now and an idle dish's next booking.
 - Merging visibility periods or round trips changes no second's figure.
 
 **Where the proofs stop:**
@@ -164,12 +164,14 @@ No route calls the library's function that shuts an account out, which is also p
 
 **Only tested:**
 - A request that fits, or a shortening that's allowed, gets past the routes and the guards, even with the clock set back.
-- A turning time that fits is accepted. For one that doesn't, releasing the contacts that are named is enough.
+- A turning time that fits is accepted, and a released contact's use never rules out an unchanged one. For one that's refused, releasing the contacts that are named is enough.
 - A contact can't be released once it's over.
 - A refit happens only when it's asked for, and is saved together with its figures.
 - A refit's rounds, their order and its reply, the schedules, the JSON and the scheduler's refusals, all against plain models.
+- A refusal advises covering what has been sent, and not a release, if the list starts too late.
+- The scheduler can list every spacecraft's planners, and appoint or dismiss any account.
 - Who may read what, and that a planner learns nothing of a mission that has no bookings.
 - A new password or `SHUT_OUT` ends an account's old access, and changes nothing else.
 - Opening older data, races, crashes and disk faults.
 
-The search is also tested against a count of every step, with bookings of up to a day. test/largest.py runs the built server at the limits above, test/refit.py times refits, and test/leak.py takes back a password on it.
+The search is also tested against a count of every step, with bookings of up to a day. test/largest.py runs the built server at the limits above, test/refit.py and test/crowded_refit.py time refits, and test/leak.py takes back a password on it.
