@@ -73,6 +73,7 @@ pub fn find_pair(state: State, spacecraft: Str, wanted: Wanted, now: Int) -> Pai
   prove every other: Pair {
     if fits(other, wanted, state, spacecraft, now) { now < other.sending.period.start }
   } by {
+    // The sending's first second is free, and no second is free until after now.
     prove state.is_free(spacecraft, other.sending.dish, now, other.sending.period.start)
   }
 
