@@ -2,7 +2,7 @@
 // 2035.
 import json
 import server/scenarios { Reply, TestClient }
-import ./scenes { add_mission, list_body, log_in, put_dish, release, with_server }
+import ./scenes { add_mission, list_body, log_in, put_dish, release, request_contact, with_server }
 
 fn january(time: Str) -> Text { "2035-01-{time}:00Z" }
 
@@ -33,15 +33,10 @@ fn with_missions(scene: fn(TestClient)) {
   })
 }
 
-fn book_half_hour(client: TestClient, spacecraft: Str, start: Str) {
-  body = json.object().put("earliest_start", january(start)).put("sending_seconds", 1_800)
-  expect client.post("/spacecraft/{spacecraft}/contacts", body.finish()).status() == 201
-}
-
 // Only madrid/a sees Lucy.
 fn book_lucy(client: TestClient, start: Str) {
   add_pass(client, "lucy", "madrid/a", "01T00:00", "31T23:59")
-  book_half_hour(client, "lucy", start)
+  expect request_contact(client, "lucy", january(start), 1_800).status() == 201
 }
 
 fn describe(booked: Reply, path: Str) -> Text {
@@ -52,9 +47,8 @@ fn describe(booked: Reply, path: Str) -> Text {
 // Juno asks to send for an hour at exactly 01:00, and then again with a window. Both requests have
 // to get these slots, of which the first is the sending.
 fn expect_slots(client: TestClient, slots: List<Text>) {
-  exact = `"earliest_start":"2035-01-01T01:00:00Z","sending_seconds":3600,"overlap_seconds":300`
-  for window in ["", `,"latest_start":"2035-01-01T06:00:00Z"`] {
-    booked = client.post("/spacecraft/juno/contacts", "\{{exact}{window}}")
+  for latest in [none, some(january("01T06:00"))] {
+    booked = request_contact(client, "juno", january("01T01:00"), 3_600, latest, overlap: 300)
     legs = List.filled_by(booked.int_at("listening.size"), i => describe(booked, "listening.{i}"))
     expect [describe(booked, "sending")] + legs == slots
     expect release(client, booked).status() == 200
@@ -93,7 +87,7 @@ test "a dish is free right up to its own spacecraft's next booking" with scenari
   with_missions(client => {
     add_pass(client, "juno", "madrid/a", "01T00:00", "01T12:00")
     add_pass(client, "juno", "madrid/b", "01T00:00", "01T09:00")
-    book_half_hour(client, "juno", juno_sends)
+    expect request_contact(client, "juno", january(juno_sends), 1_800).status() == 201
     expect_slots(client, ["{dish} 01:00-02:00", "{dish} 03:00-04:00"])
   })
 }

@@ -1,13 +1,12 @@
 // The scheduler's figures needn't fit what's past, so the store may hold bookings that today's
 // figures wouldn't allow. None of those may stand in the way of a request that fits.
-import json
 import time
-import server/scenarios { Reply, TestClient, hour, kill, move_clock, start, wait }
+import server/scenarios { hour, kill, move_clock, start, wait }
 import ./main
 import ./scenes {
-  add_mission, at_second, book, Example, is_refused_for, log_in, midnight, Network, put_dish,
-  put_passes, put_round_trips, release, sign_up, slot_at, slots_of, wait_until, with_example,
-  with_network,
+  add_mission, at_hour, book, Example, is_refused_for, log_in, midnight, Network, put_dish,
+  put_passes, put_round_trips, release, request_contact, sign_up, slot_at, slots_of, wait_until,
+  with_example, with_network,
 }
 
 test "a booking is accepted around one that's out of sight, once the clock is set back"
@@ -73,12 +72,6 @@ fn set_clock(hours: Int, minutes: Int) {
   move_clock(Moment.from_seconds(midnight + hours * 3_600 + minutes * 60) + 500ms - Clock.now())
 }
 
-fn book_hour(client: TestClient, spacecraft: Str, hours: Int, minutes: Int) -> Reply {
-  earliest = at_second(hours * 3_600 + minutes * 60)
-  body = json.object().put("earliest_start", earliest).put("sending_seconds", 3_600)
-  client.post("/spacecraft/{spacecraft}/contacts", body.finish())
-}
-
 // Madrid has sent for the example's contact from 00:00 until its release at 01:05. Bo plans for
 // Lucy, which only Madrid sees.
 fn with_released_use(scene: fn(Network)) {
@@ -98,7 +91,7 @@ test "a dish turns from a released use that the clock is set back into" with sce
   with_released_use((Network { scheduler, bo, .. }) => {
     set_clock(0, 45)
     for minutes in [0, 15] {
-      expect book_hour(bo, "lucy", 1, minutes).contains("no_antenna_time")
+      expect request_contact(bo, "lucy", at_hour(1, minutes), 3_600).contains("no_antenna_time")
     }
 
     booked = book(bo, "lucy", 1, 2, 1)
@@ -111,7 +104,7 @@ test "a dish turns from a released use that the clock is set back into" with sce
 test "a released use doesn't hold a dish from its own spacecraft" with scenarios {
   with_released_use((Network { ann, .. }) => {
     set_clock(0, 45)
-    expect book_hour(ann, "new-horizons", 1, 0).status() == 201
+    expect request_contact(ann, "new-horizons", at_hour(1), 3_600).status() == 201
   })
 }
 
@@ -129,7 +122,7 @@ test "a turning time stays acceptable when the clock runs on into a released use
   minutes_past = each(0, 10)
   with_released_use((Network { scheduler, bo, .. }) => {
     set_clock(-1, 0)
-    booked = book_hour(bo, "lucy", 1, minutes_past)
+    booked = request_contact(bo, "lucy", at_hour(1, minutes_past), 3_600)
     expect booked.status() == 201 and put_dish(scheduler, "madrid", "main", 600).status() == 200
     for minutes in [45, 59 + minutes_past] {
       wait_until(0, minutes)
@@ -143,7 +136,7 @@ test "a turning time stays acceptable when the clock runs on into a released use
 
 test "a released use still counts after a later one on its dish" with scenarios {
   with_released_use((Network { bo, .. }) => {
-    later = book_hour(bo, "lucy", 3, 0)
+    later = request_contact(bo, "lucy", at_hour(3), 3_600)
     wait_until(3, 30)
     expect release(bo, later).status() == 200
 
@@ -156,8 +149,8 @@ test "a released use doesn't hide the turn from a contact that's under way" with
   with_released_use((Network { scheduler, ann, bo }) => {
     set_clock(-1, 0)
     expect put_round_trips(scheduler, "lucy", [(0, 24, 18_000)]).status() == 200
-    expect book_hour(bo, "lucy", 0, 0).status() == 201
-    next = book_hour(ann, "new-horizons", 1, 10)
+    expect request_contact(bo, "lucy", at_hour(0), 3_600).status() == 201
+    next = request_contact(ann, "new-horizons", at_hour(1, 10), 3_600)
 
     wait_until(0, 45)
     expect is_refused_for(put_dish(scheduler, "madrid", "main", 601), [next])
@@ -178,13 +171,8 @@ test "a released use in older data still counts, even after another" with scenar
     move_clock(in_use - Clock.now())
     relief = log_in("relief")
     add_mission(relief, "lucy", ["relief"])
-    body = json.object()
-      .put("earliest_start", "2027-01-07T23:30:00Z")
-      .put("latest_start", "2027-01-07T23:40:00Z")
-      .put("sending_seconds", 60)
-      .finish()
     for _ in 0..2 {
-      booked = relief.post("/spacecraft/lucy/contacts", body)
+      booked = request_contact(relief, "lucy", "2027-01-07T23:30:00Z", 60, "2027-01-07T23:40:00Z")
       expect slot_at(booked, "sending") == "madrid 23:35:08-23:36:08"
       wait(hour)
       expect release(relief, booked).status() == 200

@@ -1,8 +1,8 @@
 // Bookings and turns as long as the limits allow, which the store has to look furthest back for.
-import json
-import server/scenarios { hour, move_clock, Reply, TestClient }
+import server/scenarios { hour, move_clock, TestClient }
 import ./scenes {
-  add_mission, at_second, book, log_in, put_dish, put_passes, put_round_trips, with_server,
+  add_mission, at_second, book, log_in, put_dish, put_passes, put_round_trips, request_contact,
+  with_server,
 }
 
 const day = 86_400
@@ -23,19 +23,12 @@ fn with_long_contact(turning_seconds: Int, scene: fn(TestClient, Text)) {
   })
 }
 
-// Lucy asks to send for a second, as soon as she can from `first` on.
-fn book_lucy_from(client: TestClient, first: Int) -> Reply {
-  body = json.object()
-    .put("earliest_start", at_second(first))
-    .put("latest_start", at_second(first + 3 * day))
-    .put("sending_seconds", 1)
-  client.post("/spacecraft/lucy/contacts", body.finish())
-}
-
 test "a day's booking, and a day's turn after it, hold the dish to the end" with scenarios {
   (turn, end) = (each(0, day), each(3 * day, 13 * day))
   with_long_contact(turn, (client, _) => {
-    expect book_lucy_from(client, end + turn - 1).text_at("sending.start") == at_second(end + turn)
+    (first, last) = (at_second(end + turn - 1), at_second(end + turn + 3 * day))
+    booked = request_contact(client, "lucy", first, 1, latest: last)
+    expect booked.text_at("sending.start") == at_second(end + turn)
   })
 }
 
@@ -50,7 +43,7 @@ test "a day's booking is on the schedule to its last second" with scenarios {
 
 test "a day's booking in its last hour still holds the scheduler back" with scenarios {
   with_long_contact(0, (client, id) => {
-    lucy = book_lucy_from(client, 14 * day - 1).text_at("id")
+    lucy = request_contact(client, "lucy", at_second(14 * day - 1), 1).text_at("id")
     move_clock((15 + 13 * 24 - 1) * hour)
     scheduler = log_in("scheduler")
     expect put_passes(scheduler, "juno", "madrid/main", []).text_at("contacts.0.id") == id

@@ -1,10 +1,10 @@
 // Runs generated actions on the whole server, and compares it with a plain model that counts in
 // whole hours. The model is written from the spec, and calls none of the server's code.
-import json
 import time
 import server/scenarios { hour, kill, move_clock, Reply, start, TestClient, wait }
 import ./scenes {
-  at_hour, midnight, put_dish, put_passes, put_round_trips, release, shorten, with_network,
+  at_hour, midnight, put_dish, put_passes, put_round_trips, release, request_contact, shorten,
+  with_network,
 }
 
 type Craft = juno | lucy
@@ -128,11 +128,7 @@ fn held_at(reply: Reply, path: Str, craft: Craft) -> Held {
 }
 
 fn Model.book(edit self, planner: TestClient, craft: Craft, first: Int, hours: Int) {
-  body = json.object()
-    .put("earliest_start", at_hour(first))
-    .put("sending_seconds", hours * 3_600)
-    .put("overlap_seconds", 3_600)
-  reply = planner.post("/spacecraft/{craft.name}/contacts", body.finish())
+  reply = request_contact(planner, craft.name, at_hour(first), hours * 3_600, overlap: 3_600)
   expect reply.status() == if @has_room(craft, first, hours) { 201 } else { 409 }
   if reply.status() != 201 { return }
 

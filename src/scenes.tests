@@ -51,7 +51,7 @@ pub fn at_second(second: Int) -> Text {
   "{time.Timestamp.of(Moment.from_seconds(midnight + second))}"
 }
 
-pub fn at_hour(hour: Int) -> Text { at_second(hour * 3_600) }
+pub fn at_hour(hour: Int, minute: Int = 0) -> Text { at_second(hour * 3_600 + minute * 60) }
 
 // Each pass is the hours at which it starts and ends.
 pub fn put_passes(
@@ -125,13 +125,24 @@ pub fn with_network(scene: fn(Network)) {
   })
 }
 
+// Asks to send for `seconds`, at exactly `start` unless there's a `latest` start too.
+pub fn request_contact(
+  client: TestClient,
+  spacecraft: Str,
+  start: Str,
+  seconds: Int,
+  latest: Text? = none,
+  overlap: Int? = none,
+) -> Reply {
+  var body = json.object().put("earliest_start", start).put("sending_seconds", seconds)
+  if latest is some(given) { body = body.put("latest_start", given) }
+  if overlap is some(given) { body = body.put("overlap_seconds", given) }
+  client.post("/spacecraft/{spacecraft}/contacts", body.finish())
+}
+
 // Asks to send for `hours`, starting at any time from the hour `first` to the hour `last`.
 pub fn book(client: TestClient, spacecraft: Str, first: Int, last: Int, hours: Int) -> Reply {
-  body = json.object()
-    .put("earliest_start", at_hour(first))
-    .put("latest_start", at_hour(last))
-    .put("sending_seconds", hours * 3_600)
-  client.post("/spacecraft/{spacecraft}/contacts", body.finish())
+  request_contact(client, spacecraft, at_hour(first), hours * 3_600, latest: at_hour(last))
 }
 
 // Describes the slot at `path` in a reply, as in "madrid 02:00:00-04:00:00".
@@ -174,12 +185,7 @@ pub fn with_example(scene: fn(Example)) {
       expect put_passes(scheduler, "new-horizons", "{station}/main", [(rise, set)]).status() == 200
     }
 
-    body = json.object()
-      .put("earliest_start", at_hour(0))
-      .put("latest_start", at_hour(6))
-      .put("sending_seconds", 10_800)
-      .put("overlap_seconds", 300)
-    booked = ann.post("/spacecraft/new-horizons/contacts", body.finish())
+    booked = request_contact(ann, "new-horizons", at_hour(0), 10_800, at_hour(6), overlap: 300)
     expect booked.status() == 201
     scene(Example { scheduler, ann, booked })
   })
@@ -201,12 +207,9 @@ pub fn example_as_seen_by(client: TestClient) -> List<Text> {
   })
 }
 
+// Asks for another contact in the example, with the same overlap as its first.
 pub fn book_hour_at(ann: TestClient, hour: Int) -> Reply {
-  body = json.object()
-    .put("earliest_start", at_hour(hour))
-    .put("sending_seconds", 3_600)
-    .put("overlap_seconds", 300)
-  ann.post("/spacecraft/new-horizons/contacts", body.finish())
+  request_contact(ann, "new-horizons", at_hour(hour), 3_600, overlap: 300)
 }
 
 pub fn reread(client: TestClient, booked: Reply) -> Reply {

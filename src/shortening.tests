@@ -1,10 +1,9 @@
-import json
 import tasks
 import server/scenarios { anonymous, hour, kill, move_clock, Reply, start, TestClient }
 import ./scenes {
   at_hour, book, book_hour_at, count_bookings, Example, example_as_seen_by, is_refused_for, Network,
-  put_dish, put_passes, put_round_trips, release, reread, shorten, sign_up, slots_of, wait_until,
-  window_of, with_example, with_network,
+  put_dish, put_passes, put_round_trips, release, request_contact, reread, shorten, sign_up,
+  slots_of, wait_until, window_of, with_example, with_network,
 }
 
 const craft = "new-horizons"
@@ -162,11 +161,7 @@ test "a dish that's dropped in the middle of its overlap still has to turn from 
     with scenarios {
   with_network((Network { scheduler, ann, bo }) => {
     expect put_round_trips(scheduler, "juno", [(0, 48, 60)]).status() == 200
-    body = json.object()
-      .put("earliest_start", at_hour(7))
-      .put("sending_seconds", 7_200)
-      .put("overlap_seconds", 1_800)
-    booked = ann.post("/spacecraft/juno/contacts", body.finish())
+    booked = request_contact(ann, "juno", at_hour(7), 7_200, overlap: 1_800)
     expect slots_of(ann, booked)[2] == "goldstone/main 08:30:00-09:01:00"
 
     wait_until(8, 40)
