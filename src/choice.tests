@@ -1,8 +1,10 @@
 // Which dish a contact gets, where several could serve. A time such as "05T09:30" is in January
 // 2035.
 import json
-import server/scenarios { Reply, TestClient }
-import ./scenes { add_mission, list_body, log_in, put_dish, release, request_contact, with_server }
+import server/scenarios { TestClient }
+import ./scenes {
+  add_mission, list_body, log_in, put_dish, release, request_contact, slots_in, with_server,
+}
 
 fn january(time: Str) -> Text { "2035-01-{time}:00Z" }
 
@@ -39,18 +41,12 @@ fn book_lucy(client: TestClient, start: Str) {
   expect request_contact(client, "lucy", january(start), 1_800).status() == 201
 }
 
-fn describe(booked: Reply, path: Str) -> Text {
-  fields = ["station", "dish", "start", "end"].map(name => booked.text_at("{path}.{name}"))
-  "{fields[0]}/{fields[1]} {fields[2][11..16]}-{fields[3][11..16]}"
-}
-
 // Juno asks to send for an hour at exactly 01:00, and then again with a window. Both requests have
 // to get these slots, of which the first is the sending.
 fn expect_slots(client: TestClient, slots: List<Text>) {
   for latest in [none, some(january("01T06:00"))] {
     booked = request_contact(client, "juno", january("01T01:00"), 3_600, latest, overlap: 300)
-    legs = List.filled_by(booked.int_at("listening.size"), i => describe(booked, "listening.{i}"))
-    expect [describe(booked, "sending")] + legs == slots
+    expect slots_in(booked) == slots
     expect release(client, booked).status() == 200
   }
 }
@@ -59,7 +55,7 @@ test "the dish that sees the spacecraft longest is booked" with scenarios {
   with_missions(client => {
     add_pass(client, "juno", "madrid/a", "01T00:00", "01T05:00")
     add_pass(client, "juno", "madrid/b", "01T00:00", "01T09:00")
-    expect_slots(client, ["madrid/b 01:00-02:00", "madrid/b 03:00-04:00"])
+    expect_slots(client, ["madrid/b 01:00:00-02:00:00", "madrid/b 03:00:00-04:00:00"])
   })
 }
 
@@ -69,7 +65,7 @@ test "a dish is free only until it must turn for another spacecraft" with scenar
     add_pass(client, "juno", "madrid/a", "01T00:00", "01T12:00")
     add_pass(client, "juno", "madrid/b", "01T00:00", "01T09:00")
     book_lucy(client, lucy_sends)
-    expect_slots(client, ["{dish} 01:00-02:00", "{dish} 03:00-04:00"])
+    expect_slots(client, ["{dish} 01:00:00-02:00:00", "{dish} 03:00:00-04:00:00"])
   })
 }
 
@@ -78,7 +74,7 @@ test "a booking that's days ahead still counts against a dish" with scenarios {
     add_pass(client, "juno", "madrid/a", "01T00:00", "20T00:00")
     add_pass(client, "juno", "madrid/b", "01T00:00", "10T00:00")
     book_lucy(client, "05T00:00")
-    expect_slots(client, ["madrid/b 01:00-02:00", "madrid/b 03:00-04:00"])
+    expect_slots(client, ["madrid/b 01:00:00-02:00:00", "madrid/b 03:00:00-04:00:00"])
   })
 }
 
@@ -88,7 +84,7 @@ test "a dish is free right up to its own spacecraft's next booking" with scenari
     add_pass(client, "juno", "madrid/a", "01T00:00", "01T12:00")
     add_pass(client, "juno", "madrid/b", "01T00:00", "01T09:00")
     expect request_contact(client, "juno", january(juno_sends), 1_800).status() == 201
-    expect_slots(client, ["{dish} 01:00-02:00", "{dish} 03:00-04:00"])
+    expect_slots(client, ["{dish} 01:00:00-02:00:00", "{dish} 03:00:00-04:00:00"])
   })
 }
 
@@ -98,7 +94,7 @@ test "a pass that was supplied in two parts counts as one" with scenarios {
     expect put_dish(client, "madrid", "b", 600).status() == 200
     parts = list_body("periods", [pass("01T00:00", "01T05:00"), pass("01T05:00", "01T10:00")])
     expect client.put("/spacecraft/juno/visibility/madrid/b", parts).status() == 200
-    expect_slots(client, ["madrid/b 01:00-02:00", "madrid/b 03:00-04:00"])
+    expect_slots(client, ["madrid/b 01:00:00-02:00:00", "madrid/b 03:00:00-04:00:00"])
   })
 }
 
@@ -108,9 +104,9 @@ test "a reply is handed to the dish that stays free longest" with scenarios {
     add_pass(client, "juno", "goldstone/a", "01T03:15", "01T08:00")
     add_pass(client, "juno", "goldstone/b", "01T03:20", "01T11:00")
     expect_slots(client, [
-      "madrid/a 01:00-02:00",
-      "madrid/a 03:00-03:30",
-      "goldstone/b 03:25-04:00",
+      "madrid/a 01:00:00-02:00:00",
+      "madrid/a 03:00:00-03:30:00",
+      "goldstone/b 03:25:00-04:00:00",
     ])
   })
 }
@@ -120,6 +116,6 @@ test "dishes that stay free equally long go by station, and then by name" with s
     add_pass(client, "juno", "madrid/a", "01T00:00", "01T09:00")
     add_pass(client, "juno", "madrid/b", "01T00:00", "01T09:00")
     add_pass(client, "juno", "goldstone/b", "01T02:30", "01T09:00")
-    expect_slots(client, ["madrid/a 01:00-02:00", "goldstone/b 03:00-04:00"])
+    expect_slots(client, ["madrid/a 01:00:00-02:00:00", "goldstone/b 03:00:00-04:00:00"])
   })
 }

@@ -12,41 +12,42 @@ import ./scenes {
 test "a booking is accepted around one that's out of sight, once the clock is set back"
     with scenarios {
   with_network((Network { scheduler, ann, .. }) => {
-    expect slot_at(book(ann, "juno", 5, 5, 1), "listening.0") == "goldstone 11:00:00-12:00:00"
+    expect slot_at(book(ann, "juno", 5, 5, 1), "listening.0") == "goldstone/main 11:00:00-12:00:00"
     move_clock(30 * hour)
     expect put_passes(scheduler, "juno", "goldstone/main", [(12, 17)]).status() == 200
 
     move_clock(-30 * hour)
-    expect slot_at(book(ann, "juno", 7, 7, 1), "listening.0") == "goldstone 13:00:00-14:00:00"
+    expect slot_at(book(ann, "juno", 7, 7, 1), "listening.0") == "goldstone/main 13:00:00-14:00:00"
   })
 }
 
 test "a booking is accepted around a turn that's too short, once the clock is set back"
     with scenarios {
   with_network((Network { scheduler, ann, bo }) => {
-    expect slot_at(book(ann, "juno", 2, 2, 1), "listening.0") == "goldstone 08:00:00-09:00:00"
-    expect slot_at(book(bo, "lucy", 10, 10, 1), "sending") == "goldstone 10:00:00-11:00:00"
+    expect slot_at(book(ann, "juno", 2, 2, 1), "listening.0") == "goldstone/main 08:00:00-09:00:00"
+    expect slot_at(book(bo, "lucy", 10, 10, 1), "sending") == "goldstone/main 10:00:00-11:00:00"
     move_clock(30 * hour)
     expect put_dish(scheduler, "goldstone", "main", 7_200).status() == 200
 
     move_clock(-30 * hour)
     expect book(ann, "juno", 7, 7, 1).text_at("error") == "no_antenna_time"
-    expect slot_at(book(ann, "juno", 8, 8, 1), "listening.0") == "goldstone 14:00:00-15:00:00"
+    expect slot_at(book(ann, "juno", 8, 8, 1), "listening.0") == "goldstone/main 14:00:00-15:00:00"
   })
 }
 
 test "a booking is accepted after a release has left an old turn looking too short" with scenarios {
   with_network((Network { scheduler, ann, bo }) => {
     expect put_passes(scheduler, "juno", "madrid/main", [(0, 13)]).status() == 200
-    expect slot_at(book(bo, "lucy", 8, 8, 1), "listening.0") == "goldstone 09:00:00-10:00:00"
+    expect slot_at(book(bo, "lucy", 8, 8, 1), "listening.0") == "goldstone/main 09:00:00-10:00:00"
     under_way = book(ann, "juno", 5, 5, 1)
-    expect slot_at(book(ann, "juno", 6, 6, 1), "listening.0") == "goldstone 12:00:00-13:00:00"
+    expect slot_at(book(ann, "juno", 6, 6, 1), "listening.0") == "goldstone/main 12:00:00-13:00:00"
 
     wait(26 * hour)  // It's just after 11:00, and Goldstone has already turned to Juno.
     expect put_dish(scheduler, "goldstone", "main", 10_800).status() == 200
     expect release(ann, under_way).status() == 200
     expect put_passes(scheduler, "juno", "goldstone/main", [(8, 30)]).status() == 200
-    expect slot_at(book(ann, "juno", 12, 12, 1), "listening.0") == "goldstone 18:00:00-19:00:00"
+    expect slot_at(book(ann, "juno", 12, 12, 1), "listening.0")
+      == "goldstone/main 18:00:00-19:00:00"
   })
 }
 
@@ -95,7 +96,7 @@ test "a dish turns from a released use that the clock is set back into" with sce
     }
 
     booked = book(bo, "lucy", 1, 2, 1)
-    expect slot_at(booked, "sending") == "madrid 01:15:01-02:15:01"
+    expect slot_at(booked, "sending") == "madrid/main 01:15:01-02:15:01"
     expect put_dish(scheduler, "madrid", "main", 600).status() == 200
     expect is_refused_for(put_dish(scheduler, "madrid", "main", 601), [booked])
   })
@@ -141,7 +142,7 @@ test "a released use still counts after a later one on its dish" with scenarios 
     expect release(bo, later).status() == 200
 
     set_clock(0, 45)
-    expect slot_at(book(bo, "lucy", 1, 2, 1), "sending") == "madrid 01:15:01-02:15:01"
+    expect slot_at(book(bo, "lucy", 1, 2, 1), "sending") == "madrid/main 01:15:01-02:15:01"
   })
 }
 
@@ -173,7 +174,7 @@ test "a released use in older data still counts, even after another" with scenar
     add_mission(relief, "lucy", ["relief"])
     for _ in 0..2 {
       booked = request_contact(relief, "lucy", "2027-01-07T23:30:00Z", 60, "2027-01-07T23:40:00Z")
-      expect slot_at(booked, "sending") == "madrid 23:35:08-23:36:08"
+      expect slot_at(booked, "sending") == "madrid/main 23:35:08-23:36:08"
       wait(hour)
       expect release(relief, booked).status() == 200
       kill()

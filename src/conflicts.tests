@@ -181,7 +181,7 @@ test "round trips are told to cover a sending just when it has begun and they le
 test "visibility is told to cover a sending just when all that it lacks of it is past"
     with scenarios {
   with_network((Network { scheduler, ann, .. }) => {
-    expect slot_at(book(ann, "juno", 2, 2, 4), "sending") == "madrid 02:00:00-06:00:00"
+    expect slot_at(book(ann, "juno", 2, 2, 4), "sending") == "madrid/main 02:00:00-06:00:00"
     for now in 1..6 {
       wait_until(now, 0)
       for set in 2..6 {

@@ -18,7 +18,7 @@ fn with_old_data(scene: fn(TestClient)) {
 test "a contact from before refits counts as having asked for exactly its start" with scenarios {
   with_old_data(scheduler => {
     shown = scheduler.get("/spacecraft/new-horizons/contacts/{old_id}")
-    expect slot_at(shown, "sending") == "madrid 00:00:00-03:00:00"
+    expect slot_at(shown, "sending") == "madrid/main 00:00:00-03:00:00"
     expect window_of(shown) == "00:00:00-00:00:00" and shown.int_at("revision") == 0
 
     released = release(scheduler, shown)
@@ -43,7 +43,7 @@ test "a contact from before refits can be refitted, but not moved" with scenario
     kill()
     start([])
     refitted = scheduler.get("/spacecraft/new-horizons/contacts/{old_id}")
-    expect slot_at(refitted, "listening.0") == "goldstone 15:00:01-17:00:00"
+    expect slot_at(refitted, "listening.0") == "goldstone/main 15:00:01-17:00:00"
     expect window_of(refitted) == "00:00:00-00:00:00" and refitted.int_at("revision") == 1
   })
 }

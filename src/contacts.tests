@@ -7,7 +7,7 @@ test "a command from Madrid is answered at Goldstone" with scenarios {
     body = `{"earliest_start":"2027-03-02T06:00:00+01:00","sending_seconds":3601}`
     booked = ann.post("/spacecraft/juno/contacts", body)
     expect booked.status() == 201 and booked.text_at("status") == "confirmed"
-    expect slot_at(booked, "sending") == "madrid 05:00:00-06:00:01"
+    expect slot_at(booked, "sending") == "madrid/main 05:00:00-06:00:01"
     expect booked.json_at("listening")
       == `[{"station":"goldstone","dish":"main","start":"2027-03-02T11:00:00Z","end":"2027-03-02T12:00:01Z"}]`
     expect ann.get("/spacecraft/juno/contacts/{booked.text_at("id")}").body == booked.body
@@ -23,7 +23,7 @@ test "a contact shows the starts that were asked for, and begins at revision 0" 
     expect window_of(exact) == "01:00:00-01:00:00" and exact.int_at("revision") == 0
 
     later = book(ann, "juno", 1, 4, 1)
-    expect slot_at(later, "sending") == "madrid 01:01:00-02:01:00"
+    expect slot_at(later, "sending") == "madrid/main 01:01:00-02:01:00"
     expect window_of(later) == "01:00:00-04:00:00"
     released = release(ann, later)
     expect window_of(released) == "01:00:00-04:00:00" and released.int_at("revision") == 0
@@ -37,25 +37,25 @@ test "reception is handed over with the overlap that was asked for" with scenari
     expect ann.post("/spacecraft/juno/contacts", body).text_at("error") == "no_antenna_time"
 
     booked = ann.post("/spacecraft/juno/contacts", body.replace("3601", "300"))
-    expect slot_at(booked, "listening.0") == "madrid 07:00:00-09:00:00"
-    expect slot_at(booked, "listening.1") == "goldstone 08:55:00-10:00:00"
+    expect slot_at(booked, "listening.0") == "madrid/main 07:00:00-09:00:00"
+    expect slot_at(booked, "listening.1") == "goldstone/main 08:55:00-10:00:00"
   })
 }
 
 test "dishes overlap by a minute if the request doesn't say" with scenarios {
   with_network((Network { ann, .. }) => {
-    expect slot_at(book(ann, "juno", 1, 1, 3), "listening.1") == "goldstone 08:59:00-10:00:00"
+    expect slot_at(book(ann, "juno", 1, 1, 3), "listening.1") == "goldstone/main 08:59:00-10:00:00"
   })
 }
 
 test "another mission can use the time between, once the dish has turned" with scenarios {
   with_network((Network { ann, bo, .. }) => {
-    expect slot_at(book(ann, "juno", 0, 0, 1), "listening.0") == "madrid 06:00:00-07:00:00"
+    expect slot_at(book(ann, "juno", 0, 0, 1), "listening.0") == "madrid/main 06:00:00-07:00:00"
     expect book(bo, "lucy", 1, 1, 1).text_at("error") == "no_antenna_time"
 
     between = book(bo, "lucy", 0, 5, 1)
-    expect slot_at(between, "sending") == "madrid 01:10:00-02:10:00"
-    expect slot_at(between, "listening.0") == "madrid 02:10:00-03:10:00"
+    expect slot_at(between, "sending") == "madrid/main 01:10:00-02:10:00"
+    expect slot_at(between, "listening.0") == "madrid/main 02:10:00-03:10:00"
   })
 }
 
@@ -71,7 +71,7 @@ test "a request that can't be met says why" with scenarios {
 
     wait(16 * hour)
     expect book(ann, "juno", 0, 1, 1).text_at("error") == "too_late"
-    expect slot_at(book(ann, "juno", 0, 31 * 24, 1), "sending").starts_with("madrid 01:10:0")
+    expect slot_at(book(ann, "juno", 0, 31 * 24, 1), "sending").starts_with("madrid/main 01:10:0")
   })
 }
 
@@ -146,7 +146,7 @@ test "whatever fails, a contact is whole or absent, and a retry doesn't book twi
     if booked.end is :status(201) { expect count_bookings(ann, booked.text_at("id")) == 3 }
     if released.end is :status(200) { expect count_bookings(ann, earlier.text_at("id")) == 0 }
 
-    expect slot_at(book(retrying, "juno", 1, 4, 3), "sending") == "madrid 01:00:00-04:00:00"
+    expect slot_at(book(retrying, "juno", 1, 4, 3), "sending") == "madrid/main 01:00:00-04:00:00"
     expect ann.get("/spacecraft/juno/contacts").int_at("contacts.size") == 2
   })
 }

@@ -2,9 +2,9 @@ import json
 import tasks
 import server/scenarios { kill, Reply, start, TestClient }
 import ./scenes {
-  book, book_hour_at, count_bookings, Example, example_as_seen_by, is_refused_for, Network,
-  put_dish, put_passes, put_round_trips, release, reread, slots_of, wait_until, window_of,
-  with_example, with_network,
+  book, book_hour_at, Example, example_as_seen_by, is_refused_for, Network, put_dish, put_passes,
+  put_round_trips, release, reread, scheduled, slots_of, wait_until, window_of, with_example,
+  with_network,
 }
 
 const craft = "new-horizons"
@@ -95,10 +95,10 @@ test "a contact moves inside its window, and its release frees the new time" wit
     expect slots_of(ann, booked)
       == ["madrid/main 01:00:00-04:00:00", "canberra/main 16:00:00-19:00:00"]
     expect window_of(reread(ann, booked)) == "00:00:00-06:00:00"
-    expect count_bookings(ann) == [1, 0, 1]
+    expect scheduled(ann) == slots_of(ann, booked)
 
     expect release(ann, booked).status() == 200
-    expect count_bookings(ann) == [0, 0, 0]
+    expect scheduled(ann).is_empty()
   })
 }
 
@@ -259,7 +259,7 @@ test "of a refit, a release and a booking at once, each sees the others whole or
     expect replies.map(reply => reply.status()) == [200, 200, 201]
     expect slots_of(ann, replies[2])
       == ["madrid/main 03:00:00-04:00:00", "canberra/main 18:01:00-19:01:00"]
-    expect count_bookings(ann) == [1, 0, 1]
+    expect scheduled(ann) == slots_of(ann, replies[2])
     for contact in replies[1..] {
       expect reread(ann, contact).int_at("revision") == replies[0].body.count(contact.text_at("id"))
     }
@@ -284,6 +284,6 @@ test "whatever fails, the figures and all of their refits are saved together or 
       == ["madrid/spare 04:00:00-05:00:00", "canberra/main 19:00:00-20:00:00"]
     expect slots_of(ann, booked)
       == ["madrid/spare 05:00:00-08:00:00", "canberra/main 20:00:00-23:00:00"]
-    expect count_bookings(ann) == [2, 0, 2]
+    expect scheduled(ann).sorted() == (slots_of(ann, second) + slots_of(ann, booked)).sorted()
   })
 }

@@ -145,14 +145,8 @@ pub fn book(client: TestClient, spacecraft: Str, first: Int, last: Int, hours: I
   request_contact(client, spacecraft, at_hour(first), hours * 3_600, latest: at_hour(last))
 }
 
-// Describes the slot at `path` in a reply, as in "madrid 02:00:00-04:00:00".
-pub fn slot_at(reply: Reply, path: Str) -> Text {
-  (start, end) = (reply.text_at("{path}.start"), reply.text_at("{path}.end"))
-  "{reply.text_at("{path}.station")} {start[11..19]}-{end[11..19]}"
-}
-
-pub fn window_of(contact: Reply) -> Text {
-  "{contact.text_at("earliest_start")[11..19]}-{contact.text_at("latest_start")[11..19]}"
+pub fn reread(client: TestClient, booked: Reply) -> Reply {
+  client.get("/spacecraft/{booked.text_at("spacecraft")}/contacts/{booked.text_at("id")}")
 }
 
 // Releases the contact that's shown in `booked`.
@@ -168,6 +162,41 @@ pub fn shorten(client: TestClient, booked: Reply, sending_seconds: Int) -> Reply
     "/spacecraft/{booked.text_at("spacecraft")}/contacts/{booked.text_at("id")}/shorten",
     json.object().put("sending_seconds", sending_seconds).finish(),
   )
+}
+
+// ## Describing what's booked
+
+// Describes the slot or booking at `path` in a reply, as in "madrid/main 02:00:00-04:00:00".
+fn describe(reply: Reply, path: Str, station: Str) -> Text {
+  (start, end) = (reply.text_at("{path}.start"), reply.text_at("{path}.end"))
+  "{station}/{reply.text_at("{path}.dish")} {start[11..19]}-{end[11..19]}"
+}
+
+pub fn slot_at(contact: Reply, path: Str) -> Text {
+  describe(contact, path, contact.text_at("{path}.station"))
+}
+
+// The contact's sending and then its listening, as this reply shows them.
+pub fn slots_in(contact: Reply) -> List<Text> {
+  legs = List.filled_by(contact.int_at("listening.size"), i => slot_at(contact, "listening.{i}"))
+  [slot_at(contact, "sending")] + legs
+}
+
+// The same, as they are now.
+pub fn slots_of(client: TestClient, booked: Reply) -> List<Text> {
+  slots_in(reread(client, booked))
+}
+
+// Every booking on the stations' schedules, including those that are past.
+pub fn scheduled(client: TestClient) -> List<Text> {
+  ["madrid", "goldstone", "canberra"].flat_map(station => {
+    shown = client.get("/stations/{station}/schedule?from={at_hour(-24)}")
+    List.filled_by(shown.int_at("bookings.size"), i => describe(shown, "bookings.{i}", station))
+  })
+}
+
+pub fn window_of(contact: Reply) -> Text {
+  "{contact.text_at("earliest_start")[11..19]}-{contact.text_at("latest_start")[11..19]}"
 }
 
 pub data Example { scheduler: TestClient, ann: TestClient, booked: Reply }
@@ -210,25 +239,6 @@ pub fn example_as_seen_by(client: TestClient) -> List<Text> {
 // Asks for another contact in the example, with the same overlap as its first.
 pub fn book_hour_at(ann: TestClient, hour: Int) -> Reply {
   request_contact(ann, "new-horizons", at_hour(hour), 3_600, overlap: 300)
-}
-
-pub fn reread(client: TestClient, booked: Reply) -> Reply {
-  client.get("/spacecraft/{booked.text_at("spacecraft")}/contacts/{booked.text_at("id")}")
-}
-
-// Describes the contact's sending and then its listening, as they are now.
-pub fn slots_of(client: TestClient, booked: Reply) -> List<Text> {
-  shown = reread(client, booked)
-  List.filled_by(1 + shown.int_at("listening.size"), i => {
-    path = if i == 0 { "sending" } else { "listening.{i - 1}" }
-    slot_at(shown, path).replace(" ", "/{shown.text_at("{path}.dish")} ")
-  })
-}
-
-pub fn count_bookings(client: TestClient) -> List<Int> {
-  ["madrid", "goldstone", "canberra"].map(
-    station => client.get("/stations/{station}/schedule").int_at("bookings.size")
-  )
 }
 
 // A wait drops any fraction of a millisecond, so this aims for the middle of the second.

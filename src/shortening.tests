@@ -1,23 +1,12 @@
 import tasks
-import server/scenarios { anonymous, hour, kill, move_clock, Reply, start, TestClient }
+import server/scenarios { anonymous, hour, kill, move_clock, Reply, start }
 import ./scenes {
-  at_hour, book, book_hour_at, count_bookings, Example, example_as_seen_by, is_refused_for, Network,
-  put_dish, put_passes, put_round_trips, release, request_contact, reread, shorten, sign_up,
+  at_hour, book, book_hour_at, Example, example_as_seen_by, is_refused_for, Network, put_dish,
+  put_passes, put_round_trips, release, request_contact, reread, scheduled, shorten, sign_up,
   slots_of, wait_until, window_of, with_example, with_network,
 }
 
 const craft = "new-horizons"
-
-// Describes every booking on the stations' schedules, in the words of `slots_of`.
-fn scheduled(client: TestClient) -> List<Text> {
-  ["madrid", "goldstone", "canberra"].flat_map(station => {
-    shown = client.get("/stations/{station}/schedule?from={at_hour(0)}")
-    List.filled_by(shown.int_at("bookings.size"), i => {
-      (from, until) = (shown.text_at("bookings.{i}.start"), shown.text_at("bookings.{i}.end"))
-      "{station}/{shown.text_at("bookings.{i}.dish")} {from[11..19]}-{until[11..19]}"
-    })
-  })
-}
 
 fn is_refused(reply: Reply, why: Str) -> Bool {
   reply.status() == 409
@@ -53,7 +42,7 @@ test "the time that's given up is free at once, and a release doesn't take it ba
   with_example((Example { ann, booked, .. }) => {
     expect book_hour_at(ann, 1).text_at("error") == "no_antenna_time"
     expect shorten(ann, booked, 3_600).status() == 200
-    expect slots_of(ann, booked) == one_hour and count_bookings(ann) == [1, 1, 0]
+    expect slots_of(ann, booked) == one_hour and scheduled(ann) == one_hour
 
     second = book_hour_at(ann, 1)
     expect second.status() == 201 and release(ann, booked).status() == 200
