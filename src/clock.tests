@@ -4,8 +4,8 @@ import time
 import server/scenarios { hour, kill, move_clock, start, wait }
 import ./main
 import ./scenes {
-  add_mission, at_hour, book, Example, is_refused_for, log_in, midnight, Network, put_dish,
-  put_passes, put_round_trips, release, request_contact, sign_up, slot_at, slots_of, wait_until,
+  add_mission, at_hour, book, Example, is_refused_for, log_in, Network, put_dish, put_passes,
+  put_round_trips, release, request_contact, set_clock, sign_up, slot_at, slots_of, wait_until,
   with_example, with_network,
 }
 
@@ -13,10 +13,10 @@ test "a booking is accepted around one that's out of sight, once the clock is se
     with scenarios {
   with_network((Network { scheduler, ann, .. }) => {
     expect slot_at(book(ann, "juno", 5, 5, 1), "listening.0") == "goldstone/main 11:00:00-12:00:00"
-    move_clock(30 * hour)
+    set_clock(15, 0)
     expect put_passes(scheduler, "juno", "goldstone/main", [(12, 17)]).status() == 200
 
-    move_clock(-30 * hour)
+    set_clock(-15, 0)
     expect slot_at(book(ann, "juno", 7, 7, 1), "listening.0") == "goldstone/main 13:00:00-14:00:00"
   })
 }
@@ -26,10 +26,10 @@ test "a booking is accepted around a turn that's too short, once the clock is se
   with_network((Network { scheduler, ann, bo }) => {
     expect slot_at(book(ann, "juno", 2, 2, 1), "listening.0") == "goldstone/main 08:00:00-09:00:00"
     expect slot_at(book(bo, "lucy", 10, 10, 1), "sending") == "goldstone/main 10:00:00-11:00:00"
-    move_clock(30 * hour)
+    set_clock(15, 0)
     expect put_dish(scheduler, "goldstone", "main", 7_200).status() == 200
 
-    move_clock(-30 * hour)
+    set_clock(-15, 0)
     expect book(ann, "juno", 7, 7, 1).text_at("error") == "no_antenna_time"
     expect slot_at(book(ann, "juno", 8, 8, 1), "listening.0") == "goldstone/main 14:00:00-15:00:00"
   })
@@ -42,7 +42,7 @@ test "a booking is accepted after a release has left an old turn looking too sho
     under_way = book(ann, "juno", 5, 5, 1)
     expect slot_at(book(ann, "juno", 6, 6, 1), "listening.0") == "goldstone/main 12:00:00-13:00:00"
 
-    wait(26 * hour)  // It's just after 11:00, and Goldstone has already turned to Juno.
+    wait_until(11, 0)  // Goldstone has already turned to Juno.
     expect put_dish(scheduler, "goldstone", "main", 10_800).status() == 200
     expect release(ann, under_way).status() == 200
     expect put_passes(scheduler, "juno", "goldstone/main", [(8, 30)]).status() == 200
@@ -54,11 +54,11 @@ test "a booking is accepted after a release has left an old turn looking too sho
 test "a contact that was over counts again once the clock is set back" with scenarios {
   with_network((Network { ann, .. }) => {
     booked = book(ann, "juno", 5, 5, 1)
-    move_clock(30 * hour)
+    set_clock(15, 0)
     expect release(ann, booked).text_at("error") == "finished"
 
     // A token that was issued years from now isn't honored, so everyone logs in again.
-    move_clock(-each(30, 24 * 3_650) * hour)
+    set_clock(each(-15, -24 * 3_650), 0)
     (scheduler, bo) = (log_in("scheduler"), log_in("bo"))
     expect book(bo, "lucy", 5, 5, 1).text_at("error") == "no_antenna_time"
     expect put_round_trips(scheduler, "juno", []).text_at("contacts.0.id") == booked.text_at("id")
@@ -68,10 +68,6 @@ test "a contact that was over counts again once the clock is set back" with scen
 }
 
 // ## Setting the clock back into a released contact's use
-
-fn set_clock(hours: Int, minutes: Int) {
-  move_clock(Moment.from_seconds(midnight + hours * 3_600 + minutes * 60) + 500ms - Clock.now())
-}
 
 // Madrid has sent for the example's contact from 00:00 until its release at 01:05. Bo plans for
 // Lucy, which only Madrid sees.

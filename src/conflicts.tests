@@ -1,5 +1,5 @@
 import tasks
-import server/scenarios { Reply, hour, wait }
+import server/scenarios { Reply }
 import ./scenes {
   at_hour, book, Example, is_refused_for, Network, put_dish, put_passes, put_round_trips, release,
   reread, slot_at, wait_until, with_example, with_network,
@@ -45,7 +45,7 @@ test "a dish still has to turn from a contact that was released after it began" 
     expect put_dish(scheduler, "madrid", "main", 0).status() == 200
     (begun, next) = (book(ann, "juno", 0, 0, juno_hours), book(bo, "lucy", 4, 4, 1))
 
-    wait(17 * hour)  // It's just after 02:00.
+    wait_until(2, 0)
     expect release(ann, begun).status() == 200
     expect is_refused_for(put_dish(scheduler, "madrid", "main", longest_turn + 60), [next])
     expect put_dish(scheduler, "madrid", "main", longest_turn).status() == 200
@@ -57,7 +57,7 @@ test "a dish needn't turn again when the contact that it turned for is released"
     expect book(bo, "lucy", 0, 0, 1).status() == 201
     (begun, _) = (book(ann, "juno", 3, 3, 1), book(ann, "juno", 4, 4, 1))
 
-    wait(18 * hour)  // It's just after 03:00, and Madrid has already turned to Juno.
+    wait_until(3, 0)  // Madrid has already turned to Juno.
     expect put_dish(scheduler, "madrid", "main", 10_800).status() == 200
     expect release(ann, begun).status() == 200
     expect put_dish(scheduler, "madrid", "main", 10_800).status() == 200
@@ -69,12 +69,12 @@ test "what's over doesn't hold the scheduler back, but a reply on its way does" 
     booked = book(ann, "juno", 5, 5, 1)
     _ = book(bo, "lucy", 2, 2, 1)
 
-    wait(22 * hour)  // It's just after 07:00.
+    wait_until(7, 0)
     expect put_passes(scheduler, "juno", "madrid/main", []).status() == 200
     expect put_dish(scheduler, "madrid", "main", 86_400).status() == 200
     expect is_refused_for(put_round_trips(scheduler, "juno", []), [booked])
 
-    wait(5 * hour)
+    wait_until(12, 0)
     expect put_round_trips(scheduler, "juno", []).status() == 200
   })
 }

@@ -1,6 +1,6 @@
 import tasks
-import server/scenarios { hour, TestClient, wait }
-import ./scenes { book, Network, release, slot_at, window_of, with_network }
+import server/scenarios { TestClient }
+import ./scenes { book, Network, release, slot_at, wait_until, window_of, with_network }
 
 test "a command from Madrid is answered at Goldstone" with scenarios {
   with_network((Network { ann, .. }) => {
@@ -69,9 +69,9 @@ test "a request that can't be met says why" with scenarios {
     expect book(ann, "juno", 48, 50, 1).text_at("error") == "no_round_trip"
     expect book(ann, "juno", 19, 30, 1).text_at("error") == "no_antenna_time"
 
-    wait(16 * hour)
+    wait_until(1, 0)
     expect book(ann, "juno", 0, 1, 1).text_at("error") == "too_late"
-    expect slot_at(book(ann, "juno", 0, 31 * 24, 1), "sending").starts_with("madrid/main 01:10:0")
+    expect slot_at(book(ann, "juno", 0, 31 * 24, 1), "sending") == "madrid/main 01:10:01-02:10:01"
   })
 }
 
@@ -116,7 +116,7 @@ test "releasing a contact again doesn't free the time of the one that replaced i
 test "a contact can be released while its reply is on the way, but not afterward" with scenarios {
   with_network((Network { ann, .. }) => {
     (early, late) = (book(ann, "juno", 0, 0, 1), book(ann, "juno", 4, 4, 1))
-    wait(22 * hour)  // It's just after 07:00.
+    wait_until(7, 0)
     expect release(ann, early).text_at("error") == "finished"
     expect release(ann, late).status() == 200
   })

@@ -1,8 +1,8 @@
 // Bookings and turns as long as the limits allow, which the store has to look furthest back for.
-import server/scenarios { hour, move_clock, TestClient }
+import server/scenarios { TestClient }
 import ./scenes {
   add_mission, at_second, book, log_in, put_dish, put_passes, put_round_trips, request_contact,
-  with_server,
+  set_clock, with_server,
 }
 
 const day = 86_400
@@ -44,12 +44,12 @@ test "a day's booking is on the schedule to its last second" with scenarios {
 test "a day's booking in its last hour still holds the scheduler back" with scenarios {
   with_long_contact(0, (client, id) => {
     lucy = request_contact(client, "lucy", at_second(14 * day - 1), 1).text_at("id")
-    move_clock((15 + 13 * 24 - 1) * hour)
+    set_clock(13 * 24 - 1, 0)
     scheduler = log_in("scheduler")
     expect put_passes(scheduler, "juno", "madrid/main", []).text_at("contacts.0.id") == id
 
     // Juno's listening is over by now, but the turn after it isn't.
-    move_clock(24 * hour)
+    set_clock(14 * 24 - 1, 0)
     expect put_dish(scheduler, "madrid", "main", day).text_at("contacts.0.id") == lucy
     expect put_dish(scheduler, "madrid", "main", day - 1).status() == 200
   })

@@ -1,7 +1,7 @@
 // Helpers for the tests that run the whole server on a simulated network, disk and clock.
 import json
 import time
-import server/scenarios { Reply, TestClient, anonymous, as_user, wait }
+import server/scenarios { anonymous, as_user, move_clock, Reply, TestClient, wait }
 import ./conflicts { ContactId }
 import ./main
 
@@ -44,7 +44,8 @@ pub fn add_mission(scheduler: TestClient, spacecraft: Str, planners: [Str]) {
   }
 }
 
-// The server starts on 1 March 2027, and the scenes count their hours from the midnight after it.
+// The server starts at 09:00 on 1 March 2027. The scenes count their hours from the midnight after
+// it, so it starts at the hour -15.
 pub const midnight = 1_803_945_600
 
 pub fn at_second(second: Int) -> Text {
@@ -52,6 +53,16 @@ pub fn at_second(second: Int) -> Text {
 }
 
 pub fn at_hour(hour: Int, minute: Int = 0) -> Text { at_second(hour * 3_600 + minute * 60) }
+
+// A wait drops any fraction of a millisecond, so this aims for the middle of the second.
+fn time_until(hour: Int, minute: Int) -> Duration {
+  Moment.from_seconds(midnight + hour * 3_600 + minute * 60) + 500ms - Clock.now()
+}
+
+pub fn wait_until(hour: Int, minute: Int) { wait(time_until(hour, minute)) }
+
+// Sets the server's clock forward or back, without letting any time pass.
+pub fn set_clock(hour: Int, minute: Int) { move_clock(time_until(hour, minute)) }
 
 // Each pass is the hours at which it starts and ends.
 pub fn put_passes(
@@ -239,9 +250,4 @@ pub fn example_as_seen_by(client: TestClient) -> List<Text> {
 // Asks for another contact in the example, with the same overlap as its first.
 pub fn book_hour_at(ann: TestClient, hour: Int) -> Reply {
   request_contact(ann, "new-horizons", at_hour(hour), 3_600, overlap: 300)
-}
-
-// A wait drops any fraction of a millisecond, so this aims for the middle of the second.
-pub fn wait_until(hour: Int, minute: Int) {
-  wait(Moment.from_seconds(midnight + hour * 3_600 + minute * 60) + 500ms - Clock.now())
 }

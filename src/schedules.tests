@@ -1,5 +1,7 @@
-import server/scenarios { hour, Reply, wait }
-import ./scenes { at_hour, book, Network, put_dish, put_passes, release, sign_up, with_network }
+import server/scenarios { Reply }
+import ./scenes {
+  at_hour, book, Network, put_dish, put_passes, release, sign_up, wait_until, with_network,
+}
 
 const madrid = "/stations/madrid/schedule"
 
@@ -49,7 +51,7 @@ test "a schedule includes what's under way, and by default leaves out the past" 
       == ["00:00 main juno sending"]
     expect summary(ann.get("{madrid}?from={at_hour(2)}")) == ["06:00 main juno listening"]
 
-    wait(22 * hour)  // It's just after 07:00.
+    wait_until(7, 0)
     expect summary(ann.get(madrid)) == ["06:00 main juno listening"]
     expect summary(ann.get("{madrid}?from={at_hour(0)}")).size == 2
   })

@@ -1,9 +1,9 @@
 import tasks
-import server/scenarios { anonymous, hour, kill, move_clock, Reply, start }
+import server/scenarios { anonymous, kill, Reply, start }
 import ./scenes {
   at_hour, book, book_hour_at, Example, example_as_seen_by, is_refused_for, Network, put_dish,
-  put_passes, put_round_trips, release, request_contact, reread, scheduled, shorten, sign_up,
-  slots_of, wait_until, window_of, with_example, with_network,
+  put_passes, put_round_trips, release, request_contact, reread, scheduled, set_clock, shorten,
+  sign_up, slots_of, wait_until, window_of, with_example, with_network,
 }
 
 const craft = "new-horizons"
@@ -175,11 +175,11 @@ test "a sending that's under way can be shortened after its dish has become slow
 test "a contact that today's figures don't allow can be shortened, once the clock is set back"
     with scenarios {
   with_example((Example { scheduler, ann, booked }) => {
-    move_clock(40 * hour)
+    set_clock(25, 0)
     expect put_round_trips(scheduler, craft, []).status() == 200
     expect put_passes(scheduler, craft, "goldstone/main", []).status() == 200
 
-    move_clock(-40 * hour)
+    set_clock(-15, 0)
     expect shorten(ann, booked, 3_600).status() == 200 and scheduled(ann) == one_hour
   })
 }
