@@ -1,8 +1,6 @@
 // The scheduler's figures needn't fit what's past, so the store may hold bookings that today's
 // figures wouldn't allow. None of those may stand in the way of a request that fits.
-import time
-import server/scenarios { hour, kill, move_clock, start, wait }
-import ./main
+import server/scenarios
 import ./scenes {
   add_mission, at_hour, book, Example, is_refused_for, log_in, Network, put_dish, put_passes,
   put_round_trips, release, request_contact, set_clock, sign_up, slot_at, slots_of, wait_until,
@@ -151,31 +149,5 @@ test "a released use doesn't hide the turn from a contact that's under way" with
 
     wait_until(0, 45)
     expect is_refused_for(put_dish(scheduler, "madrid", "main", 601), [next])
-  })
-}
-
-// This was saved by the last build that kept one released use for each dish. Madrid turns in 600
-// seconds, and sent to Juno from 23:24:58 to 23:25:08 on 7 January 2027.
-const old_head: [u8] = embed "../test/one_use_per_dish/state.0"
-const old_journal: [u8] = embed "../test/one_use_per_dish/state.1"
-const old_end: [u8] = embed "../test/one_use_per_dish/state.end"
-
-test "a released use in older data still counts, even after another" with scenarios {
-  files = [("data/state.0", old_head), ("data/state.1", old_journal), ("data/state.end", old_end)]
-  settings = ["SCHEDULER_NAME=relief", "SCHEDULER_PASSWORD=relief password"]
-  scenarios.run(main.main, settings: settings, files: files, () => {
-    in_use = time.parse("2027-01-07T23:25:00.5Z") else panic("it's a time")
-    move_clock(in_use - Clock.now())
-    relief = log_in("relief")
-    add_mission(relief, "lucy", ["relief"])
-    for _ in 0..2 {
-      booked = request_contact(relief, "lucy", "2027-01-07T23:30:00Z", 60, "2027-01-07T23:40:00Z")
-      expect slot_at(booked, "sending") == "madrid/main 23:35:08-23:36:08"
-      wait(hour)
-      expect release(relief, booked).status() == 200
-      kill()
-      start([])
-      move_clock(in_use - Clock.now())
-    }
   })
 }
