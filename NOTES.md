@@ -44,7 +44,7 @@
 ### Time
 - A booking has begun from its first second.
 - If the clock is set back, what was over counts as unfinished again, and holds its dishes even where newer figures wouldn't allow it. A new request is judged by today's figures, and isn't refused because an older booking doesn't fit them.
-- Every day has 86,400 seconds, so a leap second inside a round trip isn't allowed for, and 23:59:60 is read as the midnight after it.
+- Every day has 86,400 seconds, so a leap second inside a round trip isn't allowed for. At the end of June or December, 23:59:60 is read as the midnight after it, and on any other day it's refused.
 
 ### Spacecraft, dishes and accounts
 - Stations, dishes and spacecraft are never deleted. To retire a dish, empty its visibility.

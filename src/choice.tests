@@ -3,7 +3,8 @@
 import json
 import server/scenarios { TestClient }
 import ./scenes {
-  add_mission, list_body, log_in, put_dish, release, request_contact, slots_in, with_server,
+  add_mission, book_hour_at, Example, list_body, log_in, put_dish, put_passes, release,
+  request_contact, reread, slots_in, with_example, with_server,
 }
 
 fn january(time: Str) -> Text { "2035-01-{time}:00Z" }
@@ -117,5 +118,22 @@ test "dishes that stay free equally long go by station, and then by name" with s
     add_pass(client, "juno", "madrid/b", "01T00:00", "01T09:00")
     add_pass(client, "juno", "goldstone/b", "01T02:30", "01T09:00")
     expect_slots(client, ["madrid/a 01:00:00-02:00:00", "goldstone/b 03:00:00-04:00:00"])
+  })
+}
+
+test "names are compared byte by byte, and another dish may send while the first is sending"
+    with scenarios {
+  with_example((Example { scheduler, ann, booked }) => {
+    added = [("madrid", "dss-9", 0, 9), ("madrid", "dss-10", 0, 9), ("goldstone", "spare", 14, 20)]
+    for (station, dish, rise, set) in added {
+      expect put_dish(scheduler, station, dish, 600).status() == 200
+      expect put_passes(scheduler, "new-horizons", "{station}/{dish}", [(rise, set)]).status()
+        == 200
+    }
+
+    second = book_hour_at(ann, 1)
+    expect second.status() == 201 and reread(ann, booked).body == booked.body
+    expect slots_in(second)
+      == ["madrid/dss-10 01:00:00-02:00:00", "goldstone/spare 16:00:00-17:00:00"]
   })
 }

@@ -1,8 +1,9 @@
 import tasks
 import server/scenarios { Reply }
 import ./scenes {
-  at_hour, book, Example, is_refused_for, Network, put_dish, put_passes, put_round_trips, release,
-  reread, slot_at, wait_until, with_example, with_network,
+  add_mission, at_hour, book, Example, is_refused_for, log_in, Network, put_dish, put_passes,
+  put_round_trips, release, request_contact, reread, shorten, slot_at, slots_in, wait_until,
+  with_example, with_network, with_server,
 }
 
 test "visibility can't be taken from a contact until it's released" with scenarios {
@@ -28,6 +29,21 @@ test "the round trip of a contact can't be changed or withdrawn" with scenarios 
   })
 }
 
+test "a round trip that changes every hour allows no sending of over an hour" with scenarios {
+  with_example((Example { scheduler, ann, booked }) => {
+    (craft, hourly) = ("new-horizons", List.filled_by(24, hour => (hour, hour + 1, 54_000 + hour)))
+    expect is_refused_for(put_round_trips(scheduler, craft, hourly, refit: true), [booked])
+    expect shorten(ann, booked, 3_600).status() == 200
+    expect put_round_trips(scheduler, craft, hourly).status() == 200
+
+    longer = request_contact(ann, craft, at_hour(4), 3_601)
+    expect longer.status() == 409 and longer.text_at("error") == "no_round_trip"
+    second = request_contact(ann, craft, at_hour(4), 3_600)
+    expect second.status() == 201
+    expect slots_in(second) == ["madrid/main 04:00:00-05:00:00", "canberra/main 19:00:04-20:00:04"]
+  })
+}
+
 test "a turning time can only grow into the gaps between spacecraft" with scenarios {
   with_network((Network { scheduler, ann, bo }) => {
     for start in [0, 1] { expect book(ann, "juno", start, start, 1).status() == 201 }
@@ -35,6 +51,25 @@ test "a turning time can only grow into the gaps between spacecraft" with scenar
     expect put_dish(scheduler, "madrid", "main", 3_600).status() == 200
     expect is_refused_for(put_dish(scheduler, "madrid", "main", 3_601), [between])
     expect ann.get("/dishes").int_at("dishes.2.turning_seconds") == 3_600
+  })
+}
+
+test "a refused turning time may name more contacts than need releasing" with scenarios {
+  with_server(() => {
+    scheduler = log_in("scheduler")
+    expect put_dish(scheduler, "madrid", "main", 600).status() == 200
+    var booked = List<Reply>()
+    for (craft, round_trip_hours, start) in [("a", 10, 0), ("b", 20, 1), ("c", 30, 9)] {
+      add_mission(scheduler, craft, ["scheduler"])
+      expect put_passes(scheduler, craft, "madrid/main", [(0, 48)]).status() == 200
+      expect put_round_trips(scheduler, craft, [(0, 48, round_trip_hours * 3_600)]).status() == 200
+      booked.push(request_contact(scheduler, craft, at_hour(start), 3_000))
+    }
+
+    expect booked.all(contact => contact.status() == 201)
+    expect is_refused_for(put_dish(scheduler, "madrid", "main", 900), [booked[1], booked[0]])
+    expect release(scheduler, booked[0]).status() == 200
+    expect put_dish(scheduler, "madrid", "main", 900).status() == 200
   })
 }
 
@@ -132,6 +167,21 @@ test "visibility that starts from now is told to cover a sending that's under wa
         expect advises_release(put_passes(scheduler, "new-horizons", dish, [], refit))
       }
     }
+  })
+}
+
+test "visibility has to cover listening that's under way too, but the advice is a release"
+    with scenarios {
+  with_example((Example { scheduler, booked, .. }) => {
+    wait_until(16, 0)
+    for refit in [false, true] {
+      late = put_passes(scheduler, "new-horizons", "goldstone/main", [(16, 17)], refit)
+      expect is_refused_for(late, [booked]) and advises_release(late)
+    }
+
+    expect put_passes(scheduler, "new-horizons", "goldstone/main", [(15, 17)]).status() == 200
+    expect put_passes(scheduler, "new-horizons", "madrid/main", []).status() == 200
+    expect reread(scheduler, booked).body == booked.body
   })
 }
 

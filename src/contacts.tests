@@ -1,6 +1,10 @@
 import tasks
 import server/scenarios { TestClient }
-import ./scenes { book, Network, release, slot_at, wait_until, window_of, with_network }
+import ./scenes {
+  at_hour, book, book_hour_at, Example, Network, put_passes, put_round_trips, release,
+  request_contact, reread, shorten, slot_at, slots_in, wait_until, window_of, with_example,
+  with_network,
+}
 
 test "a command from Madrid is answered at Goldstone" with scenarios {
   with_network((Network { ann, .. }) => {
@@ -27,6 +31,22 @@ test "a contact shows the starts that were asked for, and begins at revision 0" 
     expect window_of(later) == "01:00:00-04:00:00"
     released = release(ann, later)
     expect window_of(released) == "01:00:00-04:00:00" and released.int_at("revision") == 0
+  })
+}
+
+// A leap second can only end June or December, so this moves the example's figures to 2035.
+test "a leap second is read as the midnight after it" with scenarios {
+  with_example((Example { scheduler, ann, booked }) => {
+    (craft, new_year) = ("new-horizons", 2_862 * 24)
+    expect at_hour(new_year) == "2035-01-01T00:00:00Z" and release(ann, booked).status() == 200
+    expect put_round_trips(scheduler, craft, [(new_year, new_year + 24, 54_000)]).status() == 200
+    for (dish, rise) in [("madrid/main", new_year), ("goldstone/main", new_year + 8)] {
+      expect put_passes(scheduler, craft, dish, [(rise, rise + 9)]).status() == 200
+    }
+
+    leap = request_contact(ann, craft, "2034-12-31T23:59:60Z", 3_600)
+    expect leap.status() == 201 and leap.text_at("earliest_start") == "2035-01-01T00:00:00Z"
+    expect slots_in(leap) == ["madrid/main 00:00:00-01:00:00", "goldstone/main 15:00:00-16:00:00"]
   })
 }
 
@@ -119,6 +139,21 @@ test "a contact can be released while its reply is on the way, but not afterward
     wait_until(7, 0)
     expect release(ann, early).text_at("error") == "finished"
     expect release(ann, late).status() == 200
+  })
+}
+
+test "a retry gets the first reply, though its contact has been shortened and released"
+    with scenarios {
+  with_example((Example { ann, .. }) => {
+    retrying = ann.with_header("idempotency-key", "early")
+    first = book_hour_at(retrying, 4)
+    expect shorten(ann, first, 1_800).status() == 200 and release(ann, first).status() == 200
+
+    again = book_hour_at(retrying, 4)
+    expect again.status() == 201 and again.body == first.body
+    shown = reread(ann, first)
+    expect shown.text_at("status") == "released" and shown.int_at("revision") == 1
+    expect ann.get("/spacecraft/new-horizons/contacts").int_at("contacts.size") == 2
   })
 }
 

@@ -1,9 +1,9 @@
 import tasks
 import server/scenarios { anonymous, kill, Reply, start }
 import ./scenes {
-  at_hour, book, book_hour_at, Example, example_as_seen_by, is_refused_for, Network, put_dish,
-  put_passes, put_round_trips, release, request_contact, reread, scheduled, set_clock, shorten,
-  sign_up, slots_of, wait_until, window_of, with_example, with_network,
+  add_mission, at_hour, book, book_hour_at, Example, example_as_seen_by, is_refused_for, Network,
+  put_dish, put_passes, put_round_trips, release, request_contact, reread, scheduled, set_clock,
+  shorten, sign_up, slots_in, slots_of, wait_until, window_of, with_example, with_network,
 }
 
 const craft = "new-horizons"
@@ -62,6 +62,26 @@ test "a contact can be shortened twice, and no dish is chosen again" with scenar
     expect shorten(ann, booked, 1_800).int_at("revision") == 2
     expect slots_of(ann, booked)
       == ["madrid/main 00:00:00-00:30:00", "goldstone/main 15:00:00-15:30:00"]
+  })
+}
+
+test "a dismissed planner's contact stays, and the next can shorten it to the edge of a handover"
+    with scenarios {
+  with_example((Example { scheduler, ann, booked }) => {
+    bo = sign_up("bo")
+    add_mission(scheduler, craft, ["bo"])
+    expect scheduler.delete("/spacecraft/{craft}/planners/ann").status() == 204
+    expect release(ann, booked).status() == 404 and reread(bo, booked).body == booked.body
+
+    expect slots_in(shorten(bo, booked, 7_201)) == [
+      "madrid/main 00:00:00-02:00:01",
+      "goldstone/main 15:00:00-17:00:00",
+      "canberra/main 16:55:00-17:00:01",
+    ]
+    shorter = shorten(bo, booked, 7_200)
+    expect slots_in(shorter)
+      == ["madrid/main 00:00:00-02:00:00", "goldstone/main 15:00:00-17:00:00"]
+    expect shorter.int_at("revision") == 2
   })
 }
 
