@@ -1,5 +1,5 @@
 // The stored data, and the rules that every change to it has to pass.
-part proofs/state
+part state/released_uses, proofs/state
 
 import server/saved_state { Tx }
 import server/store
@@ -8,7 +8,7 @@ import ./contact { BookingKey, Contact }
 import ./handover
 import ./network { Dish, DishId, Planner, RoundTrip, Spacecraft, TurningSeconds, Visibility }
 import ./pairing { max_sending_seconds, Pair, SendingSeconds, Wanted }
-import ./periods { includes, is_inside_any, is_merged, Period }
+import ./periods { includes, is_inside_any, Period }
 import ./rules
 import ./search
 import ./valid {
@@ -42,14 +42,6 @@ pub BookingIndexes is store.Indexes<BookingKey, Booking> {
   }
 }
 
-pub data UseIndexes { dish_by_end: store.Index<(DishId, Int)> }
-
-pub UseIndexes is store.Indexes<(DishId, Int), Booking> {
-  fn add_keys(edit self, key: (DishId, Int), use: Booking) {
-    @dish_by_end.add((key.0, use.period.end))
-  }
-}
-
 pub type State {
   pub dishes: store.Table<DishId, Dish> = store.Table(),
   pub spacecraft: store.Table<Text, Spacecraft> = store.Table(),
@@ -68,17 +60,12 @@ pub type State {
   pub readonly bookings: store.Table<BookingKey, Booking, store.InMemory, BookingIndexes> =
     store.Table(),
 
-  // Each booking that was released, or dropped by a shortening, after it began, cut short at that
-  // second. It's on no schedule, but the dish still has to turn from there. The clock may be set
-  // back into any of them, so all are kept, by dish and then by a count from 0.
+  // What each dish had done for bookings that were then taken away (state/released_uses.stet).
   pub readonly released_uses: store.Table<(DishId, Int), Booking, store.InMemory, UseIndexes> =
     store.Table(),
 }
 
 pub State is store.Tables { released_uses as store.key_version(2, by: first_use_key) }
-
-// Older data has just one released use for each dish.
-fn first_use_key(dish: DishId) -> (DishId, Int)? { (dish, 0) }
 
 pub fn State.new() -> State { State {} }
 
@@ -186,44 +173,6 @@ pub fn State.contact(self, spacecraft: Str, id: Str) -> Contact {
 
 pub fn State.visible_periods(self, spacecraft: Str, dish: DishId) -> List<Period> {
   if @visibility.get((spacecraft, dish)) is some(found) { found.periods } else { [] }
-}
-
-pub spec fn State.remembers(self, dish: DishId, use: Booking) -> Bool {
-  any number: Int { @released_uses.row((dish, number)) == some(use) }
-}
-
-// If the clock is set back to before a released booking began, it no longer counts.
-pub spec fn State.counts_use(self, dish: DishId, use: Booking, now: Int) -> Bool {
-  @remembers(dish, use) and use.period.start <= now
-}
-
-pub spec fn State.remembers_past_of(self, dish: DishId, booking: Booking, now: Int) -> Bool {
-  any number: Int {
-    @released_uses.row((dish, number)) is some(use) and use.is_past_part_of(booking, now)
-  }
-}
-
-// Returns the dish's released uses that count at `now` and end after `since`, latest first.
-pub fn State.released_uses_since(self, dish: DishId, since: Int, now: Int) -> List<Booking> {
-  claim every use: Booking {
-    result.has(use) == (@counts_use(dish, use, now) and since < use.period.end)
-  }
-
-  by_end = @released_uses.all_by(it => it.dish_by_end)
-  keys = by_end.under(dish).from((dish, since + 1)).reversed().keys()
-  proof keys_go_by_start(dish, since + 1)
-  prove every key in keys {
-    key.0 == dish and @released_uses.row(key) is some(use) and since < use.period.end
-  }
-
-  prove every number: Int {
-    if @released_uses.row((dish, number)) is some(use) and since < use.period.end {
-      keys.has((dish, number))
-    }
-  }
-
-  uses = keys.map(key => @released_uses.get(key) else panic("the index has found it"))
-  uses.filter(use => use.period.start <= now)
 }
 
 // Returns the start of the first booking that the dish has during `second`, or else `second`.
@@ -388,22 +337,6 @@ fn State.next_start(self, dish: DishId, from: Int) -> Int? {
   proof keys_go_by_start(dish, from)
   for row in @bookings.all().under(dish).from((dish, from)) { return row.key().1 }
   none
-}
-
-// The second is after now, and after the dish's released uses for other spacecraft. Those are over
-// by now too, unless the clock has been set back.
-pub spec fn State.may_turn(self, spacecraft: Str, dish: DishId, now: Int, second: Int) -> Bool {
-  second > now and every use: Booking {
-    if @counts_use(dish, use, now) and use.spacecraft != spacecraft { second >= use.period.end }
-  }
-}
-
-fn State.turns_from(self, spacecraft: Str, dish: DishId, now: Int) -> Int {
-  claim @may_turn(spacecraft, dish, now, result)
-    and not @may_turn(spacecraft, dish, now, result - 1)
-
-  others = @released_uses_since(dish, now, now).filter(use => use.spacecraft != spacecraft)
-  others.map(use => use.period.end).max() else (now + 1)
 }
 
 // Whether a new contact could have this second, going by every booking that the dish has ever had.
@@ -852,24 +785,4 @@ pub fn State.release(edit self, spacecraft: Str, id: Str, now: Int) -> Contact {
   contact.status = :released
   @contacts.put((spacecraft, id), contact)
   contact
-}
-
-// Notes where these bookings, which are being taken away, have left their dishes pointing.
-fn State.remember_uses(edit self, rows: [(BookingKey, Booking)], now: Int) {
-  claim every (key, booking) in rows {
-    if booking.period.start <= now { @remembers_past_of(key.0, booking, now) }
-  }
-
-  claim every dish: DishId, number: Int {
-    @released_uses.row((dish, number)) == (old @released_uses).row((dish, number))
-      or ((old @released_uses).row((dish, number)) is none
-        and @released_uses.row((dish, number)) is some(use)
-        and any (key, booking) in rows { key.0 == dish and use.is_past_part_of(booking, now) })
-  }
-
-  for ((dish, _), booking) in rows {
-    if booking.period.start > now { continue }
-    period = Period { start: booking.period.start, end: min(booking.period.end, now + 1) }
-    @released_uses.insert((dish, @released_uses.count_under(dish)), Booking { ..booking, period })
-  }
 }
