@@ -61,7 +61,7 @@ pub type State {
     store.Table(),
 
   // What each dish had done for bookings that were then taken away (state/released_uses.stet).
-  pub readonly released_uses: store.Table<(DishId, Int), Booking, store.InMemory, UseIndexes> =
+  pub readonly released_uses: store.Table<UseKey, Booking, store.InMemory, UseIndexes> =
     store.Table(),
 }
 
@@ -189,8 +189,8 @@ fn State.booked_since(self, dish: DishId, second: Int) -> Int {
   }
 
   earliest = second - max_sending_seconds
-  proof keys_go_by_start(dish, earliest)
-  proof keys_go_by_start(dish, second)
+  proof keys_go_by_second(dish, earliest)
+  proof keys_go_by_second(dish, second)
   earlier = @bookings.all().under(dish).from((dish, earliest)).before((dish, second)).reversed()
   spec rows = earlier.plan.rows
   prove every key, booking in rows {
@@ -266,8 +266,8 @@ pub fn State.bookings_during(self, dish: DishId, range: Period) -> List<Booking>
   earliest = @booked_since(dish, range.start)
   nearby = @bookings.all().under(dish).from((dish, earliest)).before((dish, range.end))
   spec rows = nearby.plan.rows
-  proof keys_go_by_start(dish, earliest)
-  proof keys_go_by_start(dish, range.end)
+  proof keys_go_by_second(dish, earliest)
+  proof keys_go_by_second(dish, range.end)
   prove every key, booking in rows {
     key.0 == dish and key.1 < range.end and @bookings.row(key) == some(booking)
   }
@@ -334,7 +334,7 @@ fn State.next_start(self, dish: DishId, from: Int) -> Int? {
     every start: Int { start < from or @bookings.row((dish, start)) is none }
   }
 
-  proof keys_go_by_start(dish, from)
+  proof keys_go_by_second(dish, from)
   for row in @bookings.all().under(dish).from((dish, from)) { return row.key().1 }
   none
 }

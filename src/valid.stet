@@ -8,7 +8,7 @@ import ./network { DishId, is_in_order }
 import ./pairing { max_sending_seconds, Pair, Wanted }
 import ./periods { is_merged }
 import ./search
-import ./state { State }
+import ./state { State, UseNumber }
 
 // What `bookings_during` relies on. Each booking is kept under its start, is at most a day long,
 // and overlaps no other contact's.
@@ -160,7 +160,7 @@ pub spec fn forgets_no_use(before: State, after: State, now: Int) -> Bool {
       after.remembers_past_of(dish, booking, now)
     }
   })
-    and every dish: DishId, number: Int {
+    and every dish: DishId, number: UseNumber {
       if before.released_uses.row((dish, number)) is some(use) {
         after.released_uses.row((dish, number)) == some(use)
       }
@@ -169,7 +169,7 @@ pub spec fn forgets_no_use(before: State, after: State, now: Int) -> Bool {
 
 // A use is only ever noted for a booking that the change takes away, and for the part that's past.
 pub spec fn invents_no_use(before: State, after: State, now: Int) -> Bool {
-  every dish: DishId, number: Int {
+  every dish: DishId, number: UseNumber {
     if after.released_uses.row((dish, number)) is some(use)
         and before.released_uses.row((dish, number)) != some(use) {
       before.bookings.row((dish, use.period.start)) is some(booking)

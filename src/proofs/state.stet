@@ -2,17 +2,20 @@
 part of state
 
 // The store's claims about a walk speak of `follows`, and the prover needs to be told what that
-// means for these keys.
-proof fn keys_go_by_start(dish: DishId, limit: Int) {
+// means for a dish and a second. That's the key of a booking, where the second is its start, and of
+// `UseIndexes.dish_by_end`, where it's a released use's end.
+proof fn keys_go_by_second(dish: DishId, limit: Int) {
   require Int.min_value() <= limit <= Int.max_value()
-  claim every start: Int { follows((dish, limit), (dish, start)) == (start < limit) } by {
-    key_goes_by_start(dish, limit, start)
+  claim every second: Int { follows((dish, limit), (dish, second)) == (second < limit) } by {
+    key_goes_by_second(dish, limit, second)
   }
 }
 
-proof fn key_goes_by_start(dish: DishId, limit: Int, start: Int) {
-  require Int.min_value() <= limit <= Int.max_value(), Int.min_value() <= start <= Int.max_value()
-  claim follows((dish, limit), (dish, start)) == (start < limit)
+proof fn key_goes_by_second(dish: DishId, limit: Int, second: Int) {
+  require Int.min_value() <= limit <= Int.max_value(), Int.min_value() <= second <= Int.max_value()
+  claim follows((dish, limit), (dish, second)) == (second < limit)
 }
 
-spec fn follows(limit: store.Prefix<BookingKey>, key: BookingKey) -> Bool { limit.follows(key) }
+spec fn follows(limit: store.Prefix<(DishId, Int)>, key: (DishId, Int)) -> Bool {
+  limit.follows(key)
+}

@@ -1,23 +1,26 @@
 // A released use is a booking that was released, or dropped by a shortening, after it began, cut
 // short at that second. It's on no schedule, but the dish still has to turn from there. The clock
-// may be set back into any of them, so all are kept, by dish and then by a count from 0.
+// may be set back into any of them, so all are kept.
 part of state
+
+// A dish's uses are numbered from 0, in the order that they were released. Unlike bookings, they
+// can't be kept under their starts, since two may share one once the clock has been set back.
+pub type UseNumber = distinct Int
+pub type UseKey = (DishId, UseNumber)
 
 pub data UseIndexes { dish_by_end: store.Index<(DishId, Int)> }
 
-pub UseIndexes is store.Indexes<(DishId, Int), Booking> {
-  fn add_keys(edit self, key: (DishId, Int), use: Booking) {
-    @dish_by_end.add((key.0, use.period.end))
-  }
+pub UseIndexes is store.Indexes<UseKey, Booking> {
+  fn add_keys(edit self, key: UseKey, use: Booking) { @dish_by_end.add((key.0, use.period.end)) }
 }
 
 // Older data has just one released use for each dish.
-fn first_use_key(dish: DishId) -> (DishId, Int)? { (dish, 0) }
+fn first_use_key(dish: DishId) -> UseKey? { (dish, 0) }
 
 // ## Finding them
 
 pub spec fn State.remembers(self, dish: DishId, use: Booking) -> Bool {
-  any number: Int { @released_uses.row((dish, number)) == some(use) }
+  any number: UseNumber { @released_uses.row((dish, number)) == some(use) }
 }
 
 // If the clock is set back to before a released booking began, it no longer counts.
@@ -26,7 +29,7 @@ pub spec fn State.counts_use(self, dish: DishId, use: Booking, now: Int) -> Bool
 }
 
 pub spec fn State.remembers_past_of(self, dish: DishId, booking: Booking, now: Int) -> Bool {
-  any number: Int {
+  any number: UseNumber {
     @released_uses.row((dish, number)) is some(use) and use.is_past_part_of(booking, now)
   }
 }
@@ -39,12 +42,14 @@ pub fn State.released_uses_since(self, dish: DishId, since: Int, now: Int) -> Li
 
   by_end = @released_uses.all_by(it => it.dish_by_end)
   keys = by_end.under(dish).from((dish, since + 1)).reversed().keys()
-  proof keys_go_by_start(dish, since + 1)
+
+  // The walk begins at a key of the index, which is a dish and an end, and not at a `UseKey`.
+  proof keys_go_by_second(dish, since + 1)
   prove every key in keys {
     key.0 == dish and @released_uses.row(key) is some(use) and since < use.period.end
   }
 
-  prove every number: Int {
+  prove every number: UseNumber {
     if @released_uses.row((dish, number)) is some(use) and since < use.period.end {
       keys.has((dish, number))
     }
@@ -79,7 +84,7 @@ fn State.remember_uses(edit self, rows: [(BookingKey, Booking)], now: Int) {
     if booking.period.start <= now { @remembers_past_of(key.0, booking, now) }
   }
 
-  claim every dish: DishId, number: Int {
+  claim every dish: DishId, number: UseNumber {
     @released_uses.row((dish, number)) == (old @released_uses).row((dish, number))
       or ((old @released_uses).row((dish, number)) is none
         and @released_uses.row((dish, number)) is some(use)
@@ -89,6 +94,7 @@ fn State.remember_uses(edit self, rows: [(BookingKey, Booking)], now: Int) {
   for ((dish, _), booking) in rows {
     if booking.period.start > now { continue }
     period = Period { start: booking.period.start, end: min(booking.period.end, now + 1) }
-    @released_uses.insert((dish, @released_uses.count_under(dish)), Booking { ..booking, period })
+    number = UseNumber(@released_uses.count_under(dish))
+    @released_uses.insert((dish, number), Booking { ..booking, period })
   }
 }
