@@ -5,11 +5,11 @@ import server/saved_state { Tx }
 import server/store
 import ./agendas { Agenda, Booking, Slot }
 import ./contact { BookingKey, Contact }
+import ./guards
 import ./handover
 import ./network { Dish, DishId, Planner, RoundTrip, Spacecraft, TurningSeconds, Visibility }
 import ./pairing { max_sending_seconds, Pair, SendingSeconds, Wanted }
 import ./periods { includes, is_inside_any, Period }
-import ./rules
 import ./search
 import ./valid {
   are_bookings_findable, books_only_free_time, forgets_no_use, invents_no_use, is_searchable,
@@ -105,22 +105,22 @@ pub State is saved_state.Stored {
     )
     tx.guard_rule(
       "sending and listening are confirmed or released together",
-      rules.is_whole(before, after),
+      guards.keeps_contacts_whole(before, after),
     )
 
     // A new or refitted contact can break each of these, and so can a new figure from the
     // scheduler.
     tx.guard_rule(
       "a dish is booked only while it can see the spacecraft",
-      rules.is_in_sight(before, after, now),
+      guards.keeps_bookings_in_sight(before, after, now),
     )
     tx.guard_rule(
       "a dish has one contact at a time, and time to turn",
-      rules.has_room(before, after, now),
+      guards.keeps_bookings_apart(before, after, now),
     )
     tx.guard_rule(
       "a contact has the round trip that was supplied",
-      rules.is_on_time(before, after, now),
+      guards.keeps_round_trips_right(before, after, now),
     )
 
     // Only the tests that break a rule on purpose skip these proofs (see package.stet).

@@ -1,4 +1,4 @@
-// The rules that `State.rules` checks across tables. Each looks only at what a change has touched.
+// The guards that `State.rules` runs across tables. Each looks only at what a change has touched.
 // A new contact isn't blamed for the bookings around it, which may date from other figures, and
 // nor is a sending that a refit has kept, or what's left of a shortened contact.
 import ./agendas { Booking }
@@ -10,7 +10,7 @@ import ./state { State }
 
 // A booking only changes along with its contact's status or revision, and then all of that
 // contact's are checked.
-pub fn is_whole(before: State, after: State) -> Bool {
+pub fn keeps_contacts_whole(before: State, after: State) -> Bool {
   are_contacts_whole = after.contacts.all_changes(before.contacts, ((spacecraft, id), _, later) => {
     contact = later else return false
     expected = if contact.status is :confirmed { contact.bookings(spacecraft, id) } else { [] }
@@ -32,7 +32,7 @@ fn version_of(booking: Booking, state: State) -> (Status, Size)? {
   )
 }
 
-pub fn is_in_sight(before: State, after: State, now: Int) -> Bool {
+pub fn keeps_bookings_in_sight(before: State, after: State, now: Int) -> Bool {
   are_new_contacts_seen = all_dishes_used(before, after, (contact, dish, span) => {
     not conflicts.out_of_sight(after, contact.spacecraft, dish, span).has(contact)
   })
@@ -43,7 +43,7 @@ pub fn is_in_sight(before: State, after: State, now: Int) -> Bool {
     })
 }
 
-pub fn has_room(before: State, after: State, now: Int) -> Bool {
+pub fn keeps_bookings_apart(before: State, after: State, now: Int) -> Bool {
   do_new_contacts_fit = all_dishes_used(before, after, (contact, dish, span) => {
     is_clear_of_others(after, contact, dish, span)
   })
@@ -73,7 +73,7 @@ fn is_clear_of_others(state: State, contact: ContactId, dish: DishId, span: Peri
   true
 }
 
-pub fn is_on_time(before: State, after: State, now: Int) -> Bool {
+pub fn keeps_round_trips_right(before: State, after: State, now: Int) -> Bool {
   do_new_contacts_agree = after.contacts.all_changes(
     before.contacts,
     ((spacecraft, _), earlier, later) => {
