@@ -121,7 +121,7 @@ NOTES.md has the smaller rules, such as which dish is chosen.
 
 ## What's proved, and what isn't
 
-**Proved of every route,** whatever the clock says (src/state.stet and src/valid.stet):
+**Proved of every route,** whatever the clock says (src/state/rules.stet and src/valid.stet):
 - A contact's listening runs from the start of its sending to the end, both shifted by exactly its round trip, with exactly its overlap at each handover.
 - No two contacts ever hold a dish for the same second.
 - When a booking is made, for a request or by a refit, its dish can see the spacecraft throughout, and has time to turn from now and to and from each booking for another spacecraft. It also has time to turn from what another spacecraft's released contacts had used, unless the clock has been set back to before that use. The contact's round trip is the one that's supplied for all of its sending.
@@ -143,7 +143,7 @@ No route calls the library's function that shuts an account out, which is also p
 - One that fails leaves every contact and booking as it was.
 - For a sending that's kept, the search finds new listening whenever free dishes can hear the reply, with the fewest handovers and the dishes that stay free longest. That the refit then uses it, and fails only when a contact has no place, is only tested.
 
-**Proved of a shortening** (`State.shorten` in src/state.stet):
+**Proved of a shortening** (`State.shorten` in src/state/changes.stet):
 - It's accepted just when the contact is confirmed, and its sending either has that length already, or would end sooner than before but after now. So once the sending has ended, it can't be cut, even if the reply is still to come.
 - The sending then has the length that was asked for, and the reply to each second that has been sent is still heard.
 - No other contact changes, and a refusal or a retry changes nothing at all.
