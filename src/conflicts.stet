@@ -12,18 +12,24 @@ import ./valid { is_searchable, is_valid }
 pub data ContactId { spacecraft: Text, id: Text }
 pub ContactId is Json
 
+fn contact_of(booking: Booking) -> ContactId {
+  ContactId { spacecraft: booking.spacecraft, id: booking.contact_id }
+}
+
 // Returns all of the time from `now` on, with room to add a turning time to its end.
 pub fn from_now(now: Int) -> Period { Period { start: now, end: 1 << 60 } }
-
-spec fn is_in_sight(booking: Booking, dish: DishId, state: State) -> Bool {
-  state.visibility.row((booking.spacecraft, dish)) is some(visible)
-    and is_inside_any(visible.periods, booking.period.start, booking.period.end)
-}
 
 pub spec fn is_spoiled(contact: ContactId, state: State, now: Int) -> Bool {
   state.contacts.row((contact.spacecraft, contact.id)) is some(found)
     and found.status is :confirmed
     and valid.is_spoiled(found.pair, contact.spacecraft, state, now)
+}
+
+// ## Visibility
+
+spec fn is_in_sight(booking: Booking, dish: DishId, state: State) -> Bool {
+  state.visibility.row((booking.spacecraft, dish)) is some(visible)
+    and is_inside_any(visible.periods, booking.period.start, booking.period.end)
 }
 
 // The contacts that have the dish during `range`, and when it can't see their spacecraft.
@@ -72,113 +78,7 @@ pub fn is_during_any(period: Period, passes: [Period]) -> Bool {
   pass is some(found) and found.contains(period)
 }
 
-// Whether a dish that takes `turning_seconds` to turn can't get from `earlier` to `booking`.
-fn is_too_soon(booking: Booking, earlier: Booking, turning_seconds: TurningSeconds) -> Bool {
-  earlier.spacecraft != booking.spacecraft
-    and booking.period.start < earlier.period.end + turning_seconds
-}
-
-spec fn is_booked_before(use: Booking, start: Int, state: State, dish: DishId) -> Bool {
-  use.period.start < start and state.bookings.row((dish, use.period.start)) == some(use)
-}
-
-// After `earlier`, the dish either has time to turn for the booking, or has turned already. A
-// released use can't have turned it from a booking that hasn't ended.
-spec fn has_time_to_turn(
-  booking: Booking,
-  earlier: Booking,
-  state: State,
-  dish: DishId,
-  now: Int,
-) -> Bool {
-  start = booking.period.start
-  is_past = earlier.period.end <= now or not is_booked_before(earlier, start, state, dish)
-  state.dishes.row(dish) is some(Dish { turning_seconds })
-    and (earlier.period.end + turning_seconds <= start or any later: Booking {
-      (is_booked_before(later, start, state, dish)
-          or (is_past and state.counts_use(dish, later, now)))
-        and later.spacecraft == booking.spacecraft
-        and earlier.period.end <= later.period.end
-    })
-}
-
-spec fn has_every_turn(
-  booking: Booking,
-  state: State,
-  dish: DishId,
-  counts_released: Bool,
-  now: Int,
-) -> Bool {
-  every earlier: Booking {
-    if is_booked_before(earlier, booking.period.start, state, dish)
-        or (counts_released and state.counts_use(dish, earlier, now)) {
-      has_time_to_turn(booking, earlier, state, dish, now)
-    }
-  }
-}
-
-// The contacts that have yet to begin on the dish, too soon after it has served another spacecraft.
-// Releasing them all leaves the dish time for every turn that it has yet to finish.
-//
-// A contact may rightly be too soon after a released use, if it was booked while the clock was
-// before that use. So such a use only stands in the way of a longer time than the `former` one.
-pub fn crowded(state: State, dish: DishId, former: Dish?, now: Int) -> List<ContactId> {
-  claim if is_searchable(state) and result.is_empty() {
-    every start: Int {
-      if state.bookings.row((dish, start)) is some(booking) and now < start < from_now(now).end {
-        has_every_turn(booking, state, dish, is_slower(state.turning_seconds(dish), former), now)
-      }
-    }
-  }
-
-  turning_seconds = state.turning_seconds(dish)
-  bookings = state.bookings_during(dish, from_now(now).widened(turning_seconds))
-  released =
-    state.released_uses_since(dish, now - turning_seconds, now).max_by(use => use.period.end)
-  var found = Set<ContactId>(), last_to_end: Booking? = none
-  for done, booking in bookings {
-    invariant if found.is_empty() {
-      if last_to_end is some(last) {
-        (any i in 0..done { bookings[i] == last })
-          and every i in 0..done { bookings[i].period.end <= last.period.end }
-      } else {
-        done == 0
-      }
-    }
-
-    invariant if is_searchable(state) and found.is_empty() {
-      every i in 0..done {
-        if now < bookings[i].period.start {
-          has_every_turn(bookings[i], state, dish, is_slower(turning_seconds, former), now)
-        }
-      }
-    }
-
-    if found.has(contact_of(booking)) { continue }
-
-    booked_until = last_to_end?.period.end else Int.min_value()
-    var is_crowded = last_to_end is some(earlier) and is_too_soon(booking, earlier, turning_seconds)
-    if released is some(use) and booked_until <= use.period.end {
-      // The dish has already turned for that use, unless it's still booked until after now.
-      if use.spacecraft == booking.spacecraft and booked_until <= now { is_crowded = false }
-      if is_slower(turning_seconds, former) and is_too_soon(booking, use, turning_seconds) {
-        is_crowded = true
-      }
-    }
-
-    if is_crowded and booking.period.start > now {
-      found.add(contact_of(booking))
-    } else if booking.period.end > booked_until {
-      last_to_end = booking
-    }
-  }
-
-  found.keys()
-}
-
-fn is_slower(turning_seconds: TurningSeconds, former: Dish?) -> Bool {
-  former is some(dish) and turning_seconds > dish.turning_seconds
-}
+// ## Round trips
 
 spec fn is_mistimed(state: State, spacecraft: Str, id: Str, now: Int) -> Bool {
   state.contacts.row((spacecraft, id)) is some(contact)
@@ -228,8 +128,170 @@ pub fn mistimed(state: State, spacecraft: Str, now: Int) -> List<ContactId> {
   found
 }
 
-fn contact_of(booking: Booking) -> ContactId {
-  ContactId { spacecraft: booking.spacecraft, id: booking.contact_id }
+// ## Turning times
+// A dish points at the spacecraft that it served last, whether for a booking or a released use. A
+// turning time has to fit between that and each booking for another spacecraft that hasn't begun.
+// There are two exceptions, because the clock may have been set back:
+// - A released use can't have turned the dish from a booking that hasn't ended.
+// - A released use can only rule out a time that makes the dish slower. A contact may rightly be
+//   too soon after it, having been booked while the clock was before that use.
+
+// The contacts that have yet to begin on the dish, too soon after it has served another spacecraft.
+// Releasing them all leaves the dish time for every turn that it has yet to finish. `is_slower`
+// says whether its turning time has just been made longer.
+pub fn crowded(state: State, dish: DishId, is_slower: Bool, now: Int) -> List<ContactId> {
+  claim if is_searchable(state) and result.is_empty() {
+    every start: Int {
+      if state.bookings.row((dish, start)) is some(booking) and now < start < from_now(now).end {
+        has_time_to_turn(booking, state, dish, is_slower, now)
+      }
+    }
+  }
+
+  turning_seconds = state.turning_seconds(dish)
+  bookings = state.bookings_during(dish, from_now(now).widened(turning_seconds))
+
+  // Only the use that ends last matters. If it's for a booking's own spacecraft, the dish has
+  // turned from all the others. If not, a turn that fits after it fits after the others too.
+  last_use =
+    state.released_uses_since(dish, now - turning_seconds, now).max_by(use => use.period.end)
+
+  // For the same reason, `previous` is the booking that ends last, of those that would stay.
+  var found = Set<ContactId>(), previous: Booking? = none
+  for done, booking in bookings {
+    invariant if found.is_empty() {
+      if previous is some(last) {
+        (any i in 0..done { bookings[i] == last })
+          and every i in 0..done { bookings[i].period.end <= last.period.end }
+      } else {
+        done == 0
+      }
+    }
+
+    invariant if is_searchable(state) and found.is_empty() {
+      every i in 0..done {
+        if now < bookings[i].period.start {
+          has_time_to_turn(bookings[i], state, dish, is_slower, now)
+        }
+      }
+    }
+
+    if found.has(contact_of(booking)) { continue }
+
+    is_crowded = is_crowded_by_booking(booking, previous, last_use, turning_seconds, now)
+      or (is_slower and is_crowded_by_use(booking, previous, last_use, turning_seconds))
+    if is_crowded and booking.period.start > now {
+      found.add(contact_of(booking))
+    } else if previous is not some(earlier) or booking.period.end > earlier.period.end {
+      previous = booking
+    }
+  }
+
+  found.keys()
+}
+
+// The booking is too soon after the previous one, and no released use has turned the dish since.
+fn is_crowded_by_booking(
+  booking: Booking,
+  previous: Booking?,
+  last_use: Booking?,
+  turning_seconds: TurningSeconds,
+  now: Int,
+) -> Bool {
+  earlier = previous else return false
+  has_turned = last_use is some(use)
+    and use.spacecraft == booking.spacecraft
+    and earlier.period.end <= min(use.period.end, now)
+  is_too_soon(booking, earlier, turning_seconds) and not has_turned
+}
+
+// The booking is too soon after the released use, and the dish has served no booking since.
+fn is_crowded_by_use(
+  booking: Booking,
+  previous: Booking?,
+  last_use: Booking?,
+  turning_seconds: TurningSeconds,
+) -> Bool {
+  use = last_use else return false
+  is_served_since = previous is some(earlier) and earlier.period.end > use.period.end
+  is_too_soon(booking, use, turning_seconds) and not is_served_since
+}
+
+// Whether a dish that takes `turning_seconds` to turn can't get from `earlier` to `booking`.
+fn is_too_soon(booking: Booking, earlier: Booking, turning_seconds: TurningSeconds) -> Bool {
+  earlier.spacecraft != booking.spacecraft
+    and booking.period.start < earlier.period.end + turning_seconds
+}
+
+// The rule as it's proved, which speaks of every earlier booking and use, and not just the last.
+spec fn has_time_to_turn(
+  booking: Booking,
+  state: State,
+  dish: DishId,
+  is_slower: Bool,
+  now: Int,
+) -> Bool {
+  can_turn_from_bookings(booking, state, dish, now)
+    and (not is_slower or can_turn_from_uses(booking, state, dish, now))
+}
+
+spec fn can_turn_from_bookings(booking: Booking, state: State, dish: DishId, now: Int) -> Bool {
+  every earlier: Booking {
+    if is_booked_before(earlier, booking, state, dish) {
+      turn_fits(earlier, booking, state, dish)
+        or is_turned_by_booking(earlier, booking, state, dish)
+        or (earlier.period.end <= now and is_turned_by_use(earlier, booking, state, dish, now))
+    }
+  }
+}
+
+spec fn can_turn_from_uses(booking: Booking, state: State, dish: DishId, now: Int) -> Bool {
+  every earlier: Booking {
+    if state.counts_use(dish, earlier, now) {
+      turn_fits(earlier, booking, state, dish)
+        or is_turned_by_booking(earlier, booking, state, dish)
+        or is_turned_by_use(earlier, booking, state, dish, now)
+    }
+  }
+}
+
+spec fn is_booked_before(earlier: Booking, booking: Booking, state: State, dish: DishId) -> Bool {
+  earlier.period.start < booking.period.start
+    and state.bookings.row((dish, earlier.period.start)) == some(earlier)
+}
+
+spec fn turn_fits(earlier: Booking, booking: Booking, state: State, dish: DishId) -> Bool {
+  state.dishes.row(dish) is some(Dish { turning_seconds })
+    and earlier.period.end + turning_seconds <= booking.period.start
+}
+
+// These two say that the dish has no turn to make from `earlier`, since it serves the booking's own
+// spacecraft until at least as late. `later` may be `earlier` itself.
+spec fn is_turned_by_booking(
+  earlier: Booking,
+  booking: Booking,
+  state: State,
+  dish: DishId,
+) -> Bool {
+  any later: Booking {
+    is_booked_before(later, booking, state, dish)
+      and later.spacecraft == booking.spacecraft
+      and earlier.period.end <= later.period.end
+  }
+}
+
+spec fn is_turned_by_use(
+  earlier: Booking,
+  booking: Booking,
+  state: State,
+  dish: DishId,
+  now: Int,
+) -> Bool {
+  any later: Booking {
+    state.counts_use(dish, later, now)
+      and later.spacecraft == booking.spacecraft
+      and earlier.period.end <= later.period.end
+  }
 }
 
 // ## Refusing figures

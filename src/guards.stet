@@ -48,8 +48,9 @@ pub fn keeps_bookings_apart(before: State, after: State, now: Int) -> Bool {
     is_clear_of_others(after, contact, dish, span)
   })
 
-  do_new_contacts_fit and after.dishes.all_changes(before.dishes, (dish, former, _) => {
-    conflicts.crowded(after, dish, former, now).is_empty()
+  do_new_contacts_fit and after.dishes.all_changes(before.dishes, (dish, former, later) => {
+    is_slower = later is some(supplied) and supplied.is_slower_than(former)
+    conflicts.crowded(after, dish, is_slower, now).is_empty()
   })
 }
 

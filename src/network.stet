@@ -15,6 +15,11 @@ pub DishId is Ordered
 
 pub data Dish { turning_seconds: TurningSeconds }
 
+// `former` is none if the dish is new.
+pub fn Dish.is_slower_than(self, former: Dish?) -> Bool {
+  former is some(dish) and @turning_seconds > dish.turning_seconds
+}
+
 // When one dish can see one spacecraft. The periods are merged, so an unbroken pass is one period.
 pub data Visibility { periods: List<Period> }
 

@@ -509,7 +509,8 @@ test "a turning time is refused just when it doesn't fit, until the named contac
     expect broken == if fits { "" } else { one_at_a_time }
     expect "" == broken_rule(state, "scheduler", after => {
       after.dishes.put(dish, slower)
-      for contact in conflicts.crowded(after, dish, state.dishes.get(dish), now: 0) {
+      is_slower = slower.is_slower_than(state.dishes.get(dish))
+      for contact in conflicts.crowded(after, dish, is_slower, now: 0) {
         _ = after.release(contact.spacecraft, contact.id, now: 0)
       }
     })

@@ -39,10 +39,11 @@ fn save_dish(
 ) -> Response {
   database.write(request, caller, (state, tx) => {
     id = DishId { station, name: dish }
-    former = state.dishes.get(id)
-    state.dishes.put(id, Dish { turning_seconds: body.turning_seconds })
+    supplied = Dish { turning_seconds: body.turning_seconds }
+    is_slower = supplied.is_slower_than(state.dishes.get(id))
+    state.dishes.put(id, supplied)
 
-    affected = conflicts.crowded(state, id, former, tx.now.seconds())
+    affected = conflicts.crowded(state, id, is_slower, tx.now.seconds())
     if not affected.is_empty() { return conflicts.refusal(affected) }
     http.json_of(200, DishView { station, dish, turning_seconds: body.turning_seconds })
   })
