@@ -4,7 +4,7 @@ import json { Json }
 import server/http { Response }
 import ./agendas { Booking, Slot }
 import ./network { Dish, DishId, TurningSeconds }
-import ./periods { is_inside_any, is_merged, Period }
+import ./periods { is_inside_any, Period }
 import ./state { State }
 import ./times { timestamp_of }
 import ./valid { is_searchable, is_valid }
@@ -65,17 +65,10 @@ pub fn out_of_sight(state: State, spacecraft: Str, dish: DishId, range: Period) 
     }
 
     if booking.spacecraft != spacecraft { continue }
-    if not is_during_any(booking.period, visible) { found.add(contact_of(booking)) }
+    if not periods.is_during_any(booking.period, visible) { found.add(contact_of(booking)) }
   }
 
   found.keys()
-}
-
-pub fn is_during_any(period: Period, passes: [Period]) -> Bool {
-  claim if is_merged(passes) { result == is_inside_any(passes, period.start, period.end) }
-
-  pass = passes.get(passes.partition_point(pass => pass.end < period.end))
-  pass is some(found) and found.contains(period)
 }
 
 // ## Round trips
@@ -309,7 +302,8 @@ pub fn left_out_of_round_trips(
   now: Int,
 ) -> List<Slot> {
   covered = periods.merged(state.round_trips(spacecraft).map(supplied => supplied.period))
-  begun_sendings(state, contacts, now).filter(sending => not is_during_any(sending.period, covered))
+  begun_sendings(state, contacts, now)
+    .filter(sending => not periods.is_during_any(sending.period, covered))
 }
 
 // The contacts' sendings that are under way on the dish, and in its sight from now on but not from
@@ -326,8 +320,8 @@ pub fn left_out_of_visibility(
   begun_sendings(state, contacts, now).filter(sending => {
     sending.dish == dish
       and now < sending.period.end
-      and is_during_any(Period { start: now, end: sending.period.end }, visible)
-      and not is_during_any(sending.period, visible)
+      and periods.is_during_any(Period { start: now, end: sending.period.end }, visible)
+      and not periods.is_during_any(sending.period, visible)
   })
 }
 

@@ -47,6 +47,14 @@ pub spec fn is_merged(periods: [Period]) -> Bool {
   }
 }
 
+// Whether one of the passes, which have to be merged, contains all of the period.
+pub fn is_during_any(period: Period, passes: [Period]) -> Bool {
+  claim if is_merged(passes) { result == is_inside_any(passes, period.start, period.end) }
+
+  pass = passes.get(passes.partition_point(pass => pass.end < period.end))
+  pass is some(found) and found.contains(period)
+}
+
 pub proof fn run_is_in_one(periods: [Period], start: Int, end: Int) {
   require is_merged(periods), start < end, every second in start..end { includes(periods, second) }
   claim is_inside_any(periods, start, end)

@@ -85,7 +85,7 @@ fn figures_allow_sending(state: State, spacecraft: Str, pair: Pair, now: Int) ->
   Slot { dish, period } = pair.sending
   network.round_trip_for(period, state.round_trips(spacecraft)) is not none
     and (period.end <= now
-      or conflicts.is_during_any(period, state.visible_periods(spacecraft, dish)))
+      or periods.is_during_any(period, state.visible_periods(spacecraft, dish)))
 }
 
 // Returns the contacts that still have no place.
