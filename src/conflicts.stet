@@ -1,12 +1,10 @@
 // Finds the confirmed contacts that the network's figures don't allow. What's already over is
 // left out, so that the scheduler needn't keep supplying the past.
 import json { Json }
-import server/http { Response }
-import ./agendas { Booking, Slot }
+import ./agendas { Booking }
 import ./network { Dish, DishId, TurningSeconds }
 import ./periods { is_inside_any, Period }
 import ./state { State }
-import ./times { timestamp_of }
 import ./valid { is_searchable, is_valid }
 
 pub data ContactId { spacecraft: Text, id: Text }
@@ -285,56 +283,4 @@ spec fn is_turned_by_use(
       and later.spacecraft == booking.spacecraft
       and earlier.period.end <= later.period.end
   }
-}
-
-// ## Refusing figures
-
-fn begun_sendings(state: State, contacts: [ContactId], now: Int) -> List<Slot> {
-  sendings = contacts.map(contact => state.contact(contact.spacecraft, contact.id).pair.sending)
-  sendings.filter(sending => sending.period.start <= now)
-}
-
-// The contacts' sendings that have begun, and of which some part has no round trip.
-pub fn left_out_of_round_trips(
-  state: State,
-  spacecraft: Str,
-  contacts: [ContactId],
-  now: Int,
-) -> List<Slot> {
-  covered = periods.merged(state.round_trips(spacecraft).map(supplied => supplied.period))
-  begun_sendings(state, contacts, now)
-    .filter(sending => not periods.is_during_any(sending.period, covered))
-}
-
-// The contacts' sendings that are under way on the dish, and in its sight from now on but not from
-// their start. One that the dish can't finish isn't listed, since an earlier start wouldn't save
-// it.
-pub fn left_out_of_visibility(
-  state: State,
-  spacecraft: Str,
-  dish: DishId,
-  contacts: [ContactId],
-  now: Int,
-) -> List<Slot> {
-  visible = state.visible_periods(spacecraft, dish)
-  begun_sendings(state, contacts, now).filter(sending => {
-    sending.dish == dish
-      and now < sending.period.end
-      and periods.is_during_any(Period { start: now, end: sending.period.end }, visible)
-      and not periods.is_during_any(sending.period, visible)
-  })
-}
-
-data Refusal is Json { error: Text, message: Text, contacts: List<ContactId> }
-
-// The reply to figures that would spoil these contacts. Like any 4xx, it undoes the change. If the
-// figures have `left_out` a sending that has begun, a release would lose its reply for nothing.
-pub fn refusal(contacts: List<ContactId>, left_out: [Slot] = []) -> Response {
-  message: Text = match left_out.map(sending => sending.period.start).min() {
-    some(start) => "The list has to cover what has been sent, starting at {timestamp_of(start)}, "
-      + "and the rest of any sending that's under way."
-    none => "These confirmed contacts wouldn't fit the new figures. Release them first."
-  }
-
-  http.json(409, json.encode(Refusal { error: "contacts_affected", message, contacts }))
 }

@@ -4,10 +4,11 @@ import json { Json }
 import server/http { Request, Response, SignedIn, Staff }
 import server/verbs { Verbs }
 import ./access
-import ./conflicts { ContactId }
-import ./network { DishId, Name, RoundTrip, RoundTripSeconds, Spacecraft, Visibility }
+import ./conflicts
+import ./network { DishId, Forecast, Name, RoundTrip, RoundTripSeconds, Spacecraft, Visibility }
 import ./periods { Period }
-import ./refit { NoPlace, refit_all, Refitted }
+import ./refit { refit_all, Refitted }
+import ./refusals { refuse_forecast }
 import ./state { database, State }
 import ./times { period_between, Time, timestamp_of }
 import ./valid { is_valid }
@@ -23,11 +24,31 @@ pub fn add_routes(edit router: http.Router<Text>) {
 const max_periods = 1_000
 const max_dishes_per_spacecraft = 100
 
-// Deals with the contacts that new figures spoil. Returns none if no refit was asked for.
-fn settle(edit state: State, affected: List<ContactId>, refit: Bool, now: Int) -> List<Refitted>? {
-  if refit { return refit_all(edit state, affected, now) }
-  if not affected.is_empty() { fail NoPlace { contacts: affected } }
-  none
+// Deals with the contacts that are spoiled by the forecast that has just been put in `state`, and
+// returns the reply. `accept` is given those that were refitted, or none if no refit was asked for.
+fn settle(
+  edit state: State,
+  spacecraft: Str,
+  forecast: Forecast,
+  refit: Bool,
+  now: Int,
+  accept: fn(List<Refitted>?) -> Response,
+) -> Response {
+  spoiled = match forecast {
+    :visibility(dish) => conflicts.out_of_sight(state, spacecraft, dish, conflicts.from_now(now))
+    :round_trips => conflicts.mistimed(state, spacecraft, now)
+  }
+
+  if not refit {
+    if spoiled.is_empty() { return accept(none) }
+    return refuse_forecast(state, spacecraft, forecast, spoiled, now)
+  }
+
+  refitted = refit_all(edit state, spoiled, now) catch no_place {
+    return refuse_forecast(state, spacecraft, forecast, no_place.contacts, now)
+  }
+
+  accept(refitted)
 }
 
 // ## Visibility
@@ -89,14 +110,9 @@ fn save_visibility(
     }
 
     prove if is_valid(before) { is_valid(state) }
-    now = tx.now.seconds()
-    affected = conflicts.out_of_sight(state, spacecraft, id, conflicts.from_now(now))
-    refitted = settle(edit state, affected, body.refit, now) catch e {
-      left_out = conflicts.left_out_of_visibility(state, spacecraft, id, e.contacts, now)
-      return conflicts.refusal(e.contacts, left_out)
-    }
-
-    http.json_of(200, VisibilityJson { ..visibility_json(visible), refitted })
+    settle(edit state, spacecraft, :visibility(id), body.refit, tx.now.seconds(), refitted => {
+      http.json_of(200, VisibilityJson { ..visibility_json(visible), refitted })
+    })
   })
 }
 
@@ -139,13 +155,8 @@ fn save_round_trips(
     access.check_sees_spacecraft(state, tx.user_id, tx.role, spacecraft)
     state.spacecraft.put(spacecraft, Spacecraft { round_trips })
     prove if is_valid(before) { is_valid(state) }
-    now = tx.now.seconds()
-    affected = conflicts.mistimed(state, spacecraft, now)
-    refitted = settle(edit state, affected, body.refit, now) catch e {
-      left_out = conflicts.left_out_of_round_trips(state, spacecraft, e.contacts, now)
-      return conflicts.refusal(e.contacts, left_out)
-    }
-
-    http.json_of(200, RoundTripsJson { ..round_trips_json(round_trips), refitted })
+    settle(edit state, spacecraft, :round_trips, body.refit, tx.now.seconds(), refitted => {
+      http.json_of(200, RoundTripsJson { ..round_trips_json(round_trips), refitted })
+    })
   })
 }

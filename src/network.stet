@@ -31,6 +31,9 @@ pub data RoundTrip { period: Period, seconds: RoundTripSeconds }
 // The round trips are as `tidy_round_trips` returns them.
 pub data Spacecraft { round_trips: List<RoundTrip> = [] }
 
+// Names one of the lists that the scheduler supplies for a spacecraft.
+pub type Forecast = visibility(DishId) | round_trips
+
 pub data Planner { name: Text }
 
 pub spec fn takes(round_trips: [RoundTrip], sent: Int, seconds: Int) -> Bool {

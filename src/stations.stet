@@ -6,6 +6,7 @@ import ./access
 import ./conflicts
 import ./network { Dish, DishId, Name, TurningSeconds }
 import ./paging { PageQuery }
+import ./refusals
 import ./state { database }
 
 pub fn add_routes(edit router: http.Router<Text>) {
@@ -44,7 +45,7 @@ fn save_dish(
     state.dishes.put(id, supplied)
 
     affected = conflicts.crowded(state, id, is_slower, tx.now.seconds())
-    if not affected.is_empty() { return conflicts.refusal(affected) }
+    if not affected.is_empty() { return refusals.advise_release(affected) }
     http.json_of(200, DishView { station, dish, turning_seconds: body.turning_seconds })
   })
 }
