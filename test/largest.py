@@ -1,79 +1,47 @@
 #!/usr/bin/env python3
 """Runs the built server at its limits, and checks that what it confirmed outlasts a kill."""
-import http.client
-import json
-import os
-import subprocess
 import time
 from concurrent.futures import ThreadPoolExecutor
-from datetime import datetime, timezone
+
+from harness import DAY, HOUR, Server, at, period
 
 DISHES, PERIODS, CONTACTS = 100, 1000, 10_000
-HOUR, DAY = 3600, 86_400
-ORIGIN = int(time.time()) + 2 * DAY
-LOGIN = {"name": "scheduler", "password": "a long password"}
-token = ""
 slowest = {}
 
 
-def start_server():
-    settings = {"SCHEDULER_NAME": LOGIN["name"], "SCHEDULER_PASSWORD": LOGIN["password"]}
-    with open("server.log", "a") as log:
-        server = subprocess.Popen(
-            [os.environ["PROGRAM"]], env=os.environ | settings, stdout=subprocess.PIPE, stderr=log
-        )
-    assert server.stdout.readline(), "the server didn't start"
-    return server
-
-
-def call(label, method, path, body=None, status=200):
-    connection = http.client.HTTPConnection("127.0.0.1", int(os.environ["PORT"]), timeout=60)
-    headers = {"content-type": "application/json"}
-    if token:
-        headers["authorization"] = f"Bearer {token}"
+def timed(label, method, path, body=None, status=200):
+    """Makes a call, and keeps the longest time that any with this label has taken."""
     began = time.monotonic()
-    connection.request(method, path, body and json.dumps(body), headers)
-    response = connection.getresponse()
-    text = response.read()
-    connection.close()
+    reply = server.call(method, path, body, status)
     slowest[label] = max(slowest.get(label, 0), time.monotonic() - began)
-    assert response.status == status, (label, response.status, text[:300])
-    return json.loads(text) if text else None
-
-
-def at(second):
-    return datetime.fromtimestamp(ORIGIN + second, timezone.utc).strftime("%Y-%m-%dT%H:%M:%SZ")
-
-
-def period(start, end):
-    return {"start": at(start), "end": at(end)}
+    return reply
 
 
 def add_spacecraft(name, round_trips):
-    call("set up", "PUT", f"/spacecraft/{name}", status=204)
-    call("set up", "PUT", f"/spacecraft/{name}/planners/scheduler", status=204)
-    call("round trips", "PUT", f"/spacecraft/{name}/round-trips", {"round_trips": round_trips})
+    server.add_mission(name)
+    timed("round trips", "PUT", f"/spacecraft/{name}/round-trips", {"round_trips": round_trips})
 
 
 def put_visibility(name, dish, periods, status=200, station="array"):
     path = f"/spacecraft/{name}/visibility/{station}/{dish}"
-    return call("visibility", "PUT", path, {"periods": periods}, status)
+    return timed("visibility", "PUT", path, {"periods": periods}, status)
 
 
 def refit(label, name, round_trips):
     body = {"round_trips": round_trips, "refit": True}
-    return call(label, "PUT", f"/spacecraft/{name}/round-trips", body)["refitted"]
+    return timed(label, "PUT", f"/spacecraft/{name}/round-trips", body)["refitted"]
 
 
 def book(label, name, first, last, seconds, status=201):
     body = {"earliest_start": at(first), "latest_start": at(last), "sending_seconds": seconds}
-    return call(label, "POST", f"/spacecraft/{name}/contacts", body | {"overlap_seconds": 1}, status)
+    body["overlap_seconds"] = 1
+    return timed(label, "POST", f"/spacecraft/{name}/contacts", body, status)
 
 
 def count_bookings():
     count, cursor = 0, ""
     while cursor is not None:
-        page = call("schedule", "GET", f"/stations/array/schedule?limit=1000&cursor={cursor}")
+        page = timed("schedule", "GET", f"/stations/array/schedule?limit=1000&cursor={cursor}")
         count, cursor = count + len(page["bookings"]), page["next"]
     return count
 
@@ -102,7 +70,7 @@ def hand_over_all_day():
     nearer = [period(first, first + DAY) | {"seconds": 30 * DAY - 1}]
     assert len(refit("refit handovers", "relay", nearer)) == 1
     assert count_bookings() == DAY
-    call("release", "POST", f"/spacecraft/relay/contacts/{contact['id']}/release")
+    timed("release", "POST", f"/spacecraft/relay/contacts/{contact['id']}/release")
 
 
 def book_beside_other_missions():
@@ -111,7 +79,7 @@ def book_beside_other_missions():
     dishes = [str(number).rjust(64, "d") for number in range(DISHES)]
     add_spacecraft("late", [period(first, first + DAY) | {"seconds": 30 * DAY}])
     for dish in dishes:
-        call("dish", "PUT", f"/stations/{station}/dishes/{dish}", {"turning_seconds": 0})
+        timed("dish", "PUT", f"/stations/{station}/dishes/{dish}", {"turning_seconds": 0})
         put_visibility("late", dish, [period(first, first + 31 * DAY)], station=station)
     for _ in range(1000):  # These are for refit_too_much, and are quicker to book now.
         book("booking", "late", first + HOUR, first + DAY, 10)
@@ -134,12 +102,13 @@ def refit_too_much():
     first, path = 120 * DAY, "/spacecraft/late/round-trips"
 
     def stored():
-        return [call("contacts", "GET", it) for it in [path, "/spacecraft/late/contacts?limit=1000"]]
+        paths = [path, "/spacecraft/late/contacts?limit=1000"]
+        return [timed("contacts", "GET", it) for it in paths]
 
     before = stored()
     kept = [period(first, first + 10), period(first + 12 * HOUR, first + DAY)]
     body = {"round_trips": [it | {"seconds": 30 * DAY} for it in kept], "refit": True}
-    assert call("too much", "PUT", path, body, 422)["error"] == "over_cpu"
+    assert timed("too much", "PUT", path, body, 422)["error"] == "over_cpu"
     assert stored() == before
     book("beside others", "late", first + HOUR, first + DAY, 10)
 
@@ -147,10 +116,10 @@ def refit_too_much():
 def shorten_handovers():
     """A contact with a handover every second and the longest names loses a second, then the rest."""
     path = f"/spacecraft/{'0'.rjust(64, 'm')}/contacts"
-    [booked] = call("contacts", "GET", path)["contacts"]
+    [booked] = timed("contacts", "GET", path)["contacts"]
     for seconds in [DAY - 2, 2]:
         body = {"sending_seconds": seconds}
-        contact = call("shorten", "POST", f"{path}/{booked['id']}/shorten", body)
+        contact = timed("shorten", "POST", f"{path}/{booked['id']}/shorten", body)
         assert contact["listening"] == booked["listening"][: seconds - 1]
 
 
@@ -171,32 +140,29 @@ def fill_one_dish():
     assert len(put_visibility("busy", 0, [], 409)["contacts"]) == CONTACTS
     trips = [period(i, i + 1) | {"seconds": 1 + i} for i in range(PERIODS - 1)]
     trips.append(period(first, first + span) | {"seconds": 100})
-    call("round trips", "PUT", "/spacecraft/busy/round-trips", {"round_trips": trips})
+    timed("round trips", "PUT", "/spacecraft/busy/round-trips", {"round_trips": trips})
     trips[-1]["seconds"] = 99
     assert len(refit("refit all", "busy", trips)) == CONTACTS
-    call("dish", "PUT", "/stations/array/dishes/0", {"turning_seconds": DAY})
-    page = call("contacts", "GET", "/spacecraft/busy/contacts?limit=1000")
+    timed("dish", "PUT", "/stations/array/dishes/0", {"turning_seconds": DAY})
+    page = timed("contacts", "GET", "/spacecraft/busy/contacts?limit=1000")
     assert len(page["contacts"]) == 1000
 
 
-server = start_server()
-try:
-    token = call("set up", "POST", "/login", LOGIN)["token"]
+with Server() as server:
+    server.act_as_scheduler()
     for number in range(DISHES):
-        call("dish", "PUT", f"/stations/array/dishes/{number}", {"turning_seconds": 60})
+        timed("dish", "PUT", f"/stations/array/dishes/{number}", {"turning_seconds": 60})
     search_every_period()
     hand_over_all_day()
     fill_one_dish()
 
     server.kill()
-    server.wait()
-    server = start_server()
+    server.start()
     assert count_bookings() == 2 * CONTACTS
     book_beside_other_missions()
     refit_too_much()
     shorten_handovers()
-    server.terminate()
-    assert server.wait(20) == 0, "the server didn't stop cleanly"
-finally:
-    server.kill()
-    print({label: f"{seconds * 1000:.0f} ms" for label, seconds in slowest.items()})
+    server.process.terminate()
+    assert server.process.wait(20) == 0, "the server didn't stop cleanly"
+
+print({label: f"{seconds * 1000:.0f} ms" for label, seconds in slowest.items()})
