@@ -174,4 +174,4 @@ No route calls the library's function that shuts an account out, which is also p
 - A new password or `SHUT_OUT` ends an account's old access, and changes nothing else.
 - Opening older data, races, crashes and disk faults.
 
-The search is also tested against a count of every step, with bookings of up to a day. test/largest.py runs the built server at the limits above, test/refit.py and test/crowded_refit.py time refits, and test/leak.py takes back a password on it.
+The search is also tested against a count of every step, with bookings of up to a day. test/largest.py runs the built server at the limits above, test/refit.py times refits, and test/leak.py takes back a password on it.
