@@ -74,7 +74,8 @@ pub fn Agenda.free_periods(self, range: Period) -> List<Period> {
   claim every i in 1..result.size { result[i - 1].end < result[i].start }
   claim every period in result { not includes(result, period.end) }
 
-  // An idle dish may be pointing anywhere, as when its contact has just been released.
+  // The dish needs a whole turn from `turns_from`. That's just after now, since an idle dish may be
+  // pointing anywhere, or the end of another spacecraft's released use if that's later.
   too_soon = Period { start: Int.min_value(), end: @turns_from + @turning_seconds }
   out_of_sight = gaps(range, @visible)
   busy = @booked.map(booking => @with_turns(booking))

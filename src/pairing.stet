@@ -1,10 +1,7 @@
 // Pairs a sending period with the listening that its reply needs.
 import server/store
 import ./agendas { Agenda, Slot }
-import ./handover {
-  are_spanned, are_stretches, can_hear, is_covered, is_heard, is_ranked, is_relay, is_within_any,
-  OverlapSeconds,
-}
+import ./handover { are_spanned, can_hear, is_heard, is_ranked, is_relay, OverlapSeconds }
 import ./network { day, is_in_order, RoundTrip, RoundTripSeconds }
 import ./periods { is_inside_any, is_rising, Period }
 

@@ -1,5 +1,5 @@
-// Compares refits and shortenings with a plain model that tries every second. The model is written
-// from the tickets' words, and calls none of the server's code.
+// Compares refits and shortenings with a plain model that tries every second. The model follows the
+// rules in README.md and NOTES.md, and calls none of the server's code.
 import error
 import server/saved_state
 import ./agendas { Slot }
