@@ -10,6 +10,8 @@ pub fn with_server(scene: fn()) {
   scenarios.run(main.main, settings: settings, scene)
 }
 
+// ## Accounts
+
 pub fn sign_up(name: Str) -> TestClient {
   as_user(name).with_login(anonymous().post("/join", "name={name}&password={name}+password", :form))
 }
@@ -32,17 +34,7 @@ pub fn post_password(client: TestClient, old_password: Str, new_password: Str) -
   client.post("/password", body.finish())
 }
 
-pub fn put_dish(client: TestClient, station: Str, dish: Str, turning_seconds: Int) -> Reply {
-  body = json.object().put("turning_seconds", turning_seconds).finish()
-  client.put("/stations/{station}/dishes/{dish}", body)
-}
-
-pub fn add_mission(scheduler: TestClient, spacecraft: Str, planners: [Str]) {
-  expect scheduler.put("/spacecraft/{spacecraft}", "").status() == 204
-  for name in planners {
-    expect scheduler.put("/spacecraft/{spacecraft}/planners/{name}", "").status() == 204
-  }
-}
+// ## The clock
 
 // The server starts at 09:00 on 1 March 2027. The scenes count their hours from the midnight after
 // it, so it starts at the hour -15.
@@ -63,6 +55,20 @@ pub fn wait_until(hour: Int, minute: Int) { wait(time_until(hour, minute)) }
 
 // Sets the server's clock forward or back, without letting any time pass.
 pub fn set_clock(hour: Int, minute: Int) { move_clock(time_until(hour, minute)) }
+
+// ## The scheduler's figures
+
+pub fn put_dish(client: TestClient, station: Str, dish: Str, turning_seconds: Int) -> Reply {
+  body = json.object().put("turning_seconds", turning_seconds).finish()
+  client.put("/stations/{station}/dishes/{dish}", body)
+}
+
+pub fn add_mission(scheduler: TestClient, spacecraft: Str, planners: [Str]) {
+  expect scheduler.put("/spacecraft/{spacecraft}", "").status() == 204
+  for name in planners {
+    expect scheduler.put("/spacecraft/{spacecraft}/planners/{name}", "").status() == 204
+  }
+}
 
 // Each pass is the hours at which it starts and ends.
 pub fn put_passes(
@@ -112,29 +118,7 @@ pub fn is_refused_for(reply: Reply, booked: [Reply]) -> Bool {
     and reply.json_at("contacts") == json.encode(ids)
 }
 
-pub data Network { scheduler: TestClient, ann: TestClient, bo: TestClient }
-
-// Ann plans for Juno, whose round trip is 6 hours, and Bo plans for Lucy, whose is 1 hour. Both
-// spacecraft are seen from Madrid, then Goldstone, then Canberra. Each dish turns in 10 minutes.
-pub fn with_network(scene: fn(Network)) {
-  with_server(() => {
-    (scheduler, ann, bo) = (log_in("scheduler"), sign_up("ann"), sign_up("bo"))
-    for (spacecraft, planner, hours) in [("juno", "ann", 6), ("lucy", "bo", 1)] {
-      add_mission(scheduler, spacecraft, [planner])
-      expect put_round_trips(scheduler, spacecraft, [(0, 48, hours * 3_600)]).status() == 200
-    }
-
-    for (station, start) in [("madrid", 0), ("goldstone", 8), ("canberra", 16)] {
-      expect put_dish(scheduler, station, "main", 600).status() == 200
-      for spacecraft in ["juno", "lucy"] {
-        expect put_passes(scheduler, spacecraft, "{station}/main", [(start, start + 9)]).status()
-          == 200
-      }
-    }
-
-    scene(Network { scheduler, ann, bo })
-  })
-}
+// ## Contacts
 
 // Asks to send for `seconds`, at exactly `start` unless there's a `latest` start too.
 pub fn request_contact(
@@ -208,6 +192,32 @@ pub fn scheduled(client: TestClient) -> List<Text> {
 
 pub fn window_of(contact: Reply) -> Text {
   "{contact.text_at("earliest_start")[11..19]}-{contact.text_at("latest_start")[11..19]}"
+}
+
+// ## Networks to start from
+
+pub data Network { scheduler: TestClient, ann: TestClient, bo: TestClient }
+
+// Ann plans for Juno, whose round trip is 6 hours, and Bo plans for Lucy, whose is 1 hour. Both
+// spacecraft are seen from Madrid, then Goldstone, then Canberra. Each dish turns in 10 minutes.
+pub fn with_network(scene: fn(Network)) {
+  with_server(() => {
+    (scheduler, ann, bo) = (log_in("scheduler"), sign_up("ann"), sign_up("bo"))
+    for (spacecraft, planner, hours) in [("juno", "ann", 6), ("lucy", "bo", 1)] {
+      add_mission(scheduler, spacecraft, [planner])
+      expect put_round_trips(scheduler, spacecraft, [(0, 48, hours * 3_600)]).status() == 200
+    }
+
+    for (station, start) in [("madrid", 0), ("goldstone", 8), ("canberra", 16)] {
+      expect put_dish(scheduler, station, "main", 600).status() == 200
+      for spacecraft in ["juno", "lucy"] {
+        expect put_passes(scheduler, spacecraft, "{station}/main", [(start, start + 9)]).status()
+          == 200
+      }
+    }
+
+    scene(Network { scheduler, ann, bo })
+  })
 }
 
 pub data Example { scheduler: TestClient, ann: TestClient, booked: Reply }
