@@ -161,7 +161,6 @@ fn ask_again(edit state: State, contact: ContactId, starts: Period, now: Int) ->
   claim is_turn(old state, state, contact, result, now)
 
   spec before = state
-  proof if is_sound(state) { no_change_is_refit(state, [contact], now) }
   ContactId { spacecraft, id } = contact
   earlier = state.contact(spacecraft, id).pair
   if earlier.has_begun_sending(now) { return false }
